@@ -1,0 +1,73 @@
+// say-where --listen HOST:PORT [--data DIR]
+//
+// A UDP server that describes a coordinate by landmarks, and turns such a description back into a
+// search area. README.md has the protocol.
+import cli
+import net
+import serving
+import system
+import tasks
+import server/saved_state
+import ./atlas { database }
+import ./commands
+
+const max_datagram_size = 65_535
+
+// Further datagrams wait in the socket, or are dropped and sent again.
+const max_requests_at_once = 256
+
+data Options is cli.Cli {
+  listen: net.Address,  // where requests arrive
+  data: cli.File?,      // the folder that holds the map (data by default)
+}
+
+data Datagram { sender: net.Peer, bytes: List<u8> }
+
+fn next_datagram(socket: net.Socket) -> tasks.Next<Datagram> {
+  var bytes = List<u8>()
+  match Udp.receive(socket, edit bytes, max_datagram_size) {
+    :ok(_, sender) => :ok(Datagram { sender, bytes })
+    :refused | :timed_out => :not_yet
+    :closed | :canceled | :malformed => :done
+  }
+}
+
+fn answer(socket: net.Socket, datagram: Datagram) {
+  reply = commands.reply_to(datagram.bytes) else return
+
+  // A reply that can't be sent is like one that's lost on the way, and the client asks again.
+  _ = Udp.reply(socket, datagram.sender, reply)
+}
+
+// Returns true if it was told to stop, and false if the socket failed.
+fn serve(socket: net.Socket) -> Bool {
+  tasks.cancel_when(
+    () => {
+      tasks.workers<Datagram>(
+        max_tasks: max_requests_at_once,
+        limits: tasks.request_limits,
+        () => next_datagram(socket),
+        datagram => answer(socket, datagram),
+      )
+      tasks.is_canceled()
+    },
+    () => { _ = Signal.wait_for_term() },
+  )
+}
+
+// The exit code is 2 for a bad setting, 3 if the data is in use, 4 if it's damaged, and 1 for any
+// other failure.
+fn main() {
+  system.private_file_modes()
+  options = cli.read<Options>("say-where")
+  folder: Path = options.data?.path() else "data"
+  _serving = serving.begin()
+  with saved_state.Store = database.open_in(folder) {
+    socket = net.listen_udp(options.listen.host, options.listen.port)
+    Console.line("listening on {options.listen}")
+    if not database.upkeep().run(() => serve(socket)) {
+      Log.line("the socket failed")
+      tasks.quit(1)
+    }
+  }
+}

@@ -1,0 +1,71 @@
+// These tests run the real main on a simulated network, disk and clock.
+import tasks
+import server/scenarios { checkpoint, power_loss, send_sigterm, start, udp_connect_to, write_bytes }
+
+with scenarios
+
+fn with_server(scenario: fn()) {
+  scenarios.run(main, settings: ["--listen", "127.0.0.1:8090"], scenario)
+}
+
+// Returns the reply, which is empty if there wasn't one.
+fn send(datagram: [u8], client: Str = "client") -> Text {
+  udp_connect_to(client, 8090)
+  write_bytes(client, datagram, 5s).bytes().utf8_lossy()
+}
+
+// Returns the reply without its tag.
+fn ask(command: Str, client: Str = "client") -> Text {
+  send("t1 {command}", client).trim_prefix("t1 ").trim_end()
+}
+
+// Returns "ok", or the code of a refusal.
+fn outcome(command: Str, client: Str = "client") -> Text {
+  ask(command, client).trim_prefix("error ").cut(':').0
+}
+
+test "a reply carries its request's tag" {
+  with_server(() => {
+    expect send("A7 LANDMARK Clock Tower (Old Town); 27.7,85.3; 5\n") == "A7 ok\n"
+    expect send("A8 landmark Clock Tower (Old Town); 27.7,85.3; 6")
+      == "A8 error bad_prominence: prominence goes from 1 to 5\n"
+    expect outcome("landmark Clock Tower (Old Town); 27.7,85.3") == "bad_request"
+  })
+}
+
+test "a datagram that isn't a request gets no reply" {
+  with_server(() => {
+    expect send([0, 1, 255]) == ""
+    expect send("t1 ok") == ""
+    expect send("t1 error taken: something else has that name and qualifier") == ""
+    expect send("{"t".repeat(17)} landmark Well (East); 1,1; 1") == ""
+  })
+}
+
+test "a landmark can be sent again but can't be moved, even after a power failure" {
+  with_server(() => {
+    expect ask("landmark Clock Tower (Old Town); 27.7,85.3; 5") == "ok"
+    power_loss()
+    start([])
+    expect outcome("landmark clock-tower (OLD TOWN); 27.8,85.3; 5") == "taken"
+    expect ask("landmark Clock Tower (Old Town); 27.7,85.3; 5") == "ok"
+  })
+}
+
+test "when mappers give one label to different places at once, only one of them gets it" {
+  with_server(() => {
+    outcomes = simulate(only: [], () => {
+      tasks.map_index(3, i => outcome("landmark Well (East); 1,{i}; 1", "client-{i}"))
+    })
+
+    expect outcomes.sorted() == ["ok", "taken", "taken"]
+  })
+}
+
+test "the server stops at once when it's told to" {
+  with_server(() => {
+    since = checkpoint()
+    send_sigterm()
+    expect since.exit_codes() == [0] and checkpoint().at - since.at < 1000
+  })
+}

@@ -1,0 +1,66 @@
+// What places are called, and which names would sound the same over the radio.
+import unicode
+import ./refusal { Refusal }
+
+// With these limits, the longest description fits in one reply with all of its names whole.
+pub type Name = Text where 1 <= it.size <= 160
+pub type Qualifier = Text where 1 <= it.size <= 120
+
+// What a place is called on the map. No two places have labels that sound the same.
+pub data Label { name: Name, qualifier: Qualifier }
+
+// What a place is called in a request or a reply.
+pub data Mention { name: Name, qualifier: Qualifier? }
+
+// The sounds of a name and of its qualifier.
+pub type LabelKey = (Text, Text)
+
+pub fn Label.key(self) -> LabelKey { (sound_of(@name), sound_of(@qualifier)) }
+
+// Leaves out what a listener wouldn't catch: case, accents, spaces and punctuation. So
+// "St. Mary's" and "st marys" are the same name.
+pub fn sound_of(name: Str) -> Text {
+  var sound = ""
+  for letter in unicode.nfkd(unicode.fold_full(unicode.nfkd(name))).chars {
+    if unicode.digit_value(letter) is some(digit) {
+      sound.add_int(digit)
+    } else if letter == 'ı' {
+      sound.push('i')  // Its capital is I, which Unicode folds to a dotted i.
+    } else if unicode.is_letter(letter) or is_vowel_sign(letter) {
+      sound.push_char(letter)
+    }
+  }
+
+  sound
+}
+
+// Scripts such as Devanagari write their vowels as marks, which aren't mere accents. The marks of
+// Latin, Hebrew and Arabic are often left out in writing.
+fn is_vowel_sign(mark: Char) -> Bool {
+  unicode.category(mark) is :nonspacing_mark | :spacing_mark
+    and mark is not '\u{300}'..='\u{36f}' | '\u{591}'..='\u{6ff}'
+    and not unicode.is_default_ignorable(mark)
+}
+
+// Reads "Clock Tower" or "Clock Tower (Old Town)".
+pub fn parse_mention(text: Str) -> Mention fails Refusal {
+  (before, after) = text.cut('(')
+  name = Name.of(speakable(before)) else fail :name_too_long
+  rest = after else return Mention { name, qualifier: none }
+  inside = unicode.trim(rest).strip_suffix(")") else fail :bad_name
+  qualifier = Qualifier.of(speakable(inside)) else fail :name_too_long
+  Mention { name, qualifier }
+}
+
+pub fn parse_label(text: Str) -> Label fails Refusal {
+  mention = parse_mention(text)
+  Label { name: mention.name, qualifier: mention.qualifier else fail :needs_qualifier }
+}
+
+// The punctuation that's refused here separates the parts of requests and replies.
+fn speakable(text: Str) -> Text fails Refusal {
+  name = unicode.trim(text)
+  is_reserved = name.chars.any(c => c is ';' | '(' | ')' | '[' | ']' or c.is_unsafe_to_print())
+  if is_reserved or sound_of(name).is_empty() { fail :bad_name }
+  name
+}

@@ -1,0 +1,34 @@
+// Points on the earth, in millionths of a degree. One of those is at most 11 cm on the ground.
+import ./refusal { Refusal }
+
+pub const degree = 1_000_000
+pub const half_turn = 180 * degree
+
+// Near a pole, compass directions change within a short walk, so they can't describe a place.
+pub type Latitude = Int where -85 * degree <= it <= 85 * degree
+pub type Longitude = Int where -half_turn <= it < half_turn
+
+pub data Point { latitude: Latitude, longitude: Longitude }
+
+pub fn Point.text(self) -> Text { "{degrees_text(@latitude)},{degrees_text(@longitude)}" }
+
+fn degrees_text(angle: Int) -> Text {
+  sign = if angle < 0 { "-" } else { "" }
+  "{sign}{angle.abs() / degree}.{(angle.abs() % degree).zero_pad(6)}"
+}
+
+// Reads degrees north and east, as in "27.7045,85.3077".
+pub fn parse_point(text: Str) -> Point fails Refusal {
+  [north, east] = text.split(',').list()[..] else fail :bad_point
+  latitude = parse_degrees(north, limit: 85) else fail :bad_point
+  longitude = parse_degrees(east, limit: 180) else fail :bad_point
+
+  // 180 east and 180 west are the same meridian.
+  Point { latitude, longitude: if longitude == half_turn { -half_turn } else { longitude } }
+}
+
+// Rounds to the nearest millionth.
+fn parse_degrees(text: Str, limit: Int) -> Int? {
+  degrees = try text.trim().to_float()
+  (degrees * F64(degree)).round().to_int(-limit * degree, limit * degree)
+}

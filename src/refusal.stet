@@ -1,0 +1,13 @@
+// Every way to turn a request down. A case's name is its code in the reply.
+
+pub table Refusal | advice: Str {
+  bad_request     | "that isn't a command, or it has the wrong parts"
+  bad_point       | "write a point as 27.7045,85.3077, between 85 south and 85 north"
+  bad_name        | "a name needs a letter or a digit, and can't hold ; ( ) [ ] or control codes"
+  name_too_long   | "a name may take 160 bytes, and a qualifier 120"
+  bad_prominence  | "prominence goes from 1 to 5"
+  needs_qualifier | "add a qualifier, as in Clock Tower (Old Town)"
+  taken           | "something else has that name and qualifier"
+  full            | "the map is full"
+  not_saved       | "the change may not have been saved, so send it again"
+}
