@@ -1,4 +1,4 @@
-// say-where --listen HOST:PORT [--data DIR]
+// MAPPERS=NAME:TOKEN,… [DISPATCHERS=NAME:TOKEN,…] say-where --listen HOST:PORT [--data DIR]
 //
 // A UDP server that describes a coordinate by landmarks, and turns such a description back into a
 // search area. README.md has the protocol.
@@ -8,6 +8,7 @@ import serving
 import system
 import tasks
 import server/saved_state
+import ./access { Staff }
 import ./atlas { database }
 import ./commands
 
@@ -32,22 +33,22 @@ fn next_datagram(socket: net.Socket) -> tasks.Next<Datagram> {
   }
 }
 
-fn answer(socket: net.Socket, datagram: Datagram) {
-  reply = commands.reply_to(datagram.bytes) else return
+fn answer(socket: net.Socket, staff: Staff, datagram: Datagram) {
+  reply = commands.reply_to(staff, datagram.bytes) else return
 
   // A reply that can't be sent is like one that's lost on the way, and the client asks again.
   _ = Udp.reply(socket, datagram.sender, reply)
 }
 
 // Returns true if it was told to stop, and false if the socket failed.
-fn serve(socket: net.Socket) -> Bool {
+fn serve(socket: net.Socket, staff: Staff) -> Bool {
   tasks.cancel_when(
     () => {
       tasks.workers<Datagram>(
         max_tasks: max_requests_at_once,
         limits: tasks.request_limits,
         () => next_datagram(socket),
-        datagram => answer(socket, datagram),
+        datagram => answer(socket, staff, datagram),
       )
       tasks.is_canceled()
     },
@@ -60,12 +61,13 @@ fn serve(socket: net.Socket) -> Bool {
 fn main() {
   system.private_file_modes()
   options = cli.read<Options>("say-where")
+  staff = access.staff_from_settings()
   folder: Path = options.data?.path() else "data"
   _serving = serving.begin()
   with saved_state.Store = database.open_in(folder) {
     socket = net.listen_udp(options.listen.host, options.listen.port)
     Console.line("listening on {options.listen}")
-    if not database.upkeep().run(() => serve(socket)) {
+    if not database.upkeep().run(() => serve(socket, staff)) {
       Log.line("the socket failed")
       tasks.quit(1)
     }

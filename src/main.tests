@@ -4,8 +4,15 @@ import server/scenarios { checkpoint, power_loss, send_sigterm, start, udp_conne
 
 with scenarios
 
+const mapper = "mapper-0123456789"
+const dispatcher = "dispatcher-0123456789"
+
 fn with_server(scenario: fn()) {
-  scenarios.run(main, settings: ["--listen", "127.0.0.1:8090"], scenario)
+  scenarios.run(
+    main,
+    settings: ["--listen", "127.0.0.1:8090", "MAPPERS=ann:{mapper}", "DISPATCHERS=bo:{dispatcher}"],
+    scenario,
+  )
 }
 
 // Returns the reply, which is empty if there wasn't one.
@@ -16,7 +23,7 @@ fn send(datagram: [u8], client: Str = "client") -> Text {
 
 // Returns the reply without its tag.
 fn ask(command: Str, client: Str = "client") -> Text {
-  send("t1 {command}", client).trim_prefix("t1 ").trim_end()
+  send("t1 {mapper} {command}", client).trim_prefix("t1 ").trim_end()
 }
 
 // Returns "ok", or the code of a refusal.
@@ -26,8 +33,8 @@ fn outcome(command: Str, client: Str = "client") -> Text {
 
 test "a reply carries its request's tag" {
   with_server(() => {
-    expect send("A7 LANDMARK Clock Tower (Old Town); 27.7,85.3; 5\n") == "A7 ok\n"
-    expect send("A8 landmark Clock Tower (Old Town); 27.7,85.3; 6")
+    expect send("A7 {mapper} LANDMARK Clock Tower (Old Town); 27.7,85.3; 5\n") == "A7 ok\n"
+    expect send("A8 {mapper} landmark Clock Tower (Old Town); 27.7,85.3; 6")
       == "A8 error bad_prominence: prominence goes from 1 to 5\n"
     expect outcome("landmark Clock Tower (Old Town); 27.7,85.3") == "bad_request"
   })
@@ -38,8 +45,20 @@ test "a datagram that isn't a request gets no reply" {
     expect send([0, 1, 255]) == ""
     expect send("t1 ok") == ""
     expect send("t1 error taken: something else has that name and qualifier") == ""
-    expect send("{"t".repeat(17)} landmark Well (East); 1,1; 1") == ""
+    expect send("{"t".repeat(17)} {mapper} landmark Well (East); 1,1; 1") == ""
   })
+}
+
+test "only a mapper can change the map" {
+  with_server(() => {
+    expect send("t1 guess landmark Well (East); 1,1; 1") == "t1 error denied: unknown token\n"
+    expect send("t1 {dispatcher} landmark Well (East); 1,2; 1").starts_with("t1 error read_only")
+    expect ask("landmark Well (East); 1,3; 1") == "ok"
+  })
+}
+
+test "a stranger never gets more bytes than they sent" {
+  with_server(() => { expect send("t1 x landmark") == "" })
 }
 
 test "a landmark can be sent again but can't be moved, even after a power failure" {

@@ -9,7 +9,7 @@ const max_tag_size = 16
 
 pub type Verb = landmark
 
-pub data Request { tag: Str, verb: Verb, arguments: Str }
+pub data Request { tag: Str, token: Str, verb: Verb, arguments: Str }
 
 pub type Command = add(Label, Landmark)
 
@@ -17,10 +17,11 @@ pub type Command = add(Label, Landmark)
 // be set to answer each other forever.
 pub fn parse_request(datagram: [u8]) -> Request? {
   (tag, after_tag) = first_word(try datagram.utf8())
-  (verb, arguments) = first_word(after_tag)
+  (token, after_token) = first_word(after_tag)
+  (verb, arguments) = first_word(after_token)
   is_tag = 1 <= tag.size <= max_tag_size and tag.bytes.all(b => b.is_letter() or b.is_digit())
   if not is_tag { return none }
-  Request { tag, verb: try Verb.from_name(verb.lower_ascii()), arguments }
+  Request { tag, token, verb: try Verb.from_name(verb.lower_ascii()), arguments }
 }
 
 fn first_word(text: Str) -> (Str, Str) {

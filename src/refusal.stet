@@ -1,7 +1,9 @@
 // Every way to turn a request down. A case's name is its code in the reply.
 
 pub table Refusal | advice: Str {
-  bad_request     | "that isn't a command, or it has the wrong parts"
+  denied          | "unknown token"
+  read_only       | "only a mapper can change the map"
+  bad_request     | "that command takes other parts"
   bad_point       | "write a point as 27.7045,85.3077, between 85 south and 85 north"
   bad_name        | "a name needs a letter or a digit, and can't hold ; ( ) [ ] or control codes"
   name_too_long   | "a name may take 160 bytes, and a qualifier 120"
