@@ -1,7 +1,7 @@
 // The saved map, and the rules that every change to it has to follow.
 import server/saved_state
 import server/store
-import ./names { Label, LabelKey }
+import ./names { Label, LabelKey, Mention }
 import ./points { Point }
 import ./refusal { Refusal }
 
@@ -12,7 +12,13 @@ pub type Prominence = Int where 1 <= it <= 5
 
 pub data Landmark { point: Point, prominence: Prominence }
 
-pub data Feature { label: Label, landmark: Landmark }
+pub data Feature {
+  label: Label,
+  landmark: Landmark,
+  serial: Size,  // how many features were on the map before this one
+  is_destroyed: Bool = false,
+  reports: Size = 0,  // how often it has been reported destroyed
+}
 
 pub type Atlas {
   pub readonly features: store.Table<LabelKey, Feature> = store.Table(max_rows: max_features),
@@ -37,6 +43,28 @@ fn may_become(before: Feature?, after: Feature?) -> Bool {
   after is some(now) and now.label == was.label and now.landmark.point == was.landmark.point
 }
 
+// ## Finding
+
+// Returns all that a mention could mean, standing or not, with the oldest first.
+pub fn Atlas.named(self, mention: Mention) -> List<Feature> fails Refusal {
+  name = names.sound_of(mention.name)
+  if mention.qualifier is some(qualifier) {
+    return [@features.get((name, names.sound_of(qualifier))) else fail :unknown_name]
+  }
+
+  var found = @features.all().under(name).values()
+  if found.is_empty() { fail :unknown_name }
+  found.sort_by_int(feature => feature.serial)
+  found
+}
+
+fn Atlas.only(self, mention: Mention) -> Feature fails Refusal {
+  [feature] = @named(mention)[..] else fail :ambiguous
+  feature
+}
+
+// ## Changing
+
 // Adding a landmark again only sets its prominence, so a repeated datagram does no harm.
 pub fn Atlas.add(edit self, label: Label, landmark: Landmark) fails Refusal {
   key = label.key()
@@ -46,5 +74,21 @@ pub fn Atlas.add(edit self, label: Label, landmark: Landmark) fails Refusal {
   }
 
   if @features.size() >= max_features { fail :full }
-  @features.insert(key, Feature { label, landmark })
+  @features.insert(key, Feature { label, landmark, serial: @features.size() })
+}
+
+// Returns the number of this report. Even a second report of the same ruin gets a new one.
+pub fn Atlas.mark_destroyed(edit self, mention: Mention) -> Size fails Refusal {
+  feature = @only(mention)
+  reports = feature.reports + 1
+  @features.put(feature.label.key(), Feature { ..feature, is_destroyed: true, reports })
+  reports
+}
+
+// Takes back a mistaken report. It has to be the latest, or a datagram that was delayed or repeated
+// could bring back a landmark that has fallen since.
+pub fn Atlas.mark_standing(edit self, mention: Mention, report: Int) fails Refusal {
+  feature = @only(mention)
+  if report != feature.reports { fail :stale }
+  @features.put(feature.label.key(), Feature { ..feature, is_destroyed: false })
 }

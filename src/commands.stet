@@ -1,33 +1,60 @@
-// Answers one datagram. A change is confirmed only once it's on disk.
+// Answers one datagram. A change is confirmed only once it's on disk, and a query sees only what's
+// on disk.
 import error
 import server/rules
 import ./access { Role, Staff }
-import ./atlas { database }
-import ./protocol { Command }
+import ./atlas { Atlas, database, Feature }
+import ./protocol { Change, Command, Query }
 import ./refusal { Refusal }
+import ./replies
 
 // Returns none if the datagram should get no reply.
 pub fn reply_to(staff: Staff, datagram: [u8]) -> Text? {
   request = try protocol.parse_request(datagram)
   role = staff.role_of(request.token) else {
     // A stranger's address may be forged, so it never gets more bytes than it sent.
-    denial = "{request.tag} {protocol.refusal_text(:denied)}\n"
+    denial = replies.tagged(request.tag, replies.refused(:denied))
     return if denial.size <= datagram.size { denial } else { none }
   }
 
-  answer = run(role, request.command()) catch refusal { protocol.refusal_text(refusal) }
-  "{request.tag} {answer}\n"
+  answer = run(role, request.command()) catch refusal { replies.refused(refusal) }
+  replies.tagged(request.tag, answer)
 }
 
 fn run(role: Role, command: Command) -> Text fails Refusal {
-  if role is not :mapper { fail :read_only }
-  database.change(rules.no_caller(), (map, _) => {
-    match command {
-      :add(label, landmark) => map.add(label, landmark)
-    }
-  }) catch error.Error(failure) {
+  match command {
+    :query(query) => answer_query(database.state(), query)
+    :change(change) => if role is :mapper { save(change) } else { fail :read_only }
+  }
+}
+
+fn answer_query(map: Atlas, query: Query) -> Text fails Refusal {
+  match query {
+    :show(mention) => replies.listing(map.named(mention).map(feature_text))
+  }
+}
+
+fn feature_text(feature: Feature) -> Text {
+  shape = "{feature.landmark.point.text()}; prominence {feature.landmark.prominence}"
+  status = if feature.is_destroyed { "destroyed by report {feature.reports}" } else { "standing" }
+  "{feature.label.in_full().text()}; {shape}; {status}"
+}
+
+fn save(change: Change) -> Text fails Refusal {
+  database.change(
+    rules.no_caller(),
+    (map, _) => apply(edit map, change),
+  ) catch error.Error(failure) {
     Log.line("can't save a change: {failure}")
     fail :not_saved
+  }
+}
+
+fn apply(edit map: Atlas, change: Change) -> Text fails Refusal {
+  match change {
+    :add(label, landmark) => map.add(label, landmark)
+    :destroyed(mention) => return "ok report {map.mark_destroyed(mention)}"
+    :standing(mention, report) => map.mark_standing(mention, report)
   }
 
   "ok"

@@ -1,6 +1,8 @@
 // These tests run the real main on a simulated network, disk and clock.
 import tasks
-import server/scenarios { checkpoint, power_loss, send_sigterm, start, udp_connect_to, write_bytes }
+import server/scenarios {
+  checkpoint, power_loss, send_sigterm, set_disk_fault, start, udp_connect_to, write_bytes,
+}
 
 with scenarios
 
@@ -78,6 +80,69 @@ test "when mappers give one label to different places at once, only one of them 
     })
 
     expect outcomes.sorted() == ["ok", "taken", "taken"]
+  })
+}
+
+test "a destroyed landmark stays so until its latest report is taken back" {
+  with_server(() => {
+    add = "landmark Well (East); 1,2; 3"
+    expect ask(add) == "ok"
+    expect ask("destroyed well") == "ok report 1"
+    expect ask("standing well; 1") == "ok"
+    expect ask("show well") == "ok\nWell (East); 1.000000,2.000000; prominence 3; standing"
+    expect ask("destroyed well") == "ok report 2"
+
+    // Late copies of the earlier datagrams arrive.
+    expect outcome("standing well; 1") == "stale"
+    expect ask(add) == "ok"
+    expect ask("show well").ends_with("; destroyed by report 2")
+  })
+}
+
+test "a report has to say which of two namesakes fell" {
+  with_server(() => {
+    expect ask("landmark Well (West); 1,1; 3") == "ok"
+    expect ask("landmark Well (East); 1,2; 3") == "ok"
+    expect outcome("destroyed Well") == "ambiguous"
+    expect outcome("destroyed Pump") == "unknown_name"
+    expect ask("destroyed Well (East)") == "ok report 1"
+    expect send("t1 {dispatcher} show Well").lines() == [
+      "t1 several",
+      "Well (West); 1.000000,1.000000; prominence 3; standing",
+      "Well (East); 1.000000,2.000000; prominence 3; destroyed by report 1",
+    ]
+  })
+}
+
+test "a new report wins a race with taking back an old one" {
+  with_server(() => {
+    expect ask("landmark Well (East); 1,2; 3") == "ok"
+    expect ask("destroyed Well") == "ok report 1"
+    _ = simulate(
+      only: [],
+      () => tasks.map(["destroyed Well", "standing Well; 1"], text => ask(text, text)),
+    )
+    expect ask("show Well").ends_with("; destroyed by report 2")
+  })
+}
+
+test "whatever fails, a report that was confirmed is kept" {
+  with_server(() => {
+    expect ask("landmark Well (East); 1,2; 3") == "ok"
+    reply = simulate(() => ask("destroyed Well"))
+    shown = ask("show Well", "reader")
+    expect shown.ends_with("; destroyed by report 1")
+      or (shown.ends_with("; standing") and reply != "ok report 1")
+  })
+}
+
+test "a change that can't be saved isn't confirmed, and works when it's sent again" {
+  with_server(() => {
+    set_disk_fault(:full)
+    expect outcome("landmark Well (East); 1,2; 3") == "not_saved"
+    expect outcome("show Well") == "unknown_name"
+    set_disk_fault(:ok)
+    expect ask("landmark Well (East); 1,2; 3") == "ok"
   })
 }
 

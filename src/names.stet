@@ -17,6 +17,12 @@ pub type LabelKey = (Text, Text)
 
 pub fn Label.key(self) -> LabelKey { (sound_of(@name), sound_of(@qualifier)) }
 
+pub fn Label.in_full(self) -> Mention { Mention { name: @name, qualifier: @qualifier } }
+
+pub fn Mention.text(self) -> Text {
+  if @qualifier is some(qualifier) { "{@name} ({qualifier})" } else { @name }
+}
+
 // Leaves out what a listener wouldn't catch: case, accents, spaces and punctuation. So
 // "St. Mary's" and "st marys" are the same name.
 pub fn sound_of(name: Str) -> Text {

@@ -1,17 +1,18 @@
-// The text of requests and replies. Each is one datagram, and begins with a tag that the client
+// The text of requests. Each is one datagram, and begins with a tag that the client
 // chose, so that it can tell which request a reply answers.
 import ./atlas { Landmark, Prominence }
-import ./names { Label }
+import ./names { Label, Mention }
 import ./points
 import ./refusal { Refusal }
+import ./replies { max_tag_size }
 
-const max_tag_size = 16
-
-pub type Verb = landmark
+pub type Verb = show | landmark | destroyed | standing
 
 pub data Request { tag: Str, token: Str, verb: Verb, arguments: Str }
 
-pub type Command = add(Label, Landmark)
+pub type Query = show(Mention)
+pub type Change = add(Label, Landmark) | destroyed(Mention) | standing(Mention, report: Int)
+pub type Command = query(Query) | change(Change)
 
 // Returns none for a datagram that isn't a request. That includes every reply, or two servers could
 // be set to answer each other forever.
@@ -31,10 +32,20 @@ fn first_word(text: Str) -> (Str, Str) {
 
 pub fn Request.command(self) -> Command fails Refusal {
   match (@verb, @arguments.split(';').list()[..]) {
-    (:landmark, [label, point, prominence]) => :add(names.parse_label(label), Landmark {
-      point: points.parse_point(point),
-      prominence: parse_prominence(prominence),
-    })
+    (:show, [name]) => :query(:show(names.parse_mention(name)))
+    (:landmark, [label, point, prominence]) => {
+      landmark = Landmark {
+        point: points.parse_point(point),
+        prominence: parse_prominence(prominence),
+      }
+
+      :change(:add(names.parse_label(label), landmark))
+    }
+    (:destroyed, [name]) => :change(:destroyed(names.parse_mention(name)))
+    (:standing, [name, number]) => {
+      report = number.trim().parse_digits(10) else fail :bad_request
+      :change(:standing(names.parse_mention(name), report))
+    }
     else => fail :bad_request
   }
 }
@@ -43,5 +54,3 @@ fn parse_prominence(text: Str) -> Prominence fails Refusal {
   number = text.trim().parse_digits(10) else fail :bad_prominence
   Prominence.of(number) else fail :bad_prominence
 }
-
-pub fn refusal_text(refusal: Refusal) -> Text { "error {refusal.name}: {refusal.advice}" }

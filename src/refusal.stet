@@ -9,6 +9,9 @@ pub table Refusal | advice: Str {
   name_too_long   | "a name may take 160 bytes, and a qualifier 120"
   bad_prominence  | "prominence goes from 1 to 5"
   needs_qualifier | "add a qualifier, as in Clock Tower (Old Town)"
+  unknown_name    | "nothing on the map has that name"
+  ambiguous       | "that name is shared, so add its qualifier"
+  stale           | "that isn't the number of the latest report"
   taken           | "something else has that name and qualifier"
   full            | "the map is full"
   not_saved       | "the change may not have been saved, so send it again"
