@@ -10,6 +10,10 @@ pub type Longitude = Int where -half_turn <= it < half_turn
 
 pub data Point { latitude: Latitude, longitude: Longitude }
 
+// Returns the same meridian, between 180 west and 180 east. For a difference between two
+// longitudes, that's the short way around.
+pub fn wrapped(angle: Int) -> Longitude { (angle + half_turn).floor_mod(2 * half_turn) - half_turn }
+
 pub fn Point.text(self) -> Text { "{degrees_text(@latitude)},{degrees_text(@longitude)}" }
 
 fn degrees_text(angle: Int) -> Text {
@@ -22,9 +26,7 @@ pub fn parse_point(text: Str) -> Point fails Refusal {
   [north, east] = text.split(',').list()[..] else fail :bad_point
   latitude = parse_degrees(north, limit: 85) else fail :bad_point
   longitude = parse_degrees(east, limit: 180) else fail :bad_point
-
-  // 180 east and 180 west are the same meridian.
-  Point { latitude, longitude: if longitude == half_turn { -half_turn } else { longitude } }
+  Point { latitude, longitude: wrapped(longitude) }
 }
 
 // Rounds to the nearest millionth.

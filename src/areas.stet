@@ -1,0 +1,71 @@
+// Boxes on the map, and meters on the ground. Over a few kilometers the earth is taken to be flat.
+import ./points { degree, half_turn, Latitude, Point }
+
+const meters_per_degree = 111_195
+
+// Meters east and north of some point.
+pub data Offset { east: Int, north: Int }
+
+// Both ends are included.
+pub data Span { low: Int, high: Int }
+
+// The edges are in millionths of a degree, and are included. A box that crosses the 180th meridian
+// has a longitude beyond it, so that west is never more than east.
+pub data Area { south: Int, north: Int, west: Int, east: Int }
+  where south <= north, west <= east, east - west < half_turn / 2
+
+pub fn meters_per_degree_east(latitude: Latitude) -> Int {
+  cosine = (F64(latitude) / F64(degree)).to_radians().cos()
+  (cosine * F64(meters_per_degree)).round().to_int(9_000, meters_per_degree)
+    else panic("a degree is 9.7 km wide at the highest latitude")
+}
+
+pub fn offset_between(origin: Point, point: Point) -> Offset {
+  eastward = points.wrapped(point.longitude - origin.longitude)
+  Offset {
+    east: (eastward * meters_per_degree_east(origin.latitude)).floor_div(degree),
+    north: ((point.latitude - origin.latitude) * meters_per_degree).floor_div(degree),
+  }
+}
+
+pub fn Offset.length(self) -> Int { (@east * @east + @north * @north).isqrt() }
+
+// Returns a box with every point whose offset from `origin` is in these spans.
+pub fn around(origin: Point, east: Span, north: Span) -> Area {
+  across = angles(east, meters_per_degree_east(origin.latitude))
+  up = angles(north, meters_per_degree)
+  Area {
+    south: origin.latitude + up.low,
+    north: origin.latitude + up.high,
+    west: origin.longitude + across.low,
+    east: origin.longitude + across.high,
+  }
+}
+
+pub fn square(center: Point, reach: Int) -> Area {
+  span = Span { low: -reach, high: reach }
+  around(center, span, span)
+}
+
+// An offset is rounded down, so its last meter reaches up to the next one.
+fn angles(meters: Span, scale: Int) -> Span {
+  Span {
+    low: (meters.low * degree).floor_div(scale),
+    high: ((meters.high + 1) * degree).floor_div(scale),
+  }
+}
+
+pub fn Area.contains(self, point: Point) -> Bool {
+  @south <= point.latitude <= @north
+    and 0 <= points.wrapped(point.longitude - @west) <= @east - @west
+}
+
+// Returns the part of this box that's also in the other.
+pub fn Area.overlap(self, other: Area) -> Area? {
+  other_west = @west + points.wrapped(other.west - @west)
+  south = max(@south, other.south)
+  north = min(@north, other.north)
+  west = max(@west, other_west)
+  east = min(@east, other_west + other.east - other.west)
+  if south <= north and west <= east { Area { south, north, west, east } } else { none }
+}

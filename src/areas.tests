@@ -1,0 +1,16 @@
+import ./globe { towns, travel }
+
+test "an overlap has just the points that are in both boxes, even across the 180th meridian" {
+  town = towns[each(0..towns.size)]
+  first = square(town, 300)
+  second = square(travel(town, 400.0, F64(45 * each(0..8))), 200)
+  both = first.overlap(second) else panic("they overlap")
+  for meters in 0..800 by 25 {
+    for heading in 0..360 by 10 {
+      point = travel(town, F64(meters), F64(heading))
+      expect both.contains(point) == (first.contains(point) and second.contains(point))
+    }
+  }
+
+  expect first.overlap(square(travel(town, 510.0, 90.0), 200)) is none
+}
