@@ -69,3 +69,15 @@ pub fn Area.overlap(self, other: Area) -> Area? {
   east = min(@east, other_west + other.east - other.west)
   if south <= north and west <= east { Area { south, north, west, east } } else { none }
 }
+
+// A measure of a box's size, for comparing it with others nearby.
+pub fn Area.extent(self) -> Int { (@north - @south) * (@east - @west) }
+
+// Returns the longitudes that the box covers. That takes two spans if it crosses the 180th
+// meridian.
+pub fn Area.longitudes(self) -> List<Span> {
+  west = points.wrapped(@west)
+  east = points.wrapped(@east)
+  if west <= east { return [Span { low: west, high: east }] }
+  [Span { low: west, high: half_turn }, Span { low: -half_turn, high: east }]
+}

@@ -1,6 +1,7 @@
 // The saved map, and the rules that every change to it has to follow.
 import server/saved_state
 import server/store
+import ./areas { Area }
 import ./names { Label, LabelKey, Mention }
 import ./points { Point }
 import ./refusal { Refusal }
@@ -20,8 +21,23 @@ pub data Feature {
   reports: Size = 0,  // how often it has been reported destroyed
 }
 
+// Landmarks are indexed by bands of latitude, each about 1 km high, and then by longitude.
+const band_height = 10_000
+
+data FeatureIndexes { landmarks: store.Index<(Int, Int)> }
+
+FeatureIndexes is store.Indexes<LabelKey, Feature> {
+  fn add_keys(edit self, _key: LabelKey, feature: Feature) {
+    point = feature.landmark.point
+    @landmarks.add((band_of(point.latitude), point.longitude))
+  }
+}
+
+fn band_of(latitude: Int) -> Int { latitude.floor_div(band_height) }
+
 pub type Atlas {
-  pub readonly features: store.Table<LabelKey, Feature> = store.Table(max_rows: max_features),
+  pub readonly features: store.Table<LabelKey, Feature, store.InMemory, FeatureIndexes> =
+    store.Table(max_rows: max_features),
 }
 
 pub Atlas is store.Tables
@@ -61,6 +77,27 @@ pub fn Atlas.named(self, mention: Mention) -> List<Feature> fails Refusal {
 fn Atlas.only(self, mention: Mention) -> Feature fails Refusal {
   [feature] = @named(mention)[..] else fail :ambiguous
   feature
+}
+
+// Returns the landmarks in an area, standing or not, and some that are just north or south of it.
+pub fn Atlas.landmarks_in(self, area: Area) -> List<(LabelKey, Feature)> {
+  var found = List<(LabelKey, Feature)>()
+  for band in band_of(area.south)..=band_of(area.north) {
+    for span in area.longitudes() {
+      walk = @features.all_by(it => it.landmarks).from((band, span.low)).through((band, span.high))
+      found.append(walk.to_list())
+    }
+  }
+
+  found
+}
+
+pub fn Atlas.is_shared(self, sound: Str) -> Bool { @features.count_under(sound) > 1 }
+
+// Returns what to call a feature, which includes its qualifier if any other has the same name.
+pub fn Atlas.mention_of(self, label: Label) -> Mention {
+  is_shared = @is_shared(names.sound_of(label.name))
+  if is_shared { label.in_full() } else { Mention { name: label.name, qualifier: none } }
 }
 
 // ## Changing

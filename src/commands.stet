@@ -4,6 +4,7 @@ import error
 import server/rules
 import ./access { Role, Staff }
 import ./atlas { Atlas, database, Feature }
+import ./guides
 import ./protocol { Change, Command, Query }
 import ./refusal { Refusal }
 import ./replies
@@ -30,6 +31,7 @@ fn run(role: Role, command: Command) -> Text fails Refusal {
 
 fn answer_query(map: Atlas, query: Query) -> Text fails Refusal {
   match query {
+    :describe(point) => "ok\n{guides.text(guides.describe(map, point))}"
     :show(mention) => replies.listing(map.named(mention).map(feature_text))
   }
 }

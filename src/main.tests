@@ -99,6 +99,21 @@ test "a destroyed landmark stays so until its latest report is taken back" {
   })
 }
 
+test "a landmark is no longer offered once its destruction is confirmed" {
+  with_server(() => {
+    expect ask("landmark Clock Tower (Old Town); 27.7,85.3; 5") == "ok"
+    expect send("t1 {dispatcher} describe 27.703,85.303")
+      == "t1 ok\n450 m north-east of Clock Tower\n"
+    expect ask("destroyed Clock Tower") == "ok report 1"
+    expect outcome("describe 27.703,85.303") == "nothing_nearby"
+    power_loss()
+    start([])
+    expect outcome("describe 27.703,85.303") == "nothing_nearby"
+    expect ask("standing Clock Tower; 1") == "ok"
+    expect ask("describe 27.703,85.303") == "ok\n450 m north-east of Clock Tower"
+  })
+}
+
 test "a report has to say which of two namesakes fell" {
   with_server(() => {
     expect ask("landmark Well (West); 1,1; 3") == "ok"

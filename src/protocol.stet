@@ -2,15 +2,15 @@
 // chose, so that it can tell which request a reply answers.
 import ./atlas { Landmark, Prominence }
 import ./names { Label, Mention }
-import ./points
+import ./points { Point }
 import ./refusal { Refusal }
 import ./replies { max_tag_size }
 
-pub type Verb = show | landmark | destroyed | standing
+pub type Verb = describe | show | landmark | destroyed | standing
 
 pub data Request { tag: Str, token: Str, verb: Verb, arguments: Str }
 
-pub type Query = show(Mention)
+pub type Query = describe(Point) | show(Mention)
 pub type Change = add(Label, Landmark) | destroyed(Mention) | standing(Mention, report: Int)
 pub type Command = query(Query) | change(Change)
 
@@ -32,6 +32,7 @@ fn first_word(text: Str) -> (Str, Str) {
 
 pub fn Request.command(self) -> Command fails Refusal {
   match (@verb, @arguments.split(';').list()[..]) {
+    (:describe, [point]) => :query(:describe(points.parse_point(point)))
     (:show, [name]) => :query(:show(names.parse_mention(name)))
     (:landmark, [label, point, prominence]) => {
       landmark = Landmark {

@@ -11,6 +11,7 @@ pub table Refusal | advice: Str {
   needs_qualifier | "add a qualifier, as in Clock Tower (Old Town)"
   unknown_name    | "nothing on the map has that name"
   ambiguous       | "that name is shared, so add its qualifier"
+  nothing_nearby  | "no standing landmark is within 5 km"
   stale           | "that isn't the number of the latest report"
   taken           | "something else has that name and qualifier"
   full            | "the map is full"

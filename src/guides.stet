@@ -1,0 +1,103 @@
+// Chooses the landmarks that describe a point.
+import ./areas { Area }
+import ./atlas { Atlas, Feature, Prominence }
+import ./bearings { Bearing, max_guide_distance }
+import ./clues { Clue }
+import ./points { Point }
+import ./refusal { Refusal }
+
+// In characters. A second landmark is left out if it would make a description longer than this.
+const comfortable_length = 160
+
+// A second landmark is left out if it costs more than this many times the first.
+const max_cost_ratio = 4
+
+// A clue, and the feature that it's about.
+pub data Guide { feature: Feature, clue: Clue }
+
+// How likely a driver is to go to another place of the same name, and what that multiplies a
+// landmark's cost by.
+table Confusion      | factor: Int {
+  unique_name        | 1
+  namesake_elsewhere | 2
+  namesake_nearby    | 6
+}
+
+// The lower its cost, the better a guide a landmark is.
+data Candidate { feature: Feature, bearing: Bearing, cost: Int }
+
+// Returns the best landmark, and then a second if that helps.
+pub fn describe(map: Atlas, point: Point) -> List<Guide> fails Refusal {
+  candidates = candidates_near(map, point)
+  best = candidates.first() else fail :nothing_nearby
+  var guides: List<Guide> = [best.guide(map)]
+  if second_guide(map, candidates, best, guides) is some(second) { guides.push(second) }
+  guides
+}
+
+pub fn text(guides: [Guide]) -> Text { guides.map(guide => guide.clue.text()).join("; ") }
+
+// Returns the standing landmarks that are near enough, with the best first.
+fn candidates_near(map: Atlas, point: Point) -> List<Candidate> {
+  // The scale at a landmark differs a little from the scale at the point, so look further.
+  nearby = map.landmarks_in(areas.square(point, max_guide_distance + 100))
+
+  // A ruin counts here, since a driver may not know that it has fallen.
+  var nearby_by_name = Map<Text, Int>()
+  for ((name, _), _) in nearby { nearby_by_name.increment(name) }
+
+  var candidates = List<Candidate>()
+  for ((name, _), feature) in nearby {
+    if feature.is_destroyed { continue }
+    landmark = feature.landmark
+    bearing = bearings.bearing_from(landmark.point, point) else continue
+    confusion: Confusion = if nearby_by_name.get(name) != 1 {
+      :namesake_nearby
+    } else if map.is_shared(name) {
+      :namesake_elsewhere
+    } else {
+      :unique_name
+    }
+
+    meters = areas.offset_between(landmark.point, point).length()
+    candidates.push(Candidate {
+      feature,
+      bearing,
+      cost: cost(meters, landmark.prominence, confusion),
+    })
+  }
+
+  candidates.sort_by_int(candidate => candidate.cost)
+  candidates
+}
+
+// The extra 100 m keeps an obscure landmark from winning just by being next door. Every prominence
+// divides 60.
+fn cost(meters: Int, prominence: Prominence, confusion: Confusion) -> Int {
+  (meters + 100) * confusion.factor * (60 / prominence)
+}
+
+// Returns the best other landmark that takes a quarter off the search area, and is quick to say.
+fn second_guide(map: Atlas, candidates: [Candidate], best: Candidate, chosen: [Guide]) -> Guide? {
+  if best.bearing is :at { return none }
+  area = best.area()
+  room = comfortable_length - text(chosen).char_count() - "; ".size
+  for candidate in candidates {
+    if candidate.cost > max_cost_ratio * best.cost { break }
+    both = area.overlap(candidate.area()) else panic("each area has the point")
+    if 4 * both.extent() > 3 * area.extent() { continue }
+    guide = candidate.guide(map)
+    if guide.clue.text().char_count() <= room { return guide }
+  }
+
+  none
+}
+
+fn Candidate.area(self) -> Area { @bearing.area(@feature.landmark.point) }
+
+fn Candidate.guide(self, map: Atlas) -> Guide {
+  Guide {
+    feature: @feature,
+    clue: Clue { bearing: @bearing, mention: map.mention_of(@feature.label) },
+  }
+}

@@ -1,0 +1,22 @@
+// Draws small maps for tests. Places are given in meters east and north of a town.
+import ./atlas { Atlas, Landmark, Prominence }
+import ./globe { towns, travel }
+import ./guides
+import ./names
+import ./points { Point }
+
+pub type Sketch { pub town: Point = towns[0], pub map: Atlas = Atlas.new() }
+
+pub fn Sketch.point(self, east: Int, north: Int) -> Point {
+  travel(travel(@town, F64(north), 0.0), F64(east), 90.0)
+}
+
+pub fn Sketch.landmark(edit self, label: Str, east: Int, north: Int, prominence: Prominence = 3) {
+  @map.add(names.parse_label(label), Landmark { point: @point(east, north), prominence })
+}
+
+pub fn Sketch.destroy(edit self, name: Str) { _ = @map.mark_destroyed(names.parse_mention(name)) }
+
+pub fn Sketch.describe(self, east: Int, north: Int) -> Text {
+  guides.text(guides.describe(@map, @point(east, north)))
+}
