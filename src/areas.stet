@@ -1,5 +1,5 @@
 // Boxes on the map, and meters on the ground. Over a few kilometers the earth is taken to be flat.
-import ./points { degree, half_turn, Latitude, Point }
+import ./points { degree, half_turn, Point }
 
 const meters_per_degree = 111_195
 
@@ -14,10 +14,10 @@ pub data Span { low: Int, high: Int }
 pub data Area { south: Int, north: Int, west: Int, east: Int }
   where south <= north, west <= east, east - west < half_turn / 2
 
-pub fn meters_per_degree_east(latitude: Latitude) -> Int {
+fn meters_per_degree_east(latitude: Int) -> Int {
   cosine = (F64(latitude) / F64(degree)).to_radians().cos()
   (cosine * F64(meters_per_degree)).round().to_int(9_000, meters_per_degree)
-    else panic("a degree is 9.7 km wide at the highest latitude")
+    else panic("a degree is over 9 km wide anywhere near the map")
 }
 
 pub fn offset_between(origin: Point, point: Point) -> Offset {
@@ -80,4 +80,16 @@ pub fn Area.longitudes(self) -> List<Span> {
   east = points.wrapped(@east)
   if west <= east { return [Span { low: west, high: east }] }
   [Span { low: west, high: half_turn }, Span { low: -half_turn, high: east }]
+}
+
+// Gives the south-west and north-east corners, the center, and the width and height. The corners
+// are moved out by a millionth, so that the box also has a point that was rounded on its way in.
+pub fn Area.text(self) -> Text {
+  latitude = (@south + @north) / 2
+  south_west = points.coordinate_text(@south - 1, @west - 1)
+  north_east = points.coordinate_text(@north + 1, @east + 1)
+  center = points.coordinate_text(latitude, (@west + @east) / 2)
+  width = ((@east - @west + 2) * meters_per_degree_east(latitude)).ceil_div(degree)
+  height = ((@north - @south + 2) * meters_per_degree).ceil_div(degree)
+  "area {south_west} to {north_east}; center {center}; {width} by {height} m"
 }

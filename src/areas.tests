@@ -14,3 +14,6 @@ test "an overlap has just the points that are in both boxes, even across the 180
 
   expect first.overlap(square(travel(town, 510.0, 90.0), 200)) is none
 }
+
+expect Area { south: -900, north: 900, west: 179_999_000, east: 180_002_000 }.text()
+  == "area -0.000901,179.998999 to 0.000901,-179.997999; center 0.000000,-179.999500; 334 by 201 m"

@@ -6,6 +6,7 @@ import ./access { Role, Staff }
 import ./atlas { Atlas, database, Feature }
 import ./guides
 import ./protocol { Change, Command, Query }
+import ./readings
 import ./refusal { Refusal }
 import ./replies
 
@@ -32,6 +33,10 @@ fn run(role: Role, command: Command) -> Text fails Refusal {
 fn answer_query(map: Atlas, query: Query) -> Text fails Refusal {
   match query {
     :describe(point) => "ok\n{guides.text(guides.describe(map, point))}"
+    :locate(description) => {
+      located = readings.locate(map, description)
+      replies.listing(located.found.map(reading => reading.text()), located.is_complete)
+    }
     :show(mention) => replies.listing(map.named(mention).map(feature_text))
   }
 }

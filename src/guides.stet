@@ -35,7 +35,12 @@ pub fn describe(map: Atlas, point: Point) -> List<Guide> fails Refusal {
   guides
 }
 
-pub fn text(guides: [Guide]) -> Text { guides.map(guide => guide.clue.text()).join("; ") }
+// Only a description that's being read back can name a ruin.
+pub fn text(guides: [Guide]) -> Text {
+  guides
+    .map(guide => guide.clue.text() + if guide.feature.is_destroyed { " [destroyed]" } else { "" })
+    .join("; ")
+}
 
 // Returns the standing landmarks that are near enough, with the best first.
 fn candidates_near(map: Atlas, point: Point) -> List<Candidate> {

@@ -114,6 +114,33 @@ test "a landmark is no longer offered once its destruction is confirmed" {
   })
 }
 
+test "a description is read back as an area" {
+  with_server(() => {
+    expect ask("landmark Clock Tower (Old Town); 0,0; 5") == "ok"
+    expect send("t1 {dispatcher} locate 1000m N of clock tower").lines() == [
+      "t1 ok",
+      "1000 m north of Clock Tower",
+      "area 0.007202,-0.004453 to 0.009902,0.004461; center 0.008552,0.000004; 992 by 301 m",
+    ]
+  })
+}
+
+test "the longest reading fits in a reply with every name whole" {
+  with_server(() => {
+    name = "é".repeat(80)
+    labels = ["a", "b", "c"].map(letter => "{name} ({letter.repeat(120)})")
+    for label in labels {
+      expect ask("landmark {label}; -84.9,-179; 5") == "ok"
+      expect ask("destroyed {label}") == "ok report 1"
+    }
+
+    clues = labels.map(label => "10000 m south-west of {label}")
+    reply = send("{"t".repeat(16)} {mapper} locate {clues.join(";")}")
+    expect reply.size <= 1200 and reply.lines().size == 3
+    expect reply.lines()[1] == clues.map(clue => "{clue} [destroyed]").join("; ")
+  })
+}
+
 test "a report has to say which of two namesakes fell" {
   with_server(() => {
     expect ask("landmark Well (West); 1,1; 3") == "ok"

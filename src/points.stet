@@ -14,7 +14,12 @@ pub data Point { latitude: Latitude, longitude: Longitude }
 // longitudes, that's the short way around.
 pub fn wrapped(angle: Int) -> Longitude { (angle + half_turn).floor_mod(2 * half_turn) - half_turn }
 
-pub fn Point.text(self) -> Text { "{degrees_text(@latitude)},{degrees_text(@longitude)}" }
+pub fn Point.text(self) -> Text { coordinate_text(@latitude, @longitude) }
+
+// The corner of an area may be beyond a Point's range.
+pub fn coordinate_text(latitude: Int, longitude: Int) -> Text {
+  "{degrees_text(latitude)},{degrees_text(wrapped(longitude))}"
+}
 
 fn degrees_text(angle: Int) -> Text {
   sign = if angle < 0 { "-" } else { "" }

@@ -1,16 +1,17 @@
 // The text of requests. Each is one datagram, and begins with a tag that the client
 // chose, so that it can tell which request a reply answers.
 import ./atlas { Landmark, Prominence }
+import ./clues { Clue }
 import ./names { Label, Mention }
 import ./points { Point }
 import ./refusal { Refusal }
 import ./replies { max_tag_size }
 
-pub type Verb = describe | show | landmark | destroyed | standing
+pub type Verb = describe | locate | show | landmark | destroyed | standing
 
 pub data Request { tag: Str, token: Str, verb: Verb, arguments: Str }
 
-pub type Query = describe(Point) | show(Mention)
+pub type Query = describe(Point) | locate(List<Clue>) | show(Mention)
 pub type Change = add(Label, Landmark) | destroyed(Mention) | standing(Mention, report: Int)
 pub type Command = query(Query) | change(Change)
 
@@ -33,6 +34,7 @@ fn first_word(text: Str) -> (Str, Str) {
 pub fn Request.command(self) -> Command fails Refusal {
   match (@verb, @arguments.split(';').list()[..]) {
     (:describe, [point]) => :query(:describe(points.parse_point(point)))
+    (:locate, _) => :query(:locate(clues.parse_description(@arguments)))
     (:show, [name]) => :query(:show(names.parse_mention(name)))
     (:landmark, [label, point, prominence]) => {
       landmark = Landmark {

@@ -8,6 +8,9 @@ pub table Refusal | advice: Str {
   bad_name        | "a name needs a letter or a digit, and can't hold ; ( ) [ ] or control codes"
   name_too_long   | "a name may take 160 bytes, and a qualifier 120"
   bad_prominence  | "prominence goes from 1 to 5"
+  bad_clue        | "write a clue as 400 m north-east of NAME, up to 10000 m, or as at NAME"
+  too_many_clues  | "a description may have three clues"
+  contradiction   | "no place fits all of those clues, so ask for them again"
   needs_qualifier | "add a qualifier, as in Clock Tower (Old Town)"
   unknown_name    | "nothing on the map has that name"
   ambiguous       | "that name is shared, so add its qualifier"

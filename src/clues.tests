@@ -1,0 +1,33 @@
+const tower = Mention { name: "Tower of Hope", qualifier: none }
+
+test "a clue can be typed as it was heard" {
+  text = each(
+    "430 m north-east of Tower of Hope",
+    " 430m  NE  OF Tower of Hope",
+    "430 M North East of Tower of Hope",
+  )
+  expect parse_description(text) == [Clue { bearing: :away(430, :north_east), mention: tower }]
+}
+
+test "a clue that's incomplete or out of range is refused" {
+  text = each(
+    "",
+    "Tower",
+    "400 m of Tower",
+    "400 km north of Tower",
+    "400 m up of Tower",
+    "0 m north of Tower",
+    "10001 m north of Tower",
+    "-4 m north of Tower",
+    "at Tower;",
+  )
+  expect parse_description(text) fails :bad_clue
+}
+
+expect parse_description("at A; at B; at C; at D") fails :too_many_clues
+
+test "a clue reads back as it was written" (bearing: Bearing, which: u8) {
+  awkward = ["Tower of Hope", "at Home (of of)", "400 m north of Well", "धरहरा (सुन्धारा)", "a  b"]
+  clue = Clue { bearing, mention: names.parse_mention(awkward[which % 5]) }
+  expect parse_description("{clue.text()}; {clue.text()}") == [clue, clue]
+}

@@ -1,0 +1,50 @@
+import ./sketches { Sketch }
+
+fn Sketch.locate(self, text: Str) -> Readings { locate(@map, clues.parse_description(text)) }
+
+// Returns each reading's description.
+fn Sketch.understand(self, text: Str) -> List<Text> {
+  @locate(text).found.map(reading => guides.text(reading.guides))
+}
+
+fn two_schools() -> Sketch {
+  var sketch = Sketch {}
+  sketch.landmark("School (West)", 0, 0)
+  sketch.landmark("School (East)", 3_000, 0)
+  sketch.landmark("Tower (Old Town)", 3_500, 400)
+  sketch
+}
+
+test "a shared name without its qualifier has a reading for each place" {
+  expect two_schools().understand("400 m N of school")
+    == ["400 m north of School (West)", "400 m north of School (East)"]
+}
+
+test "a second clue settles which namesake is meant" {
+  expect two_schools().understand("400 m N of school; 500 m W of tower")
+    == ["400 m north of School (East); 500 m west of Tower"]
+}
+
+test "clues that disagree, or name nothing, give no area" {
+  expect two_schools().locate("400 m N of school; 500 m E of tower") fails :contradiction
+  expect two_schools().locate("400 m N of school; at Temple") fails :unknown_name
+}
+
+test "an old description keeps its meaning when its landmark falls and gains many namesakes" {
+  var sketch = Sketch {}
+  sketch.landmark("Well (Zoo)", 0, 0)
+  description = sketch.describe(0, 300)
+  sketch.destroy("Well")
+  for i in 1..=50 { sketch.landmark("Well (Alley {i})", 1_000 * i, 0) }
+
+  readings = sketch.locate(description)
+  expect guides.text(readings.found[0].guides) == "300 m north of Well (Zoo) [destroyed]"
+  expect readings.found[0].area.contains(sketch.point(0, 300))
+  expect not readings.is_complete
+}
+
+test "a search that runs out of steps doesn't claim that the clues disagree" {
+  description = clues.parse_description("400 m N of school; 500 m W of tower")
+  expect locate(two_schools().map, description, steps: 3) fails :ambiguous
+  expect locate(two_schools().map, description, steps: 4).is_complete
+}
