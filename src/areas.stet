@@ -47,6 +47,16 @@ pub fn square(center: Point, reach: Int) -> Area {
   around(center, span, span)
 }
 
+pub fn between(a: Point, b: Point) -> Area {
+  b_longitude = a.longitude + points.wrapped(b.longitude - a.longitude)
+  Area {
+    south: min(a.latitude, b.latitude),
+    north: max(a.latitude, b.latitude),
+    west: min(a.longitude, b_longitude),
+    east: max(a.longitude, b_longitude),
+  }
+}
+
 // An offset is rounded down, so its last meter reaches up to the next one.
 fn angles(meters: Span, scale: Int) -> Span {
   Span {
@@ -68,6 +78,17 @@ pub fn Area.overlap(self, other: Area) -> Area? {
   west = max(@west, other_west)
   east = min(@east, other_west + other.east - other.west)
   if south <= north and west <= east { Area { south, north, west, east } } else { none }
+}
+
+// Returns the smallest box around two that are near each other.
+pub fn Area.joined(self, other: Area) -> Area {
+  other_west = @west + points.wrapped(other.west - @west)
+  Area {
+    south: min(@south, other.south),
+    north: max(@north, other.north),
+    west: min(@west, other_west),
+    east: max(@east, other_west + other.east - other.west),
+  }
 }
 
 // A measure of a box's size, for comparing it with others nearby.

@@ -14,6 +14,16 @@ pub data Point { latitude: Latitude, longitude: Longitude }
 // longitudes, that's the short way around.
 pub fn wrapped(angle: Int) -> Longitude { (angle + half_turn).floor_mod(2 * half_turn) - half_turn }
 
+// Returns the point that's `step` of `count` equal steps along the way to another.
+pub fn Point.toward(self, other: Point, step: Int, count: Int) -> Point {
+  require 0 <= step <= count, count > 0
+
+  Point {
+    latitude: @latitude + (other.latitude - @latitude) * step / count,
+    longitude: wrapped(@longitude + wrapped(other.longitude - @longitude) * step / count),
+  }
+}
+
 pub fn Point.text(self) -> Text { coordinate_text(@latitude, @longitude) }
 
 // The corner of an area may be beyond a Point's range.

@@ -8,6 +8,7 @@ pub table Refusal | advice: Str {
   bad_name        | "a name needs a letter or a digit, and can't hold ; ( ) [ ] or control codes"
   name_too_long   | "a name may take 160 bytes, and a qualifier 120"
   bad_prominence  | "prominence goes from 1 to 5"
+  bad_river       | "a river needs 2 to 1000 points, and may be 100 km long"
   bad_clue        | "write a clue as 400 m north-east of NAME, up to 10000 m, or as at NAME"
   too_many_clues  | "a description may have three clues"
   contradiction   | "no place fits all of those clues, so ask for them again"

@@ -1,0 +1,56 @@
+import ./globe { towns }
+import ./sketches { Sketch }
+
+fn Sketch.course(self, corners: [(Int, Int)]) -> River {
+  River(corners.map(((east, north)) => @point(east, north)))
+}
+
+fn Sketch.side(self, river: River, east: Int, north: Int) -> Side? {
+  sighting = try river.sighting_from(@point(east, north))
+  if sighting.is_clear { sighting.side } else { none }
+}
+
+test "a side is right around a horseshoe bend, whichever way the river was drawn" {
+  sketch = Sketch { town: towns[each(0..towns.size)] }
+  corners: List<(Int, Int)> = [(-2_000, 0), (0, 0), (0, 600), (-2_000, 600)]
+  river = sketch.course(if each(false, true) { corners.reversed() } else { corners })
+  expect sketch.side(river, -900, -50) == :south
+  expect sketch.side(river, -900, 50) == :north
+  expect sketch.side(river, -900, 550) == :south
+  expect sketch.side(river, -50, 300) == :west
+  expect sketch.side(river, 50, 300) == :east
+}
+
+test "no side is given on the river, far from it, or beyond its end" {
+  sketch = Sketch {}
+  river = sketch.course([(0, 0), (0, 0), (2_000, 100)])
+  expect sketch.side(river, 1_000, 53) is none
+  expect sketch.side(river, 1_000, 1_100) is none
+  expect sketch.side(river, 2_300, 50) is none
+}
+
+test "a side cuts off the part of an area that's across the river" {
+  sketch = Sketch { town: towns[each(0..towns.size)] }
+  river = sketch.course([(-2_000, -100), (2_000, 100)])
+  north = river.narrow(areas.square(sketch.town, 200), :north) else panic("half of it is north")
+  for east in [-190, 0, 190] {
+    expect north.contains(sketch.point(east, 12)) and north.contains(sketch.point(east, 190))
+    expect not north.contains(sketch.point(east, -20))
+  }
+
+  expect river.narrow(areas.square(sketch.point(0, -500), 200), :north) is none
+}
+
+test "where the drawing of a river stops, it doesn't cut an area short" {
+  sketch = Sketch {}
+  area = areas.square(sketch.point(0, 300), 200)
+  expect sketch.course([(-2_000, 0), (0, 0)]).narrow(area, :north) == area
+}
+
+test "a river's course has limits" {
+  sketch = Sketch {}
+  expect sketch.course([(0, 0)]) fails :bad_river
+  expect sketch.course([(0, 0), (0, 50_000), (0, -100)]) fails :bad_river
+  expect sketch.course(List.filled(1_001, (0, 0))) fails :bad_river
+  expect River(towns) fails :bad_river
+}
