@@ -3,33 +3,41 @@ import server/saved_state
 import server/store
 import ./areas { Area }
 import ./names { Label, LabelKey, Mention }
-import ./points { Point }
+import ./points { degree, Point }
 import ./refusal { Refusal }
+import ./rivers { River }
 
 const max_features = 100_000
+const max_rivers = 2_000
 
 // 1 is known only to its neighbors, and 5 to the whole city.
 pub type Prominence = Int where 1 <= it <= 5
 
 pub data Landmark { point: Point, prominence: Prominence }
 
+pub type Shape = landmark(Landmark) | river(River)
+
 pub data Feature {
   label: Label,
-  landmark: Landmark,
+  shape: Shape,
   serial: Size,  // how many features were on the map before this one
   is_destroyed: Bool = false,
   reports: Size = 0,  // how often it has been reported destroyed
 }
 
 // Landmarks are indexed by bands of latitude, each about 1 km high, and then by longitude.
+// Rivers are indexed by the latitude of their first point.
 const band_height = 10_000
 
-data FeatureIndexes { landmarks: store.Index<(Int, Int)> }
+data FeatureIndexes { landmarks: store.Index<(Int, Int)>, rivers: store.Index<Int> }
 
 FeatureIndexes is store.Indexes<LabelKey, Feature> {
   fn add_keys(edit self, _key: LabelKey, feature: Feature) {
-    point = feature.landmark.point
-    @landmarks.add((band_of(point.latitude), point.longitude))
+    match feature.shape {
+      :landmark(Landmark { point, .. }) =>
+        @landmarks.add((band_of(point.latitude), point.longitude))
+      :river(river) => @rivers.add(river.course[0].latitude)
+    }
   }
 }
 
@@ -56,7 +64,11 @@ pub Atlas is saved_state.Stored {
 // A description that has been read out must keep its meaning.
 fn may_become(before: Feature?, after: Feature?) -> Bool {
   was = before else return true
-  after is some(now) and now.label == was.label and now.landmark.point == was.landmark.point
+  after is some(now) and now.label == was.label and is_same_place(was.shape, now.shape)
+}
+
+fn is_same_place(a: Shape, b: Shape) -> Bool {
+  if (a, b) is (:landmark(one), :landmark(other)) { one.point == other.point } else { a == b }
 }
 
 // ## Finding
@@ -92,6 +104,15 @@ pub fn Atlas.landmarks_in(self, area: Area) -> List<(LabelKey, Feature)> {
   found
 }
 
+// Returns the rivers that could be near a point. None is as long as a degree of latitude.
+pub fn Atlas.rivers_around(self, point: Point) -> List<(LabelKey, Feature)> {
+  @features
+    .all_by(it => it.rivers)
+    .from(point.latitude - degree)
+    .through(point.latitude + degree)
+    .to_list()
+}
+
 pub fn Atlas.is_shared(self, sound: Str) -> Bool { @features.count_under(sound) > 1 }
 
 // Returns what to call a feature, which includes its qualifier if any other has the same name.
@@ -103,15 +124,16 @@ pub fn Atlas.mention_of(self, label: Label) -> Mention {
 // ## Changing
 
 // Adding a landmark again only sets its prominence, so a repeated datagram does no harm.
-pub fn Atlas.add(edit self, label: Label, landmark: Landmark) fails Refusal {
+pub fn Atlas.add(edit self, label: Label, shape: Shape) fails Refusal {
   key = label.key()
   if @features.get(key) is some(known) {
-    if known.landmark.point != landmark.point { fail :taken }
-    return @features.put(key, Feature { ..known, landmark })
+    if not is_same_place(known.shape, shape) { fail :taken }
+    return @features.put(key, Feature { ..known, shape })
   }
 
   if @features.size() >= max_features { fail :full }
-  @features.insert(key, Feature { label, landmark, serial: @features.size() })
+  if shape is :river(_) and @features.all_by(it => it.rivers).count() >= max_rivers { fail :full }
+  @features.insert(key, Feature { label, shape, serial: @features.size() })
 }
 
 // Returns the number of this report. Even a second report of the same ruin gets a new one.

@@ -5,7 +5,7 @@ const origin = Point { latitude: 0, longitude: 0 }
 fn atlas_of(labels: [Str]) -> Atlas {
   var atlas = Atlas.new()
   for label in labels {
-    atlas.add(names.parse_label(label), Landmark { point: origin, prominence: 1 })
+    atlas.add(names.parse_label(label), :landmark(Landmark { point: origin, prominence: 1 }))
   }
 
   atlas
@@ -28,6 +28,6 @@ test "the store's rule refuses to move, rename or remove a feature" {
   moved = Landmark { point: Point { latitude: 1, longitude: 0 }, prominence: 1 }
   expect may_become(none, well) and may_become(well, Feature { ..well, is_destroyed: true })
   expect not may_become(well, none)
-  expect not may_become(well, Feature { ..well, landmark: moved })
+  expect not may_become(well, Feature { ..well, shape: :landmark(moved) })
   expect not may_become(well, Feature { ..well, label: names.parse_label("Pump (West)") })
 }

@@ -1,43 +1,67 @@
-// A description is a few clues, as in "450 m north-east of Clock Tower; 200 m west of Well (East)".
+// A description is a few clues, as in "450 m north-east of Clock Tower; south side of Bagmati".
+import ./areas { Area }
+import ./atlas { Shape }
 import ./bearings { Bearing, Direction, Distance }
 import ./names { Mention }
 import ./refusal { Refusal }
+import ./rivers { Side }
 
 // One reply has room for this many of the longest names.
 const max_clues = 3
 
-pub data Clue { bearing: Bearing, mention: Mention }
+pub type Relation = bearing(Bearing) | side(Side)
+
+pub data Clue { relation: Relation, mention: Mention }
 
 pub fn Clue.text(self) -> Text {
-  match @bearing {
-    :at => "at {@mention.text()}"
-    :away(distance, direction) => "{distance} m {direction.word} of {@mention.text()}"
+  match @relation {
+    :bearing(:at) => "at {@mention.text()}"
+    :bearing(:away(distance, direction)) => "{distance} m {direction.word} of {@mention.text()}"
+    :side(side) => "{side.name} side of {@mention.text()}"
   }
 }
 
+// Returns the part of `area` that agrees with one more clue. A description begins with a landmark,
+// and before that there's no area.
+pub fn Relation.narrow(self, area: Area?, shape: Shape) -> Area? {
+  match (self, shape) {
+    (:bearing(bearing), :landmark(landmark)) => {
+      own = bearing.area(landmark.point)
+      if area is some(earlier) { earlier.overlap(own) } else { own }
+    }
+    (:side(side), :river(river)) => river.narrow(try area, side)
+    else => none
+  }
+}
+
+// Puts the landmarks before the rivers.
 pub fn parse_description(text: Str) -> List<Clue> fails Refusal {
   parts = text.split(';').list()
   if parts.size > max_clues { fail :too_many_clues }
-  parts.map(part => parse_clue(part.trim()))
+  description =
+    parts.map(part => parse_clue(part.trim())).sorted_by(clue => clue.relation is :side(_))
+  if description[0].relation is :side(_) { fail :needs_landmark }
+  description
 }
 
 fn parse_clue(text: Str) -> Clue fails Refusal {
   lower = text.lower_ascii()
   if lower.starts_with("at ") {
-    return Clue { bearing: :at, mention: names.parse_mention(text["at ".size..]) }
+    return Clue { relation: :bearing(:at), mention: names.parse_mention(text["at ".size..]) }
   }
 
   // The name may have an "of" too, but that comes later.
   cut = lower.find_bytes(" of ") else fail :bad_clue
-  bearing = parse_bearing(lower[..cut]) else fail :bad_clue
-  Clue { bearing, mention: names.parse_mention(text[cut + " of ".size..]) }
+  relation = parse_relation(lower[..cut]) else fail :bad_clue
+  Clue { relation, mention: names.parse_mention(text[cut + " of ".size..]) }
 }
 
-// Reads "400 m north-east", "400 m north east" or "400m ne".
-fn parse_bearing(text: Str) -> Bearing? {
+// Reads "400 m north-east", "400 m north east", "400m ne" or "north side".
+fn parse_relation(text: Str) -> Relation? {
+  if text.words().list()[..] is [side, "side"] { return :side(try Side.from_name(side)) }
   (number, rest) = text.cut('m')
   distance = try Distance.of(try number.trim().parse_digits(10))
-  :away(distance, try parse_direction(try rest))
+  :bearing(:away(distance, try parse_direction(try rest)))
 }
 
 fn parse_direction(text: Str) -> Direction? {

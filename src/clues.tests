@@ -6,7 +6,8 @@ test "a clue can be typed as it was heard" {
     " 430m  NE  OF Tower of Hope",
     "430 M North East of Tower of Hope",
   )
-  expect parse_description(text) == [Clue { bearing: :away(430, :north_east), mention: tower }]
+  expect parse_description(text)
+    == [Clue { relation: :bearing(:away(430, :north_east)), mention: tower }]
 }
 
 test "a clue that's incomplete or out of range is refused" {
@@ -25,9 +26,13 @@ test "a clue that's incomplete or out of range is refused" {
 }
 
 expect parse_description("at A; at B; at C; at D") fails :too_many_clues
+expect parse_description("north side of Bagmati") fails :needs_landmark
 
-test "a clue reads back as it was written" (bearing: Bearing, which: u8) {
+test "a clue reads back as it was written" (bearing: Bearing, side: Side, which: u8) {
   awkward = ["Tower of Hope", "at Home (of of)", "400 m north of Well", "धरहरा (सुन्धारा)", "a  b"]
-  clue = Clue { bearing, mention: names.parse_mention(awkward[which % 5]) }
-  expect parse_description("{clue.text()}; {clue.text()}") == [clue, clue]
+  mention = names.parse_mention(awkward[which % 5])
+  landmark = Clue { relation: :bearing(bearing), mention }
+  river = Clue { relation: :side(side), mention }
+  expect parse_description("{landmark.text()}; {river.text()}") == [landmark, river]
+  expect parse_description("{river.text()}; {landmark.text()}") == [landmark, river]
 }

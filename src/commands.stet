@@ -42,7 +42,11 @@ fn answer_query(map: Atlas, query: Query) -> Text fails Refusal {
 }
 
 fn feature_text(feature: Feature) -> Text {
-  shape = "{feature.landmark.point.text()}; prominence {feature.landmark.prominence}"
+  shape = match feature.shape {
+    :landmark(landmark) => "{landmark.point.text()}; prominence {landmark.prominence}"
+    :river(river) => "{river.course[0].text()}; river of {river.course.size} points"
+  }
+
   status = if feature.is_destroyed { "destroyed by report {feature.reports}" } else { "standing" }
   "{feature.label.in_full().text()}; {shape}; {status}"
 }
@@ -59,7 +63,7 @@ fn save(change: Change) -> Text fails Refusal {
 
 fn apply(edit map: Atlas, change: Change) -> Text fails Refusal {
   match change {
-    :add(label, landmark) => map.add(label, landmark)
+    :add(label, shape) => map.add(label, shape)
     :destroyed(mention) => return "ok report {map.mark_destroyed(mention)}"
     :standing(mention, report) => map.mark_standing(mention, report)
   }

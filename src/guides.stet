@@ -1,10 +1,11 @@
-// Chooses the landmarks that describe a point.
+// Chooses the landmarks and the river that describe a point.
 import ./areas { Area }
-import ./atlas { Atlas, Feature, Prominence }
+import ./atlas { Atlas, Feature, Landmark, Prominence }
 import ./bearings { Bearing, max_guide_distance }
-import ./clues { Clue }
+import ./clues { Clue, Relation }
 import ./points { Point }
 import ./refusal { Refusal }
+import ./rivers { Sighting }
 
 // In characters. A second landmark is left out if it would make a description longer than this.
 const comfortable_length = 160
@@ -15,6 +16,10 @@ const max_cost_ratio = 4
 // A clue, and the feature that it's about.
 pub data Guide { feature: Feature, clue: Clue }
 
+pub fn Guide.new(map: Atlas, feature: Feature, relation: Relation) -> Guide {
+  Guide { feature, clue: Clue { relation, mention: map.mention_of(feature.label) } }
+}
+
 // How likely a driver is to go to another place of the same name, and what that multiplies a
 // landmark's cost by.
 table Confusion      | factor: Int {
@@ -24,14 +29,15 @@ table Confusion      | factor: Int {
 }
 
 // The lower its cost, the better a guide a landmark is.
-data Candidate { feature: Feature, bearing: Bearing, cost: Int }
+data Candidate { feature: Feature, landmark: Landmark, bearing: Bearing, cost: Int }
 
-// Returns the best landmark, and then a second if that helps.
+// Returns the best landmark, then a second if that helps, and then a side if a river is near.
 pub fn describe(map: Atlas, point: Point) -> List<Guide> fails Refusal {
   candidates = candidates_near(map, point)
   best = candidates.first() else fail :nothing_nearby
   var guides: List<Guide> = [best.guide(map)]
-  if second_guide(map, candidates, best, guides) is some(second) { guides.push(second) }
+  if river_guide(map, point) is some(river) { guides.push(river) }
+  if second_guide(map, candidates, best, guides) is some(second) { guides.insert(1, second) }
   guides
 }
 
@@ -54,7 +60,7 @@ fn candidates_near(map: Atlas, point: Point) -> List<Candidate> {
   var candidates = List<Candidate>()
   for ((name, _), feature) in nearby {
     if feature.is_destroyed { continue }
-    landmark = feature.landmark
+    :landmark(landmark) = feature.shape else panic("only landmarks are in that index")
     bearing = bearings.bearing_from(landmark.point, point) else continue
     confusion: Confusion = if nearby_by_name.get(name) != 1 {
       :namesake_nearby
@@ -67,6 +73,7 @@ fn candidates_near(map: Atlas, point: Point) -> List<Candidate> {
     meters = areas.offset_between(landmark.point, point).length()
     candidates.push(Candidate {
       feature,
+      landmark,
       bearing,
       cost: cost(meters, landmark.prominence, confusion),
     })
@@ -98,11 +105,21 @@ fn second_guide(map: Atlas, candidates: [Candidate], best: Candidate, chosen: [G
   none
 }
 
-fn Candidate.area(self) -> Area { @bearing.area(@feature.landmark.point) }
+fn Candidate.area(self) -> Area { @bearing.area(@landmark.point) }
 
-fn Candidate.guide(self, map: Atlas) -> Guide {
-  Guide {
-    feature: @feature,
-    clue: Clue { bearing: @bearing, mention: map.mention_of(@feature.label) },
+fn Candidate.guide(self, map: Atlas) -> Guide { Guide(map, @feature, :bearing(@bearing)) }
+
+// Only the nearest river counts, since a farther one's side may be across it.
+fn river_guide(map: Atlas, point: Point) -> Guide? {
+  var nearest: (Feature, Sighting)? = none
+  for (_, feature) in map.rivers_around(point) {
+    if feature.is_destroyed { continue }
+    :river(river) = feature.shape else panic("only rivers are in that index")
+    sighting = river.sighting_from(point) else continue
+    if nearest is some((_, earlier)) and earlier.meters <= sighting.meters { continue }
+    nearest = (feature, sighting)
   }
+
+  (feature, sighting) = try nearest
+  if sighting.is_clear { Guide(map, feature, :side(sighting.side)) } else { none }
 }

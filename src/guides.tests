@@ -67,3 +67,15 @@ test "a long name is said in full or not at all" {
   expect sketch.describe(0, 0) == "400 m north of {long}"
   expect sketch.describe(200, 0) == "300 m west of Well"
 }
+
+test "the side of the nearest river is given, unless that river is marked destroyed" {
+  var sketch = Sketch {}
+  sketch.landmark("Tower (Old Town)", 0, 500)
+  sketch.river("Mill Creek (Upper)", [(-2_000, 0), (2_000, 0)])
+  expect sketch.describe(0, 100) == "400 m south of Tower; north side of Mill Creek"
+  sketch.river("Mill Creek (Lower)", [(-2_000, 150), (2_000, 150)])
+  expect sketch.describe(0, 100) == "400 m south of Tower; south side of Mill Creek (Lower)"
+  expect sketch.describe(0, 150) == "350 m south of Tower"
+  sketch.destroy("Mill Creek (Lower)")
+  expect sketch.describe(0, 100) == "400 m south of Tower; north side of Mill Creek (Upper)"
+}

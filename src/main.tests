@@ -125,6 +125,23 @@ test "a description is read back as an area" {
   })
 }
 
+test "a river is saved, can't be redrawn, and gives a description its side" {
+  with_server(() => {
+    expect ask("landmark Clock Tower (Old Town); 27.7,85.3; 5") == "ok"
+    for _ in 0..2 {
+      expect ask("river Bagmati (City); 27.702,85.28 27.702,85.32") == "ok"
+    }
+
+    power_loss()
+    start([])
+    expect outcome("river Bagmati (City); 27.8,85.28 27.8,85.32") == "taken"
+    expect ask("show Bagmati")
+      == "ok\nBagmati (City); 27.702000,85.280000; river of 2 points; standing"
+    expect ask("describe 27.703,85.303")
+      == "ok\n450 m north-east of Clock Tower; north side of Bagmati"
+  })
+}
+
 test "the longest reading fits in a reply with every name whole" {
   with_server(() => {
     name = "é".repeat(80)

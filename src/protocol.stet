@@ -1,18 +1,19 @@
 // The text of requests. Each is one datagram, and begins with a tag that the client
 // chose, so that it can tell which request a reply answers.
-import ./atlas { Landmark, Prominence }
+import ./atlas { Landmark, Prominence, Shape }
 import ./clues { Clue }
 import ./names { Label, Mention }
 import ./points { Point }
 import ./refusal { Refusal }
 import ./replies { max_tag_size }
+import ./rivers { River }
 
-pub type Verb = describe | locate | show | landmark | destroyed | standing
+pub type Verb = describe | locate | show | landmark | river | destroyed | standing
 
 pub data Request { tag: Str, token: Str, verb: Verb, arguments: Str }
 
 pub type Query = describe(Point) | locate(List<Clue>) | show(Mention)
-pub type Change = add(Label, Landmark) | destroyed(Mention) | standing(Mention, report: Int)
+pub type Change = add(Label, Shape) | destroyed(Mention) | standing(Mention, report: Int)
 pub type Command = query(Query) | change(Change)
 
 // Returns none for a datagram that isn't a request. That includes every reply, or two servers could
@@ -42,7 +43,11 @@ pub fn Request.command(self) -> Command fails Refusal {
         prominence: parse_prominence(prominence),
       }
 
-      :change(:add(names.parse_label(label), landmark))
+      :change(:add(names.parse_label(label), :landmark(landmark)))
+    }
+    (:river, [label, course]) => {
+      river = River(course.words().list().map(points.parse_point))
+      :change(:add(names.parse_label(label), :river(river)))
     }
     (:destroyed, [name]) => :change(:destroyed(names.parse_mention(name)))
     (:standing, [name, number]) => {

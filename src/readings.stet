@@ -1,7 +1,7 @@
 // Turns a description back into a search area. A name without its qualifier may fit several
 // features, so a description may have several readings.
 import ./areas { Area }
-import ./atlas { Atlas, Feature }
+import ./atlas { Atlas, Feature, Shape }
 import ./clues { Clue }
 import ./guides { Guide }
 import ./refusal { Refusal }
@@ -21,7 +21,7 @@ pub data Readings { found: List<Reading> = [], is_complete: Bool = true }
 // The oldest features are tried first. The server only leaves out the qualifier of a name that's
 // unique, so however many namesakes were added since, the first reading is the one that it meant.
 pub fn locate(map: Atlas, description: [Clue], steps: Int = max_steps) -> Readings fails Refusal {
-  choices = description.map(clue => map.named(clue.mention))
+  choices = description.map(clue => choices_for(map, clue))
   var search = Search { map, description, choices, steps_left: steps }
   search.continue_from([], none)
   if search.readings.found.is_empty() {
@@ -29,6 +29,13 @@ pub fn locate(map: Atlas, description: [Clue], steps: Int = max_steps) -> Readin
   }
 
   search.readings
+}
+
+fn choices_for(map: Atlas, clue: Clue) -> List<Feature> fails Refusal {
+  var choices = map.named(clue.mention)
+  choices.retain(feature => (feature.shape is :river(_)) == (clue.relation is :side(_)))
+  if choices.is_empty() { fail :wrong_kind }
+  choices
 }
 
 type Search {
@@ -52,25 +59,23 @@ fn Search.continue_from(edit self, picks: [Int], area: Area?) {
       return
     }
 
-    @steps_left -= 1
-    if narrow(area, @description[at], @choices[at][pick]) is some(smaller) {
+    shape = @choices[at][pick].shape
+    @steps_left -= steps_to_try(shape, area)
+    if @description[at].relation.narrow(area, shape) is some(smaller) {
       @continue_from(picks + [pick], smaller)
     }
   }
 }
 
-// Returns the part of `area` that agrees with one more clue. Before the first there's no area yet.
-fn narrow(area: Area?, clue: Clue, feature: Feature) -> Area? {
-  own = clue.bearing.area(feature.landmark.point)
-  if area is some(earlier) { earlier.overlap(own) } else { own }
+// A river that's near the area has to be followed piece by piece.
+fn steps_to_try(shape: Shape, area: Area?) -> Int {
+  if shape is :river(river) and area?.overlap(river.vicinity) is not none { 1_000 } else { 1 }
 }
 
 fn Search.record(edit self, picks: [Int], area: Area) {
   var guides = List<Guide>()
   for at, pick in picks {
-    feature = @choices[at][pick]
-    clue = Clue { ..@description[at], mention: @map.mention_of(feature.label) }
-    guides.push(Guide { feature, clue })
+    guides.push(Guide(@map, @choices[at][pick], @description[at].relation))
   }
 
   @readings.found.push(Reading { guides, area })

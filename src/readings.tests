@@ -48,3 +48,15 @@ test "a search that runs out of steps doesn't claim that the clues disagree" {
   expect locate(two_schools().map, description, steps: 3) fails :ambiguous
   expect locate(two_schools().map, description, steps: 4).is_complete
 }
+
+test "a side of the river settles which namesake is meant, and narrows its area" {
+  var sketch = two_schools()
+  sketch.river("Bagmati (City)", [(-2_000, -600), (1_500, -600), (2_000, 0), (5_000, 0)])
+  text = "south side of Bagmati; 400 m W of School"
+  expect sketch.understand(text) == ["400 m west of School (East); south side of Bagmati"]
+  area = sketch.locate(text).found[0].area
+  expect area.contains(sketch.point(2_600, -100)) and not area.contains(sketch.point(2_600, 100))
+
+  expect sketch.locate("400 m N of Bagmati") fails :wrong_kind
+  expect sketch.locate("at Tower; north side of School") fails :wrong_kind
+}

@@ -8,7 +8,7 @@ import ./refusal { Refusal }
 const max_points = 1_000
 
 // These are in meters.
-pub const max_length = 100_000
+const max_length = 100_000
 const max_piece_length = 20
 const side_depth = 5_000         // how far a side extends from its river
 const max_side_distance = 1_000  // a river that's further away isn't mentioned
@@ -22,7 +22,7 @@ pub table Side | eastward: Int | northward: Int {
 }
 
 // `vicinity` has the river and all of its sides, so that a far one costs nothing to rule out.
-pub data River { course: List<Point>, vicinity: Area }
+pub data River { course: List<Point>, vicinity: Area } where course.size >= 2
 
 // Where a straight walk along a compass line would meet a river. `is_clear` is false if the side
 // isn't worth stating, since the point is on the river, or the river runs nearly along that line.

@@ -1,10 +1,6 @@
 import ./globe { towns }
 import ./sketches { Sketch }
 
-fn Sketch.course(self, corners: [(Int, Int)]) -> River {
-  River(corners.map(((east, north)) => @point(east, north)))
-}
-
 fn Sketch.side(self, river: River, east: Int, north: Int) -> Side? {
   sighting = try river.sighting_from(@point(east, north))
   if sighting.is_clear { sighting.side } else { none }

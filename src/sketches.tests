@@ -4,6 +4,7 @@ import ./globe { towns, travel }
 import ./guides
 import ./names
 import ./points { Point }
+import ./rivers { River }
 
 pub type Sketch { pub town: Point = towns[0], pub map: Atlas = Atlas.new() }
 
@@ -12,7 +13,15 @@ pub fn Sketch.point(self, east: Int, north: Int) -> Point {
 }
 
 pub fn Sketch.landmark(edit self, label: Str, east: Int, north: Int, prominence: Prominence = 3) {
-  @map.add(names.parse_label(label), Landmark { point: @point(east, north), prominence })
+  @map.add(names.parse_label(label), :landmark(Landmark { point: @point(east, north), prominence }))
+}
+
+pub fn Sketch.course(self, corners: [(Int, Int)]) -> River {
+  River(corners.map(((east, north)) => @point(east, north)))
+}
+
+pub fn Sketch.river(edit self, label: Str, corners: [(Int, Int)]) {
+  @map.add(names.parse_label(label), :river(@course(corners)))
 }
 
 pub fn Sketch.destroy(edit self, name: Str) { _ = @map.mark_destroyed(names.parse_mention(name)) }
