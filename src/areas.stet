@@ -9,12 +9,16 @@ pub data Offset { east: Int, north: Int }
 // Both ends are included.
 pub data Span { low: Int, high: Int }
 
+pub spec fn Span.has(self, n: Int) -> Bool { @low <= n <= @high }
+
 // The edges are in millionths of a degree, and are included. A box that crosses the 180th meridian
 // has a longitude beyond it, so that west is never more than east.
 pub data Area { south: Int, north: Int, west: Int, east: Int }
   where south <= north, west <= east, east - west < half_turn / 2
 
 fn meters_per_degree_east(latitude: Int) -> Int {
+  claim 9_000 <= result <= meters_per_degree
+
   cosine = (F64(latitude) / F64(degree)).to_radians().cos()
   (cosine * F64(meters_per_degree)).round().to_int(9_000, meters_per_degree)
     else panic("a degree is over 9 km wide anywhere near the map")
@@ -32,8 +36,22 @@ pub fn Offset.length(self) -> Int { (@east * @east + @north * @north).isqrt() }
 
 // Returns a box with every point whose offset from `origin` is in these spans.
 pub fn around(origin: Point, east: Span, north: Span) -> Area {
+  claim every point: Point {
+    offset = offset_between(origin, point)
+    if east.has(offset.east) and north.has(offset.north) { result.contains(point) }
+  }
+
   across = angles(east, meters_per_degree_east(origin.latitude))
-  up = angles(north, meters_per_degree)
+  spanning(origin, across, up: angles(north, meters_per_degree))
+}
+
+// The spans are in millionths of a degree from `origin`.
+fn spanning(origin: Point, across: Span, up: Span) -> Area {
+  claim every point: Point {
+    eastward = points.wrapped(point.longitude - origin.longitude)
+    if across.has(eastward) and up.has(point.latitude - origin.latitude) { result.contains(point) }
+  }
+
   Area {
     south: origin.latitude + up.low,
     north: origin.latitude + up.high,
@@ -59,6 +77,11 @@ pub fn between(a: Point, b: Point) -> Area {
 
 // An offset is rounded down, so its last meter reaches up to the next one.
 fn angles(meters: Span, scale: Int) -> Span {
+  require scale > 0
+  claim every angle: Int {
+    if meters.has((angle * scale).floor_div(degree)) { result.has(angle) }
+  }
+
   Span {
     low: (meters.low * degree).floor_div(scale),
     high: ((meters.high + 1) * degree).floor_div(scale),
@@ -72,6 +95,10 @@ pub fn Area.contains(self, point: Point) -> Bool {
 
 // Returns the part of this box that's also in the other.
 pub fn Area.overlap(self, other: Area) -> Area? {
+  claim every point: Point {
+    (result is some(both) and both.contains(point)) == (@contains(point) and other.contains(point))
+  }
+
   other_west = @west + points.wrapped(other.west - @west)
   south = max(@south, other.south)
   north = min(@north, other.north)
@@ -82,6 +109,10 @@ pub fn Area.overlap(self, other: Area) -> Area? {
 
 // Returns the smallest box around two that are near each other.
 pub fn Area.joined(self, other: Area) -> Area {
+  claim every point: Point {
+    if @contains(point) or other.contains(point) { result.contains(point) }
+  }
+
   other_west = @west + points.wrapped(other.west - @west)
   Area {
     south: min(@south, other.south),

@@ -24,8 +24,29 @@ pub table Direction | word: Str    | letters: Str | eastward: Int | northward: I
 
 pub type Bearing = at | away(Distance, Direction)
 
+// What a bearing means. A distance may be out by a tenth or by 25 m, and a direction by 26.5
+// degrees, whose tangent is a half.
+pub spec fn Bearing.fits(self, offset: Offset) -> Bool {
+  :away(distance, direction) = self else return is_in_ring(offset, 0, 25)
+  margin = max(distance / 10, 25)
+  is_in_ring(offset, max(distance - margin, 0), distance + margin) and direction.fits(offset)
+}
+
+spec fn is_in_ring(offset: Offset, inner: Int, outer: Int) -> Bool {
+  inner * inner <= offset.east * offset.east + offset.north * offset.north <= outer * outer
+}
+
+spec fn Direction.fits(self, offset: Offset) -> Bool {
+  ahead = offset.east * @eastward + offset.north * @northward
+  sideways = offset.east * @northward - offset.north * @eastward
+  2 * sideways.abs() <= ahead
+}
+
 // Returns none if the landmark is too far away.
 pub fn bearing_from(landmark: Point, point: Point) -> Bearing? {
+  claim (result is none) == (areas.offset_between(landmark, point).length() > 5_000)
+  claim if result is some(bearing) { bearing.fits(areas.offset_between(landmark, point)) }
+
   offset = areas.offset_between(landmark, point)
   meters = offset.length()
   if meters > max_guide_distance { return none }
@@ -33,12 +54,17 @@ pub fn bearing_from(landmark: Point, point: Point) -> Bearing? {
 }
 
 fn round_figure(meters: Int) -> Distance {
+  claim 2 * (result - meters).abs()
+    <= if meters < 100 { 10 } else if meters < 1_000 { 50 } else { 100 }
+
   step = if meters < 100 { 10 } else if meters < 1_000 { 50 } else { 100 }
   (meters + step / 2) / step * step
 }
 
 // The tangent of 22.5 degrees, which is half of one direction's share, is close to 29/70.
 fn direction_of(offset: Offset) -> Direction {
+  claim result.fits(offset)
+
   Offset { east, north } = offset
   if 70 * east.abs() <= 29 * north.abs() {
     return if north > 0 { :north } else { :south }
@@ -55,17 +81,43 @@ fn direction_of(offset: Offset) -> Direction {
   if east > 0 { :south_east } else { :south_west }
 }
 
-// Returns a box with every point that the bearing could mean. A distance may be out by a tenth, and
-// a direction by 26.5 degrees.
+// Returns a box with every point that the bearing could mean.
 pub fn Bearing.area(self, landmark: Point) -> Area {
-  :away(distance, direction) = self else return areas.square(landmark, min_margin)
-  margin = max(distance / 10, min_margin)
-  ring = Span { low: max(distance - margin, 0), high: distance + margin }
-  areas.around(
-    landmark,
-    east: extent(ring, direction.eastward, direction.northward),
-    north: extent(ring, direction.northward, direction.eastward),
+  claim every point: Point {
+    if @fits(areas.offset_between(landmark, point)) { result.contains(point) }
+  }
+
+  (east, north) = @extents()
+  areas.around(landmark, east, north)
+}
+
+// Returns how far east, and how far north, the bearing could reach.
+fn Bearing.extents(self) -> (Span, Span) {
+  claim every offset: Offset {
+    if @fits(offset) { result.0.has(offset.east) and result.1.has(offset.north) }
+  } by {
+    spec ring = @ring()
+    shares_of_radius(offset.east.abs(), offset.north.abs(), ring.low, ring.high)
+    shares_of_radius(offset.north.abs(), offset.east.abs(), ring.low, ring.high)
+  }
+
+  ring = @ring()
+  :away(_, direction) = self else {
+    whole = Span { low: -ring.high, high: ring.high }
+    return (whole, whole)
+  }
+
+  (
+    extent(ring, direction.eastward, direction.northward),
+    extent(ring, direction.northward, direction.eastward),
   )
+}
+
+// Returns the least and the greatest distance that the bearing could mean.
+fn Bearing.ring(self) -> Span {
+  :away(distance, _) = self else return Span { low: 0, high: min_margin }
+  margin = max(distance / 10, min_margin)
+  Span { low: max(distance - margin, 0), high: distance + margin }
 }
 
 // How far a slice of the ring reaches along one axis, given the direction's step along that axis
@@ -78,4 +130,17 @@ fn extent(ring: Span, along: Int, across: Int) -> Span {
   low = ring.low * (if across == 0 { 89 } else { 31 }) / 100
   high = ring.high * (if across == 0 { 100 } else { 95 }) / 100
   if along > 0 { Span { low, high } } else { Span { low: -high, high: -low } }
+}
+
+// Where the percentages in `extent` come from, for a point that's x and y from a ring's center.
+proof fn shares_of_radius(x: Int, y: Int, inner: Int, outer: Int) {
+  require 0 <= x, 0 <= y, 0 <= inner <= outer
+
+  spec is_inside = x * x + y * y <= outer * outer
+  spec is_outside = inner * inner <= x * x + y * y
+  claim if is_inside { x <= outer }
+  claim if is_inside and 2 * x <= y { 100 * x <= 45 * outer }
+  claim if is_inside and x <= 3 * y { 100 * x <= 95 * outer }
+  claim if is_outside and 2 * y <= x { 100 * x >= 89 * inner }
+  claim if is_outside and y <= 3 * x { 100 * x >= 31 * inner }
 }

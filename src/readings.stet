@@ -47,6 +47,7 @@ type Search {
 }
 
 // `picks` has a position in `choices` for each clue so far, and `area` is what those leave.
+// allow(may-not-terminate): it goes one level deeper for each clue.
 fn Search.continue_from(edit self, picks: [Int], area: Area?) {
   at = picks.size
   if at == @description.size {

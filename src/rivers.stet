@@ -83,8 +83,15 @@ fn Piece.strip(self, side: Side, depth: Depth) -> Area {
   strip(areas.between(@start, @end), side, depth)
 }
 
+pub spec fn River.has_on_side(self, side: Side, point: Point) -> Bool {
+  @vicinity.contains(point)
+    and any piece in @pieces() { piece.strip(side, @depth()).contains(point) }
+}
+
 // Returns the nearest sighting of the river from a point, if there's one near enough to mention.
 pub fn River.sighting_from(self, point: Point) -> Sighting? {
+  claim if result is some(sighting) { @has_on_side(sighting.side, point) }
+
   if not @vicinity.contains(point) { return none }
   depth = @depth()
   var nearest: Sighting? = none
@@ -116,6 +123,12 @@ fn Side.sideways(self, offset: Offset) -> Int {
 
 // Returns a box around the part of `area` that's on one side of the river.
 pub fn River.narrow(self, area: Area, side: Side) -> Area? {
+  claim every point: Point {
+    if area.contains(point) and @has_on_side(side, point) {
+      result is some(part) and part.contains(point)
+    }
+  }
+
   if area.overlap(@vicinity) is none { return none }
   depth = @depth()
   if @stops_in_line_with(area, side, depth) { return area }
