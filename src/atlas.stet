@@ -73,6 +73,10 @@ fn is_same_place(a: Shape, b: Shape) -> Bool {
 
 // ## Finding
 
+pub spec fn Atlas.has(self, feature: Feature) -> Bool {
+  any key: LabelKey { identical(@features.row(key), some(feature)) }
+}
+
 // Returns all that a mention could mean, standing or not, with the oldest first.
 pub fn Atlas.named(self, mention: Mention) -> List<Feature> fails Refusal {
   name = names.sound_of(mention.name)
@@ -93,6 +97,8 @@ fn Atlas.only(self, mention: Mention) -> Feature fails Refusal {
 
 // Returns the landmarks in an area, standing or not, and some that are just north or south of it.
 pub fn Atlas.landmarks_in(self, area: Area) -> List<(LabelKey, Feature)> {
+  claim every (_, feature) in result { @has(feature) }
+
   var found = List<(LabelKey, Feature)>()
   for band in band_of(area.south)..=band_of(area.north) {
     for span in area.longitudes() {
@@ -106,6 +112,8 @@ pub fn Atlas.landmarks_in(self, area: Area) -> List<(LabelKey, Feature)> {
 
 // Returns the rivers that could be near a point. None is as long as a degree of latitude.
 pub fn Atlas.rivers_around(self, point: Point) -> List<(LabelKey, Feature)> {
+  claim every (_, feature) in result { @has(feature) }
+
   @features
     .all_by(it => it.rivers)
     .from(point.latitude - degree)
@@ -115,16 +123,35 @@ pub fn Atlas.rivers_around(self, point: Point) -> List<(LabelKey, Feature)> {
 
 pub fn Atlas.is_shared(self, sound: Str) -> Bool { @features.count_under(sound) > 1 }
 
+// The name is whole, and has its qualifier exactly when another on the map sounds the same.
+pub spec fn Atlas.identifies(self, mention: Mention, label: Label) -> Bool {
+  namesakes = @features.count_in(:under(names.sound_of(label.name)))
+  mention.name == label.name
+    and if namesakes > 1 {
+      mention.qualifier == some(label.qualifier)
+    } else {
+      mention.qualifier is none
+    }
+}
+
 // Returns what to call a feature, which includes its qualifier if any other has the same name.
 pub fn Atlas.mention_of(self, label: Label) -> Mention {
+  claim @identifies(result, label)
+
   is_shared = @is_shared(names.sound_of(label.name))
   if is_shared { label.in_full() } else { Mention { name: label.name, qualifier: none } }
 }
 
 // ## Changing
 
+spec fn Atlas.is_ruin(self, key: LabelKey) -> Bool { @features.row(key)?.is_destroyed == true }
+
 // Adding a landmark again only sets its prominence, so a repeated datagram does no harm.
 pub fn Atlas.add(edit self, label: Label, shape: Shape) fails Refusal {
+  claim every key: LabelKey {
+    if (old self).is_ruin(key) { @is_ruin(key) }
+  }
+
   key = label.key()
   if @features.get(key) is some(known) {
     if not is_same_place(known.shape, shape) { fail :taken }
@@ -147,6 +174,9 @@ pub fn Atlas.mark_destroyed(edit self, mention: Mention) -> Size fails Refusal {
 // Takes back a mistaken report. It has to be the latest, or a datagram that was delayed or repeated
 // could bring back a landmark that has fallen since.
 pub fn Atlas.mark_standing(edit self, mention: Mention, report: Int) fails Refusal {
+  claim if succeeds { (old self).only(mention).reports == report }
+  claim if fails { identical(self, old self) }
+
   feature = @only(mention)
   if report != feature.reports { fail :stale }
   @features.put(feature.label.key(), Feature { ..feature, is_destroyed: false })

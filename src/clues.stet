@@ -3,6 +3,7 @@ import ./areas { Area }
 import ./atlas { Shape }
 import ./bearings { Bearing, Direction, Distance }
 import ./names { Mention }
+import ./points { Point }
 import ./refusal { Refusal }
 import ./rivers { Side }
 
@@ -21,9 +22,23 @@ pub fn Clue.text(self) -> Text {
   }
 }
 
+pub spec fn Relation.holds(self, shape: Shape, point: Point) -> Bool {
+  match (self, shape) {
+    (:bearing(bearing), :landmark(landmark)) =>
+      bearing.fits(areas.offset_between(landmark.point, point))
+    (:side(side), :river(river)) => river.has_on_side(side, point)
+    else => false
+  }
+}
+
 // Returns the part of `area` that agrees with one more clue. A description begins with a landmark,
 // and before that there's no area.
 pub fn Relation.narrow(self, area: Area?, shape: Shape) -> Area? {
+  claim every point: Point {
+    was_possible = if area is some(earlier) { earlier.contains(point) } else { self is :bearing(_) }
+    if was_possible and @holds(shape, point) { result is some(part) and part.contains(point) }
+  }
+
   match (self, shape) {
     (:bearing(bearing), :landmark(landmark)) => {
       own = bearing.area(landmark.point)

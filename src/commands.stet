@@ -2,6 +2,7 @@
 // on disk.
 import error
 import server/rules
+import server/saved_state
 import ./access { Role, Staff }
 import ./atlas { Atlas, database, Feature }
 import ./guides
@@ -12,6 +13,9 @@ import ./replies
 
 // Returns none if the datagram should get no reply.
 pub fn reply_to(staff: Staff, datagram: [u8]) -> Text? {
+  claim before save(_) { Staff.role_of returned some(:mapper) }
+  claim never uses saved_state.Database.change except [save]
+
   request = try protocol.parse_request(datagram)
   role = staff.role_of(request.token) else {
     // A stranger's address may be forged, so it never gets more bytes than it sent.

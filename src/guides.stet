@@ -17,7 +17,23 @@ const max_cost_ratio = 4
 pub data Guide { feature: Feature, clue: Clue }
 
 pub fn Guide.new(map: Atlas, feature: Feature, relation: Relation) -> Guide {
+  claim identical(result.feature, feature) and result.clue.relation == relation
+  claim map.identifies(result.clue.mention, feature.label)
+
   Guide { feature, clue: Clue { relation, mention: map.mention_of(feature.label) } }
+}
+
+// All that a driver relies on.
+pub spec fn Guide.is_fit(self, map: Atlas, point: Point) -> Bool {
+  may_guide(map, @feature, @clue.relation, point) and map.identifies(@clue.mention, @feature.label)
+}
+
+spec fn may_guide(map: Atlas, feature: Feature, relation: Relation, point: Point) -> Bool {
+  map.has(feature) and not feature.is_destroyed and relation.holds(feature.shape, point)
+}
+
+pub spec fn Guide.is_true_of(self, point: Point) -> Bool {
+  @clue.relation.holds(@feature.shape, point)
 }
 
 // How likely a driver is to go to another place of the same name, and what that multiplies a
@@ -33,11 +49,22 @@ data Candidate { feature: Feature, landmark: Landmark, bearing: Bearing, cost: I
 
 // Returns the best landmark, then a second if that helps, and then a side if a river is near.
 pub fn describe(map: Atlas, point: Point) -> List<Guide> fails Refusal {
+  claim if succeeds { result.size > 0 and result[0].clue.relation is :bearing(_) }
+  claim if succeeds {
+    every guide in result { guide.is_fit(map, point) }
+  }
+
   candidates = candidates_near(map, point)
   best = candidates.first() else fail :nothing_nearby
   var guides: List<Guide> = [best.guide(map)]
+  prove guides[0].is_fit(map, point)
   if river_guide(map, point) is some(river) { guides.push(river) }
-  if second_guide(map, candidates, best, guides) is some(second) { guides.insert(1, second) }
+  prove every guide in guides { guide.is_fit(map, point) }
+  if second_guide(map, candidates, best, guides) is some(second) {
+    prove second.is_fit(map, point)
+    guides.insert(1, second)
+  }
+
   guides
 }
 
@@ -50,6 +77,10 @@ pub fn text(guides: [Guide]) -> Text {
 
 // Returns the standing landmarks that are near enough, with the best first.
 fn candidates_near(map: Atlas, point: Point) -> List<Candidate> {
+  claim every candidate in result {
+    may_guide(map, candidate.feature, :bearing(candidate.bearing), point)
+  }
+
   // The scale at a landmark differs a little from the scale at the point, so look further.
   nearby = map.landmarks_in(areas.square(point, max_guide_distance + 100))
 
@@ -91,6 +122,13 @@ fn cost(meters: Int, prominence: Prominence, confusion: Confusion) -> Int {
 
 // Returns the best other landmark that takes a quarter off the search area, and is quick to say.
 fn second_guide(map: Atlas, candidates: [Candidate], best: Candidate, chosen: [Guide]) -> Guide? {
+  claim if result is some(guide) {
+    map.identifies(guide.clue.mention, guide.feature.label) and any candidate in candidates {
+      identical(guide.feature, candidate.feature)
+        and guide.clue.relation == :bearing(candidate.bearing)
+    }
+  }
+
   if best.bearing is :at { return none }
   area = best.area()
   room = comfortable_length - text(chosen).char_count() - "; ".size
@@ -111,8 +149,12 @@ fn Candidate.guide(self, map: Atlas) -> Guide { Guide(map, @feature, :bearing(@b
 
 // Only the nearest river counts, since a farther one's side may be across it.
 fn river_guide(map: Atlas, point: Point) -> Guide? {
+  claim if result is some(guide) { guide.is_fit(map, point) }
+
   var nearest: (Feature, Sighting)? = none
   for (_, feature) in map.rivers_around(point) {
+    invariant if nearest is some((best, seen)) { may_guide(map, best, :side(seen.side), point) }
+
     if feature.is_destroyed { continue }
     :river(river) = feature.shape else panic("only rivers are in that index")
     sighting = river.sighting_from(point) else continue

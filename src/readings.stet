@@ -4,6 +4,7 @@ import ./areas { Area }
 import ./atlas { Atlas, Feature, Shape }
 import ./clues { Clue }
 import ./guides { Guide }
+import ./points { Point }
 import ./refusal { Refusal }
 
 // More than this wouldn't fit in a reply.
@@ -14,6 +15,43 @@ const max_steps = 1_000_000
 
 // One feature for each clue, and the area that they have in common.
 pub data Reading { guides: List<Guide>, area: Area }
+
+// Returns none if the guides disagree.
+fn Reading.of(guides: [Guide]) -> Reading? {
+  claim if result is some(reading) { identical(reading.guides[..], guides) }
+  claim every point: Point {
+    if guides.size > 0
+        and guides[0].clue.relation is :bearing(_)
+        and guides.all(guide => guide.is_true_of(point)) {
+      result is some(reading) and reading.area.contains(point)
+    }
+  }
+
+  var area: Area? = none
+  for at, guide in guides {
+    invariant at == 0 or area is not none
+    invariant at > 0 or area is none
+    invariant every point: Point {
+      if area is some(so_far)
+          and guides[0].clue.relation is :bearing(_)
+          and guides[..at].all(earlier => earlier.is_true_of(point)) {
+        so_far.contains(point)
+      }
+    }
+
+    area = try guide.clue.relation.narrow(area, guide.feature.shape)
+  }
+
+  Reading { guides, area: try area }
+}
+
+// Whatever the map holds, the guides that describe a point make a reading whose area has that
+// point.
+pub fn leads_back(map: Atlas, point: Point) -> Bool {
+  claim if succeeds { result }
+
+  Reading.of(guides.describe(map, point)) is some(reading) and reading.area.contains(point)
+}
 
 // `is_complete` is false if the search stopped early, so that there may be other readings.
 pub data Readings { found: List<Reading> = [], is_complete: Bool = true }
@@ -50,9 +88,7 @@ type Search {
 // allow(may-not-terminate): it goes one level deeper for each clue.
 fn Search.continue_from(edit self, picks: [Int], area: Area?) {
   at = picks.size
-  if at == @description.size {
-    return @record(picks, area else panic("a description has a clue"))
-  }
+  if at == @description.size { return @record(picks) }
 
   for pick in 0..@choices[at].size {
     if @steps_left <= 0 or @readings.found.size == max_readings {
@@ -73,13 +109,13 @@ fn steps_to_try(shape: Shape, area: Area?) -> Int {
   if shape is :river(river) and area?.overlap(river.vicinity) is not none { 1_000 } else { 1 }
 }
 
-fn Search.record(edit self, picks: [Int], area: Area) {
+fn Search.record(edit self, picks: [Int]) {
   var guides = List<Guide>()
   for at, pick in picks {
     guides.push(Guide(@map, @choices[at][pick], @description[at].relation))
   }
 
-  @readings.found.push(Reading { guides, area })
+  @readings.found.push(Reading.of(guides) else panic("the search found that these agree"))
 }
 
 // Repeats the description as it was understood, and gives its area on a second line.

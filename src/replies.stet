@@ -16,17 +16,32 @@ pub fn refused(refusal: Refusal) -> Text { "error {refusal.name}: {refusal.advic
 // Begins with "ok" if there's just one answer, and otherwise with "several". It ends with "more" if
 // any may be missing.
 pub fn listing(entries: [Text], is_complete: Bool = true) -> Text {
+  claim max_tag_size + " \n".size + result.size <= max_reply_size
+
   shown = entries[..count_that_fit(entries, room_for_entries)]
   var text = if entries.size == 1 and is_complete { "ok" } else { "several" }
-  for entry in shown { text.add("\n{entry}") }
+  spec start = text.size
+  for at, entry in shown {
+    invariant text.size == start + size_of(shown[..at])
+
+    text.add("\n{entry}")
+  }
+
   if shown.size < entries.size or not is_complete { text.add("\nmore") }
   text
 }
 
 // Each entry also takes a line break.
+spec fn size_of(entries: [Text]) -> Int { entries.sum(entry => entry.size + 1) }
+
 fn count_that_fit(entries: [Text], room: Size) -> Size {
+  claim result <= entries.size and size_of(entries[..result]) <= room
+  claim result == entries.size or size_of(entries[..result + 1]) > room
+
   var used = 0
   for count, entry in entries {
+    invariant used == size_of(entries[..count]) and used <= room
+
     used += entry.size + 1
     if used > room { return count }
   }
