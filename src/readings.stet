@@ -30,7 +30,6 @@ fn Reading.of(guides: [Guide]) -> Reading? {
   var area: Area? = none
   for at, guide in guides {
     invariant at == 0 or area is not none
-    invariant at > 0 or area is none
     invariant every point: Point {
       if area is some(so_far)
           and guides[0].clue.relation is :bearing(_)

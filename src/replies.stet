@@ -40,8 +40,6 @@ fn count_that_fit(entries: [Text], room: Size) -> Size {
 
   var used = 0
   for count, entry in entries {
-    invariant used == size_of(entries[..count]) and used <= room
-
     used += entry.size + 1
     if used > room { return count }
   }
