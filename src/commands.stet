@@ -18,6 +18,9 @@ pub fn reply_to(staff: Staff, datagram: [u8]) -> Text? {
 
   request = try protocol.parse_request(datagram)
   role = staff.role_of(request.token) else {
+    // This may be another server's reply, and the two mustn't answer each other forever.
+    if request.verb is none { return none }
+
     // A stranger's address may be forged, so it never gets more bytes than it sent.
     denial = replies.tagged(request.tag, replies.refused(:denied))
     return if denial.size <= datagram.size { denial } else { none }

@@ -39,6 +39,7 @@ test "a reply carries its request's tag" {
     expect send("A8 {mapper} landmark Clock Tower (Old Town); 27.7,85.3; 6")
       == "A8 error bad_prominence: prominence goes from 1 to 5\n"
     expect outcome("landmark Clock Tower (Old Town); 27.7,85.3") == "bad_request"
+    expect outcome("descibe 27.7,85.3") == "bad_command"
   })
 }
 

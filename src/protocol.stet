@@ -10,21 +10,21 @@ import ./rivers { River }
 
 pub type Verb = describe | locate | show | landmark | river | destroyed | standing
 
-pub data Request { tag: Str, token: Str, verb: Verb, arguments: Str }
+// `verb` is none if it isn't one of ours.
+pub data Request { tag: Str, token: Str, verb: Verb?, arguments: Str }
 
 pub type Query = describe(Point) | locate(List<Clue>) | show(Mention)
 pub type Change = add(Label, Shape) | destroyed(Mention) | standing(Mention, report: Int)
 pub type Command = query(Query) | change(Change)
 
-// Returns none for a datagram that isn't a request. That includes every reply, or two servers could
-// be set to answer each other forever.
+// Returns none for a datagram that isn't text, or has no tag to reply to.
 pub fn parse_request(datagram: [u8]) -> Request? {
   (tag, after_tag) = first_word(try datagram.utf8())
   (token, after_token) = first_word(after_tag)
   (verb, arguments) = first_word(after_token)
   is_tag = 1 <= tag.size <= max_tag_size and tag.bytes.all(b => b.is_letter() or b.is_digit())
   if not is_tag { return none }
-  Request { tag, token, verb: try Verb.from_name(verb.lower_ascii()), arguments }
+  Request { tag, token, verb: Verb.from_name(verb.lower_ascii()), arguments }
 }
 
 fn first_word(text: Str) -> (Str, Str) {
@@ -33,7 +33,8 @@ fn first_word(text: Str) -> (Str, Str) {
 }
 
 pub fn Request.command(self) -> Command fails Refusal {
-  match (@verb, @arguments.split(';').list()[..]) {
+  verb = @verb else fail :bad_command
+  match (verb, @arguments.split(';').list()[..]) {
     (:describe, [point]) => :query(:describe(points.parse_point(point)))
     (:locate, _) => :query(:locate(clues.parse_description(@arguments)))
     (:show, [name]) => :query(:show(names.parse_mention(name)))

@@ -3,6 +3,7 @@
 pub table Refusal | advice: Str {
   denied          | "unknown token"
   read_only       | "only a mapper can change the map"
+  bad_command     | "use describe, locate, show, landmark, river, destroyed or standing"
   bad_request     | "that command takes other parts"
   bad_point       | "write a point as 27.7045,85.3077, between 85 south and 85 north"
   bad_name        | "a name needs a letter or a digit, and can't hold ; ( ) [ ] or control codes"
