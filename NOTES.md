@@ -8,6 +8,8 @@
   under another qualifier.
 - **May a destroyed landmark be named in a reverse request?** Here it may, since the description can
   be older than the report. The answer says that it's destroyed.
+- **What is a side of the river?** Here it's a compass side: a point is on the north side if the
+  river is due south of it. So one bank can be the north side here and the east side past a bend.
 - **Who may use the server?** Here every request needs a token, and only mappers change the map.
 
 ## Rules that must always hold
@@ -20,3 +22,33 @@
 6. A change that the server confirmed isn't lost in a crash, or undone by a late copy of an older
    datagram that would bring a destroyed landmark back.
 7. Only a mapper can change the map.
+
+## Other rules
+- Names are the same if they differ only in case, accents, spaces or punctuation. Other names that
+  sound alike, such as Wright and Right, count as different.
+- Landmarks and rivers share one set of names, and a destroyed one keeps its name and qualifier.
+- The best landmark has the lowest (distance + 100 m) / prominence. That's doubled if it has a
+  namesake anywhere, or multiplied by 6 if the namesake is within about 5 km of the point.
+- A second landmark is added if it scores within 4 times the first, takes a quarter off the area, and
+  keeps the description within 160 characters. None is added to "at", which means within 25 m.
+- Distances are rounded to 10 m below 100 m, to 50 m below 1 km, and to 100 m beyond. There are eight
+  directions.
+- When it's read back, a distance may be out by a tenth or by 25 m, whichever is more, and a direction
+  by 26.5 degrees. It may be up to 10,000 m.
+- An area is a box around all that the clues allow, so its corners may not fit them. If it crosses
+  the 180th meridian, its west edge has the greater longitude.
+- A side is given only for the nearest river along a compass line, and not within 10 m of its center
+  line or where it runs nearly along that line.
+- When it's read back, a side reaches 5 km from the river as drawn. Where the drawing stops in line
+  with an area, the side takes nothing off it. An area wholly past the drawing is a contradiction.
+- A reverse request needs a landmark. If its names have too many combinations to search, it's refused
+  as ambiguous, or its list ends with `more`.
+- A place that's destroyed is followed by `[destroyed]` when a description is read back.
+- Every `destroyed` is a new report, so a late copy of one marks the place destroyed again. A late
+  copy of a `landmark` sets its prominence again.
+- Someone without a token gets a refusal only for a real command, and only if that's no longer than
+  their request. A datagram with no tag, or that isn't UTF-8, gets no reply.
+- Points are rounded to a millionth of a degree, and have to be between 85 south and 85 north.
+- A name may take 160 bytes and a qualifier 120. Neither may hold `; ( ) [ ]` or control codes.
+- The map holds 100,000 places, of which 2,000 may be rivers. A river has up to 1,000 points and is up
+  to 100 km long, so enter a longer one in stretches, each with its own qualifier.

@@ -7,7 +7,7 @@ import ./guides { Guide }
 import ./points { Point }
 import ./refusal { Refusal }
 
-// More than this wouldn't fit in a reply.
+// About this many fit in a reply, if their names are short.
 const max_readings = 10
 
 // Three common names have billions of combinations, and other requests are waiting.
