@@ -78,7 +78,7 @@ Proved, for any map and point, of calls that return, and taking the store's tabl
 - A list of areas or places never makes a reply longer than 1,200 bytes.
 - Adding a place never revives a destroyed one, and `standing` works only with the latest report's
   number.
-- A request saves a change only if its token was found to be a mapper's.
+- A request saves a change only after a token check has found a mapper.
 
 Checked on every change: nothing on the map is moved, renamed or removed.
 
@@ -88,6 +88,6 @@ Only tested:
   places again by name, even after the map has changed.
 - Which names count as the same, that nearby landmarks are found at all, and which are preferred.
 - That bearings and river sides are true on a round earth, including across the 180th meridian.
-- Looking up tokens, and that confirmed changes survive crashes, power failures and races.
+- The token check itself, and that confirmed changes survive crashes, power failures and races.
 - Speed. With 99,000 landmarks in a city 33 km wide, `describe` took about 8 ms. With the whole map
   packed into a few kilometers, as in test/full_map.stet, it took 0.4 s, while other requests waited.
