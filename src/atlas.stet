@@ -77,8 +77,51 @@ pub spec fn Atlas.has(self, feature: Feature) -> Bool {
   any key: LabelKey { identical(@features.row(key), some(feature)) }
 }
 
+spec fn Atlas.has_at(self, key: LabelKey, feature: Feature) -> Bool {
+  identical(@features.row(key), some(feature))
+}
+
+// Whether there's a feature at this key, and it sounds like the mention.
+spec fn Atlas.could_mean(self, mention: Mention, key: LabelKey) -> Bool {
+  @features.row(key) is not none
+    and key.0 == names.sound_of(mention.name)
+    and if mention.qualifier is some(qualifier) { key.1 == names.sound_of(qualifier) }
+}
+
+// Whether the mention could mean the feature at this key, and no other.
+spec fn Atlas.singles_out(self, mention: Mention, key: LabelKey) -> Bool {
+  @could_mean(mention, key) and every other: LabelKey {
+    if @could_mean(mention, other) { other == key }
+  }
+}
+
 // Returns all that a mention could mean, standing or not, with the oldest first.
 pub fn Atlas.named(self, mention: Mention) -> List<Feature> fails Refusal {
+  claim if fails { fails :unknown_name } else { result.size > 0 }
+  claim every key: LabelKey {
+    if @could_mean(mention, key) {
+      succeeds and any feature in result { @has_at(key, feature) }
+    }
+  }
+
+  claim if succeeds {
+    every feature in result {
+      any key: LabelKey { @could_mean(mention, key) and @has_at(key, feature) }
+    }
+  }
+
+  claim if succeeds {
+    every j in 0..result.size {
+      every i in 0..j { result[i].serial <= result[j].serial }
+    }
+  }
+
+  // None comes twice.
+  claim if succeeds {
+    namesakes = @features.count_in(:under(names.sound_of(mention.name)))
+    result.size == if mention.qualifier is none { namesakes } else { 1 }
+  }
+
   name = names.sound_of(mention.name)
   if mention.qualifier is some(qualifier) {
     return [@features.get((name, names.sound_of(qualifier))) else fail :unknown_name]
@@ -91,6 +134,14 @@ pub fn Atlas.named(self, mention: Mention) -> List<Feature> fails Refusal {
 }
 
 fn Atlas.only(self, mention: Mention) -> Feature fails Refusal {
+  claim if succeeds {
+    any key: LabelKey { @singles_out(mention, key) and @has_at(key, result) }
+  }
+
+  claim every key: LabelKey {
+    if @singles_out(mention, key) { succeeds }
+  }
+
   [feature] = @named(mention)[..] else fail :ambiguous
   feature
 }
