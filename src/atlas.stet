@@ -57,18 +57,73 @@ pub fn Atlas.new() -> Atlas { Atlas {} }
 pub Atlas is saved_state.Stored {
   fn rules(before: Atlas, after: Atlas, edit tx: saved_state.Tx) {
     stays = after.features.all_changes(before.features, (_, was, now) => may_become(was, now))
-    tx.guard_rule("nothing on the map is moved, renamed or removed", stays)
+    tx.guard_rule("nothing on the map is moved, renamed, reordered or removed", stays)
+    comes_last = after.features.all_changes(before.features, (key, was, now) => {
+      if was is not none { return true }
+      added = now else return true
+      key == added.label.key() and before.features.size() <= added.serial < after.features.size()
+    })
+
+    tx.guard_rule("a new feature is filed under its label, and comes last", comes_last)
+    proved require if before.is_valid() { stays and comes_last }
+    proved require if before.is_valid() { after.is_valid() and after.follows(before) }
   }
 }
 
-// A description that has been read out must keep its meaning.
+// A description that has been read out must keep its meaning, and no report's number is used twice.
 fn may_become(before: Feature?, after: Feature?) -> Bool {
   was = before else return true
-  after is some(now) and now.label == was.label and is_same_place(was.shape, now.shape)
+  now = after else return false
+  now.label == was.label
+    and is_same_place(was.shape, now.shape)
+    and now.serial == was.serial
+    and now.reports >= was.reports
 }
 
 fn is_same_place(a: Shape, b: Shape) -> Bool {
   if (a, b) is (:landmark(one), :landmark(other)) { one.point == other.point } else { a == b }
+}
+
+// Each feature is filed under its own label, and is older than the next to be added.
+pub spec fn Atlas.is_valid(self) -> Bool {
+  every key: LabelKey {
+    if @features.row(key) is some(feature) {
+      feature.label.key() returns _
+        and feature.label.key() == key
+        and feature.serial < @features.count_in(:all)
+    }
+  }
+}
+
+// Whether this could be what the map has since become. All that it had is still there, and anything
+// else is newer than all of that.
+pub spec fn Atlas.follows(self, earlier: Atlas) -> Bool {
+  size = earlier.features.count_in(:all)
+  @features.count_in(:all) >= size and every key: LabelKey {
+    if earlier.features.row(key) is some(was) {
+      @features.row(key) is some(now) and now.is_still(was)
+    } else {
+      if @features.row(key) is some(added) { added.serial >= size }
+    }
+  }
+}
+
+pub spec fn Feature.is_still(self, was: Feature) -> Bool {
+  is_in_place = match (@shape, was.shape) {
+    (:landmark(now), :landmark(then)) => now.point == then.point
+    (:river(now), :river(then)) => identical(now, then)
+    else => false
+  }
+
+  is_in_place and @label == was.label and @serial == was.serial and @reports >= was.reports
+}
+
+// With these, what `rules` proves of one change holds from a new map through any number of them.
+pub proof fn new_map_is_valid() { claim Atlas.new().is_valid() }
+
+pub proof fn changes_add_up(first: Atlas, second: Atlas, third: Atlas) {
+  claim first.follows(first)
+  claim if second.follows(first) and third.follows(second) { third.follows(first) }
 }
 
 // ## Finding

@@ -23,11 +23,38 @@ test "a name finds all that sound like it, oldest first, and a qualifier picks o
   expect atlas.qualifiers_of("Wel") fails :unknown_name
 }
 
-test "the store's rule refuses to move, rename or remove a feature" {
-  well = atlas_of(["Well (West)"]).only(names.parse_mention("Well"))
+// Returns whether the store would save a change to a map whose only feature is a ruined well.
+fn is_allowed(change: fn(edit Atlas, LabelKey, Feature)) -> Bool {
+  var before = atlas_of(["Well (West)"])
+  mention = names.parse_mention("Well")
+  _ = before.mark_destroyed(mention)
+  well = before.only(mention)
+  var after = copy before, tx = saved_state.fake_tx("", Moment.epoch())
+  change(edit after, well.label.key(), well)
+  saved_state.run_rules(before, after, edit tx)
+  tx.broken_rule is none
+}
+
+fn may_put(change: fn(Feature) -> Feature) -> Bool {
+  is_allowed((edit map, key, well) => map.features.put(key, change(well)))
+}
+
+test "the store's rule refuses to move, rename, reorder or remove a feature" {
   moved = Landmark { point: Point { latitude: 1, longitude: 0 }, prominence: 1 }
-  expect may_become(none, well) and may_become(well, Feature { ..well, is_destroyed: true })
-  expect not may_become(well, none)
-  expect not may_become(well, Feature { ..well, shape: :landmark(moved) })
-  expect not may_become(well, Feature { ..well, label: names.parse_label("Pump (West)") })
+  pump = names.parse_label("Pump (West)")
+  expect may_put(well => Feature { ..well, is_destroyed: false })
+  expect may_put(well => Feature { ..well, reports: 2 })
+  expect not may_put(well => Feature { ..well, shape: :landmark(moved) })
+  expect not may_put(well => Feature { ..well, label: pump })
+  expect not may_put(well => Feature { ..well, serial: 1 })
+  expect not may_put(well => Feature { ..well, reports: 0 })
+  expect not is_allowed((edit map, key, _) => map.features.remove(key))
+}
+
+test "the store's rule refuses a new feature that's misfiled, or could pass for an older one" {
+  label = names.parse_label("Well (East)")
+  key = each(label.key(), ("pump", "east"))
+  serial = each(0..3)
+  expect is_allowed((edit map, _, well) => map.features.put(key, Feature { ..well, label, serial }))
+    == (key == label.key() and serial == 1)
 }
