@@ -258,6 +258,23 @@ pub fn Atlas.add(edit self, label: Label, shape: Shape) fails Refusal {
     if (old self).is_ruin(key) { @is_ruin(key) }
   }
 
+  claim if fails { identical(self, old self) }
+  claim if succeeds {
+    @features.differs_only_at(old @features, label.key())
+      and @features.row(label.key()) is some(now)
+      and identical(now.shape, shape)
+      and if (old @features).row(label.key()) is some(was) {
+        identical(now, Feature { ..was, shape })
+      } else {
+        now.label == label and not now.is_destroyed
+      }
+  }
+
+  // A new landmark is only refused for lack of room.
+  claim if shape is :landmark(_) and (old @features).row(label.key()) is none {
+    succeeds == ((old @features).count_in(:all) < 100_000)
+  }
+
   key = label.key()
   if @features.get(key) is some(known) {
     if not is_same_place(known.shape, shape) { fail :taken }
@@ -271,6 +288,21 @@ pub fn Atlas.add(edit self, label: Label, shape: Shape) fails Refusal {
 
 // Returns the number of this report. Even a second report of the same ruin gets a new one.
 pub fn Atlas.mark_destroyed(edit self, mention: Mention) -> Size fails Refusal {
+  claim succeeds == any key: LabelKey { (old self).singles_out(mention, key) }
+  claim if fails { identical(self, old self) }
+
+  // It marks the place that was named, and changes nothing else.
+  claim every key: LabelKey {
+    if (old self).is_valid()
+        and (old self).singles_out(mention, key)
+        and (old @features).row(key) is some(was) {
+      succeeds
+        and result == was.reports + 1
+        and @has_at(key, Feature { ..was, is_destroyed: true, reports: result })
+        and @features.differs_only_at(old @features, key)
+    }
+  }
+
   feature = @only(mention)
   reports = feature.reports + 1
   @features.put(feature.label.key(), Feature { ..feature, is_destroyed: true, reports })
@@ -281,7 +313,22 @@ pub fn Atlas.mark_destroyed(edit self, mention: Mention) -> Size fails Refusal {
 // could bring back a landmark that has fallen since.
 pub fn Atlas.mark_standing(edit self, mention: Mention, report: Int) fails Refusal {
   claim if succeeds { (old self).only(mention).reports == report }
+  claim succeeds == any key: LabelKey {
+    (old self).singles_out(mention, key) and (old @features).row(key)?.reports == report
+  }
+
   claim if fails { identical(self, old self) }
+
+  // It clears the mark on the place that was named, and changes nothing else.
+  claim every key: LabelKey {
+    if succeeds
+        and (old self).is_valid()
+        and (old self).singles_out(mention, key)
+        and (old @features).row(key) is some(was) {
+      @has_at(key, Feature { ..was, is_destroyed: false })
+        and @features.differs_only_at(old @features, key)
+    }
+  }
 
   feature = @only(mention)
   if report != feature.reports { fail :stale }
