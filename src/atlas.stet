@@ -150,6 +150,17 @@ spec fn Atlas.singles_out(self, mention: Mention, key: LabelKey) -> Bool {
   }
 }
 
+// Whether this feature is older than any other that the mention could mean.
+pub spec fn Atlas.first_means(self, mention: Mention, feature: Feature) -> Bool {
+  any key: LabelKey {
+    @could_mean(mention, key) and @has_at(key, feature) and every other: LabelKey {
+      if other != key and @could_mean(mention, other) and @features.row(other) is some(namesake) {
+        feature.serial < namesake.serial
+      }
+    }
+  }
+}
+
 // Returns all that a mention could mean, standing or not, with the oldest first.
 pub fn Atlas.named(self, mention: Mention) -> List<Feature> fails Refusal {
   claim if fails { fails :unknown_name } else { result.size > 0 }
@@ -169,6 +180,10 @@ pub fn Atlas.named(self, mention: Mention) -> List<Feature> fails Refusal {
     every j in 0..result.size {
       every i in 0..j { result[i].serial <= result[j].serial }
     }
+  }
+
+  claim every feature: Feature {
+    if @first_means(mention, feature) { succeeds and identical(result[0], feature) }
   }
 
   // None comes twice.

@@ -55,9 +55,31 @@ pub fn leads_back(map: Atlas, point: Point) -> Bool {
 // `is_complete` is false if the search stopped early, so that there may be other readings.
 pub data Readings { found: List<Reading> = [], is_complete: Bool = true }
 
+// Whether the clue is true of the point, taking its name to mean the oldest that it could.
+spec fn is_true_of_oldest(map: Atlas, clue: Clue, point: Point) -> Bool {
+  any feature: Feature {
+    map.first_means(clue.mention, feature) and clue.relation.holds(feature.shape, point)
+  }
+}
+
 // The oldest features are tried first. The server only leaves out the qualifier of a name that's
 // unique, so however many namesakes were added since, the first reading is the one that it meant.
 pub fn locate(map: Atlas, description: [Clue], steps: Int = max_steps) -> Readings fails Refusal {
+  claim every point: Point {
+    if description.size > 0
+        and description[0].relation is :bearing(_)
+        and steps > 1_000 * description.size
+        and every clue in description { is_true_of_oldest(map, clue, point) } {
+      succeeds
+        and result.found.first() is some(reading)
+        and reading.area.contains(point)
+        and reading.guides.size == description.size
+        and every i, clue in description {
+          map.first_means(clue.mention, reading.guides[i].feature)
+        }
+    }
+  }
+
   choices = description.map(clue => choices_for(map, clue))
   var search = Search { map, description, choices, steps_left: steps }
   search.continue_from([], none)
@@ -69,6 +91,13 @@ pub fn locate(map: Atlas, description: [Clue], steps: Int = max_steps) -> Readin
 }
 
 fn choices_for(map: Atlas, clue: Clue) -> List<Feature> fails Refusal {
+  claim every feature: Feature {
+    if map.first_means(clue.mention, feature)
+        and (feature.shape is :river(_)) == (clue.relation is :side(_)) {
+      succeeds and result.size > 0 and identical(result[0], feature)
+    }
+  }
+
   var choices = map.named(clue.mention)
   choices.retain(feature => (feature.shape is :river(_)) == (clue.relation is :side(_)))
   if choices.is_empty() { fail :wrong_kind }
@@ -83,13 +112,65 @@ type Search {
   readings: Readings = Readings {},
 }
 
+// Whether the search is still on its first try, and that will lead to the point.
+spec fn Search.is_bound_for(self, point: Point, picks: [Int]) -> Bool {
+  @readings.found.is_empty()
+    and (every pick in picks { pick == 0 })
+    and @steps_left > 1_000 * (@description.size - picks.size)
+    and @description.size > 0
+    and @description[0].relation is :bearing(_)
+    and every i, clue in @description {
+      @choices.get(i) is some(features)
+        and features.size > 0
+        and clue.relation.holds(features[0].shape, point)
+    }
+}
+
+spec fn leaves(area: Area?, picks: [Int], point: Point) -> Bool {
+  if area is some(so_far) { so_far.contains(point) } else { picks.is_empty() }
+}
+
+spec fn Search.has_found(self, point: Point) -> Bool {
+  @readings.found.first() is some(reading)
+    and reading.area.contains(point)
+    and reading.guides.size == @description.size
+    and every i, guide in reading.guides {
+      @choices.get(i) is some(features)
+        and features.size > 0
+        and identical(guide.feature, features[0])
+    }
+}
+
+spec fn Search.continues(self, earlier: Search) -> Bool {
+  identical(@map, earlier.map)
+    and identical(@description, earlier.description)
+    and identical(@choices, earlier.choices)
+    and if earlier.readings.found.first() is some(first) {
+      @readings.found.size > 0 and identical(@readings.found[0], first)
+    }
+}
+
 // `picks` has a position in `choices` for each clue so far, and `area` is what those leave.
 // allow(may-not-terminate): it goes one level deeper for each clue.
 fn Search.continue_from(edit self, picks: [Int], area: Area?) {
+  require picks.size <= @description.size
+  claim @continues(old self)
+  claim every point: Point {
+    if (old self).is_bound_for(point, picks) and leaves(area, picks, point) { @has_found(point) }
+  }
+
   at = picks.size
   if at == @description.size { return @record(picks) }
 
   for pick in 0..@choices[at].size {
+    invariant @continues(old self)
+    invariant if pick == 0 { identical(self, old self) }
+    invariant every point: Point {
+      if pick > 0 and (old self).is_bound_for(point, picks) and leaves(area, picks, point) {
+        @has_found(point)
+      }
+    }
+
     if @steps_left <= 0 or @readings.found.size == max_readings {
       @readings.is_complete = false
       return
@@ -109,8 +190,20 @@ fn steps_to_try(shape: Shape, area: Area?) -> Int {
 }
 
 fn Search.record(edit self, picks: [Int]) {
+  require picks.size == @description.size
+  claim @continues(old self)
+  claim every point: Point {
+    if (old self).is_bound_for(point, picks) { @has_found(point) }
+  }
+
   var guides = List<Guide>()
   for at, pick in picks {
+    invariant guides.size == at
+    invariant every i in 0..at {
+      identical(guides[i].feature, @choices[i][picks[i]])
+        and guides[i].clue.relation == @description[i].relation
+    }
+
     guides.push(Guide(@map, @choices[at][pick], @description[at].relation))
   }
 
