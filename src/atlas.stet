@@ -263,6 +263,25 @@ pub fn Atlas.mention_of(self, label: Label) -> Mention {
   if is_shared { label.in_full() } else { Mention { name: label.name, qualifier: none } }
 }
 
+// Returns what has become of a feature that an earlier map had.
+pub spec fn Atlas.latest(self, feature: Feature) -> Feature {
+  @features.row(feature.label.key()) else feature
+}
+
+// However many namesakes a feature gains, what it was once called still means it first.
+pub proof fn mention_keeps_its_meaning(
+  earlier: Atlas,
+  later: Atlas,
+  mention: Mention,
+  feature: Feature,
+) {
+  require earlier.is_valid(), later.follows(earlier)
+  require earlier.has(feature), earlier.identifies(mention, feature.label)
+
+  claim later.latest(feature).is_still(feature)
+    and later.first_means(mention, later.latest(feature))
+}
+
 // ## Changing
 
 spec fn Atlas.is_ruin(self, key: LabelKey) -> Bool { @features.row(key)?.is_destroyed == true }

@@ -49,7 +49,10 @@ data Candidate { feature: Feature, landmark: Landmark, bearing: Bearing, cost: I
 
 // Returns the best landmark, then a second if that helps, and then a side if a river is near.
 pub fn describe(map: Atlas, point: Point) -> List<Guide> fails Refusal {
-  claim if succeeds { result.size > 0 and result[0].clue.relation is :bearing(_) }
+  claim if succeeds {
+    1 <= result.size <= 3 and result[0].clue.relation is :bearing(_)
+  }
+
   claim if succeeds {
     every guide in result { guide.is_fit(map, point) }
   }

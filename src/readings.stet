@@ -44,39 +44,35 @@ fn Reading.of(guides: [Guide]) -> Reading? {
   Reading { guides, area: try area }
 }
 
-// Whatever the map holds, the guides that describe a point make a reading whose area has that
-// point.
-pub fn leads_back(map: Atlas, point: Point) -> Bool {
-  claim if succeeds { result }
-
-  Reading.of(guides.describe(map, point)) is some(reading) and reading.area.contains(point)
-}
-
 // `is_complete` is false if the search stopped early, so that there may be other readings.
 pub data Readings { found: List<Reading> = [], is_complete: Bool = true }
 
-// Whether the clue is true of the point, taking its name to mean the oldest that it could.
-spec fn is_true_of_oldest(map: Atlas, clue: Clue, point: Point) -> Bool {
-  any feature: Feature {
-    map.first_means(clue.mention, feature) and clue.relation.holds(feature.shape, point)
+// Whether a description is true of the point, taking each name to mean the oldest that it could.
+spec fn is_true_of_oldest(map: Atlas, description: [Clue], point: Point) -> Bool {
+  description.size > 0 and description[0].relation is :bearing(_) and every clue in description {
+    any feature: Feature {
+      map.first_means(clue.mention, feature) and clue.relation.holds(feature.shape, point)
+    }
   }
+}
+
+spec fn Reading.is_of_oldest(self, map: Atlas, description: [Clue]) -> Bool {
+  @guides.size == description.size
+    and every i, clue in description { map.first_means(clue.mention, @guides[i].feature) }
 }
 
 // The oldest features are tried first. The server only leaves out the qualifier of a name that's
 // unique, so however many namesakes were added since, the first reading is the one that it meant.
 pub fn locate(map: Atlas, description: [Clue], steps: Int = max_steps) -> Readings fails Refusal {
   claim every point: Point {
-    if description.size > 0
-        and description[0].relation is :bearing(_)
-        and steps > 1_000 * description.size
-        and every clue in description { is_true_of_oldest(map, clue, point) } {
-      succeeds
-        and result.found.first() is some(reading)
-        and reading.area.contains(point)
-        and reading.guides.size == description.size
-        and every i, clue in description {
-          map.first_means(clue.mention, reading.guides[i].feature)
-        }
+    if is_true_of_oldest(map, description, point) and steps > 1_000 * description.size {
+      succeeds and result.found.first() is some(reading) and reading.is_of_oldest(map, description)
+    }
+  }
+
+  claim every point: Point {
+    if is_true_of_oldest(map, description, point) and steps > 1_000 * description.size {
+      succeeds and result.found[0].area.contains(point)
     }
   }
 
@@ -88,6 +84,39 @@ pub fn locate(map: Atlas, description: [Clue], steps: Int = max_steps) -> Readin
   }
 
   search.readings
+}
+
+// Rule 1, about the two functions that answer `describe` and `locate`. However the map has changed
+// since a point was described, the first reading is of the same places, and its area has the point.
+pub fn leads_back(earlier: Atlas, later: Atlas, point: Point) -> Bool {
+  proved require earlier.is_valid() and later.follows(earlier)
+  claim succeeds and result
+
+  given = guides.describe(earlier, point) catch _ { return true }
+  prove every guide in given { stays_true(later, guide, point) } by {
+    atlas.mention_keeps_its_meaning(earlier, later, guide.clue.mention, guide.feature)
+  }
+
+  description = given.map(guide => guide.clue)
+  prove every i, guide in given { description[i] == guide.clue }
+  prove is_true_of_oldest(later, description, point)
+  located = locate(later, description)
+  reading = located.found.first() else return false
+  prove reading.is_of_oldest(later, description)
+  prove every i, guide in given {
+    identical(reading.guides[i].feature, later.latest(guide.feature))
+  }
+
+  reading.area.contains(point)
+    and reading.guides.size == given.size
+    and every i, guide in given { reading.guides[i].feature.label == guide.feature.label }
+}
+
+spec fn stays_true(later: Atlas, guide: Guide, point: Point) -> Bool {
+  now = later.latest(guide.feature)
+  now.is_still(guide.feature)
+    and later.first_means(guide.clue.mention, now)
+    and guide.clue.relation.holds(now.shape, point)
 }
 
 fn choices_for(map: Atlas, clue: Clue) -> List<Feature> fails Refusal {
