@@ -14,7 +14,13 @@ pub type Relation = bearing(Bearing) | side(Side)
 
 pub data Clue { relation: Relation, mention: Mention }
 
+pub type Description = List<Clue> where 1 <= it.size <= max_clues
+
+pub const max_clue_size = "10000 m north-east of ".size + names.max_mention_size
+
 pub fn Clue.text(self) -> Text {
+  claim result.size <= max_clue_size
+
   match @relation {
     :bearing(:at) => "at {@mention.text()}"
     :bearing(:away(distance, direction)) => "{distance} m {direction.word} of {@mention.text()}"
@@ -50,7 +56,7 @@ pub fn Relation.narrow(self, area: Area?, shape: Shape) -> Area? {
 }
 
 // Puts the landmarks before the rivers.
-pub fn parse_description(text: Str) -> List<Clue> fails Refusal {
+pub fn parse_description(text: Str) -> Description fails Refusal {
   parts = text.split(';').list()
   if parts.size > max_clues { fail :too_many_clues }
   description =

@@ -13,6 +13,7 @@ import ./replies
 
 // Returns none if the datagram should get no reply.
 pub fn reply_to(staff: Staff, datagram: [u8]) -> Text? {
+  claim if result is some(reply) { reply.size <= 1_200 }
   claim before save(_) { Staff.role_of returned some(:mapper) }
   claim never uses saved_state.Database.change except [save]
 
@@ -38,6 +39,23 @@ fn run(role: Role, command: Command) -> Text fails Refusal {
 }
 
 fn answer_query(map: Atlas, query: Query) -> Text fails Refusal {
+  claim if succeeds { replies.fits(result) }
+
+  // So the claims of `describe` and `locate` are about what's sent.
+  claim if query is :describe(point) {
+    if guides.describe(map, point) returns given {
+      succeeds and result == "ok\n" + guides.text(given)
+    }
+  }
+
+  claim if query is :describe(point) and succeeds { guides.describe(map, point) succeeds }
+
+  claim if query is :locate(description) {
+    if readings.locate(map, description) returns located {
+      succeeds and replies.leads_with(result, located.found[0].text())
+    }
+  }
+
   match query {
     :describe(point) => "ok\n{guides.text(guides.describe(map, point))}"
     :locate(description) => {
@@ -49,6 +67,8 @@ fn answer_query(map: Atlas, query: Query) -> Text fails Refusal {
 }
 
 fn feature_text(feature: Feature) -> Text {
+  claim result.size < replies.room_for_entries
+
   shape = match feature.shape {
     :landmark(landmark) => "{landmark.point.text()}; prominence {landmark.prominence}"
     :river(river) => "{river.course[0].text()}; river of {river.course.size} points"
@@ -59,6 +79,8 @@ fn feature_text(feature: Feature) -> Text {
 }
 
 fn save(change: Change) -> Text fails Refusal {
+  claim if succeeds { replies.fits(result) }
+
   database.change(
     rules.no_caller(),
     (map, _) => apply(edit map, change),

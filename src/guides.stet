@@ -73,6 +73,10 @@ pub fn describe(map: Atlas, point: Point) -> List<Guide> fails Refusal {
 
 // Only a description that's being read back can name a ruin.
 pub fn text(guides: [Guide]) -> Text {
+  claim if guides.size <= 3 {
+    result.size <= 3 * (clues.max_clue_size + " [destroyed]; ".size)
+  }
+
   guides
     .map(guide => guide.clue.text() + if guide.feature.is_destroyed { " [destroyed]" } else { "" })
     .join("; ")

@@ -19,6 +19,8 @@ pub fn Label.key(self) -> LabelKey { (sound_of(@name), sound_of(@qualifier)) }
 
 pub fn Label.in_full(self) -> Mention { Mention { name: @name, qualifier: @qualifier } }
 
+pub const max_mention_size = 160 + " ()".size + 120
+
 pub fn Mention.text(self) -> Text {
   if @qualifier is some(qualifier) { "{@name} ({qualifier})" } else { @name }
 }

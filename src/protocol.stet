@@ -1,7 +1,7 @@
 // The text of requests. Each is one datagram, and begins with a tag that the client
 // chose, so that it can tell which request a reply answers.
 import ./atlas { Landmark, Prominence, Shape }
-import ./clues { Clue }
+import ./clues { Description }
 import ./names { Label, Mention }
 import ./points { Point }
 import ./refusal { Refusal }
@@ -13,12 +13,14 @@ pub type Verb = describe | locate | show | landmark | river | destroyed | standi
 // `verb` is none if it isn't one of ours.
 pub data Request { tag: Str, token: Str, verb: Verb?, arguments: Str }
 
-pub type Query = describe(Point) | locate(List<Clue>) | show(Mention)
+pub type Query = describe(Point) | locate(Description) | show(Mention)
 pub type Change = add(Label, Shape) | destroyed(Mention) | standing(Mention, report: Int)
 pub type Command = query(Query) | change(Change)
 
 // Returns none for a datagram that isn't text, or has no tag to reply to.
 pub fn parse_request(datagram: [u8]) -> Request? {
+  claim if result is some(request) { request.tag.size <= max_tag_size }
+
   (tag, after_tag) = first_word(try datagram.utf8())
   (token, after_token) = first_word(after_tag)
   (verb, arguments) = first_word(after_token)

@@ -6,6 +6,7 @@ import ./clues { Clue }
 import ./guides { Guide }
 import ./points { Point }
 import ./refusal { Refusal }
+import ./replies
 
 // About this many fit in a reply, if their names are short.
 const max_readings = 10
@@ -56,6 +57,14 @@ spec fn is_true_of_oldest(map: Atlas, description: [Clue], point: Point) -> Bool
   }
 }
 
+// It has each of the clues, and names each one's feature unmistakably.
+pub spec fn Reading.repeats(self, map: Atlas, description: [Clue]) -> Bool {
+  @guides.size == description.size and every i, guide in @guides {
+    guide.clue.relation == description[i].relation
+      and map.identifies(guide.clue.mention, guide.feature.label)
+  }
+}
+
 spec fn Reading.is_of_oldest(self, map: Atlas, description: [Clue]) -> Bool {
   @guides.size == description.size
     and every i, clue in description { map.first_means(clue.mention, @guides[i].feature) }
@@ -64,6 +73,10 @@ spec fn Reading.is_of_oldest(self, map: Atlas, description: [Clue]) -> Bool {
 // The oldest features are tried first. The server only leaves out the qualifier of a name that's
 // unique, so however many namesakes were added since, the first reading is the one that it meant.
 pub fn locate(map: Atlas, description: [Clue], steps: Int = max_steps) -> Readings fails Refusal {
+  claim if succeeds {
+    result.found.size > 0 and every reading in result.found { reading.repeats(map, description) }
+  }
+
   claim every point: Point {
     if is_true_of_oldest(map, description, point) and steps > 1_000 * description.size {
       succeeds and result.found.first() is some(reading) and reading.is_of_oldest(map, description)
@@ -140,6 +153,7 @@ type Search {
   steps_left: Int,
   readings: Readings = Readings {},
 }
+  claim every reading in @readings.found { reading.repeats(@map, @description) }
 
 // Whether the search is still on its first try, and that will lead to the point.
 spec fn Search.is_bound_for(self, point: Point, picks: [Int]) -> Bool {
@@ -228,6 +242,7 @@ fn Search.record(edit self, picks: [Int]) {
   var guides = List<Guide>()
   for at, pick in picks {
     invariant guides.size == at
+    invariant every guide in guides { @map.identifies(guide.clue.mention, guide.feature.label) }
     invariant every i in 0..at {
       identical(guides[i].feature, @choices[i][picks[i]])
         and guides[i].clue.relation == @description[i].relation
@@ -240,4 +255,8 @@ fn Search.record(edit self, picks: [Int]) {
 }
 
 // Repeats the description as it was understood, and gives its area on a second line.
-pub fn Reading.text(self) -> Text { "{guides.text(@guides)}\n{@area.text()}" }
+pub fn Reading.text(self) -> Text {
+  claim if @guides.size <= 3 { result.size < replies.room_for_entries }
+
+  "{guides.text(@guides)}\n{@area.text()}"
+}

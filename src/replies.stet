@@ -11,18 +11,35 @@ pub const room_for_entries = max_reply_size - max_tag_size - " several\nmore\n".
 
 pub fn tagged(tag: Str, answer: Str) -> Text { "{tag} {answer}\n" }
 
-pub fn refused(refusal: Refusal) -> Text { "error {refusal.name}: {refusal.advice}" }
+// The tag, the space after it and the last line break take the rest of a reply.
+pub spec fn fits(answer: Str) -> Bool { max_tag_size + " \n".size + answer.size <= max_reply_size }
+
+pub fn refused(refusal: Refusal) -> Text {
+  claim fits(result)
+
+  "error {refusal.name}: {refusal.advice}"
+}
+
+// Whether a listing's first entry is this one, whole.
+pub spec fn leads_with(answer: Str, entry: Str) -> Bool {
+  answer == "ok\n" + entry or answer.starts_with("several\n" + entry + "\n")
+}
 
 // Begins with "ok" if there's just one answer, and otherwise with "several". It ends with "more" if
 // any may be missing.
 pub fn listing(entries: [Text], is_complete: Bool = true) -> Text {
-  claim max_tag_size + " \n".size + result.size <= max_reply_size
+  proved require entries.size > 0 and entries[0].size < room_for_entries
+  claim fits(result)
+  claim leads_with(result, entries[0])
 
   shown = entries[..count_that_fit(entries, room_for_entries)]
   var text = if entries.size == 1 and is_complete { "ok" } else { "several" }
-  spec start = text.size
+  spec start = text
   for at, entry in shown {
-    invariant text.size == start + size_of(shown[..at])
+    invariant text.size == start.size + size_of(shown[..at])
+    invariant if at == 0 { text == start }
+    invariant if at == 1 { text == start + "\n" + entries[0] }
+    invariant if at > 1 { text.starts_with(start + "\n" + entries[0] + "\n") }
 
     text.add("\n{entry}")
   }
