@@ -20,6 +20,7 @@ pub const max_clue_size = "10000 m north-east of ".size + names.max_mention_size
 
 pub fn Clue.text(self) -> Text {
   claim result.size <= max_clue_size
+  claim result.ends_with(@mention.text())
 
   match @relation {
     :bearing(:at) => "at {@mention.text()}"

@@ -77,6 +77,10 @@ pub fn text(guides: [Guide]) -> Text {
     result.size <= 3 * (clues.max_clue_size + " [destroyed]; ".size)
   }
 
+  claim if guides.size <= 3 {
+    every guide in guides { result.contains(guide.clue.mention.text()) }
+  }
+
   guides
     .map(guide => guide.clue.text() + if guide.feature.is_destroyed { " [destroyed]" } else { "" })
     .join("; ")

@@ -22,6 +22,9 @@ pub fn Label.in_full(self) -> Mention { Mention { name: @name, qualifier: @quali
 pub const max_mention_size = 160 + " ()".size + 120
 
 pub fn Mention.text(self) -> Text {
+  claim result.starts_with(@name)
+  claim if @qualifier is some(qualifier) { result.ends_with("(" + qualifier + ")") }
+
   if @qualifier is some(qualifier) { "{@name} ({qualifier})" } else { @name }
 }
 
