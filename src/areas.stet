@@ -34,6 +34,10 @@ pub fn offset_between(origin: Point, point: Point) -> Offset {
 
 pub fn Offset.length(self) -> Int { (@east * @east + @north * @north).isqrt() }
 
+pub spec fn Offset.is_within(self, meters: Int) -> Bool {
+  @east * @east + @north * @north <= meters * meters
+}
+
 // Returns a box with every point whose offset from `origin` is in these spans.
 pub fn around(origin: Point, east: Span, north: Span) -> Area {
   claim every point: Point {
@@ -61,6 +65,11 @@ fn spanning(origin: Point, across: Span, up: Span) -> Area {
 }
 
 pub fn square(center: Point, reach: Int) -> Area {
+  claim every point: Point {
+    offset = offset_between(center, point)
+    if offset.east.abs() <= reach and offset.north.abs() <= reach { result.contains(point) }
+  }
+
   span = Span { low: -reach, high: reach }
   around(center, span, span)
 }
@@ -128,6 +137,12 @@ pub fn Area.extent(self) -> Int { (@north - @south) * (@east - @west) }
 // Returns the longitudes that the box covers. That takes two spans if it crosses the 180th
 // meridian.
 pub fn Area.longitudes(self) -> List<Span> {
+  claim every point: Point {
+    if @contains(point) {
+      any span in result { span.has(point.longitude) }
+    }
+  }
+
   west = points.wrapped(@west)
   east = points.wrapped(@east)
   if west <= east { return [Span { low: west, high: east }] }

@@ -17,3 +17,19 @@ test "an overlap has just the points that are in both boxes, even across the 180
 
 expect Area { south: -900, north: 900, west: 179_999_000, east: 180_002_000 }.text()
   == "area -0.000901,179.998999 to 0.000901,-179.997999; center 0.000000,-179.999500; 334 by 201 m"
+
+// The claim that `describe` finds a landmark within 5 km allows 2% for this.
+test "the width of a degree changes by at most 1% over 5 km, anywhere on the map" {
+  for latitude in -85 * degree..=85 * degree by 1_000 {
+    for step in [-46_000, 46_000] {
+      expect 100 * meters_per_degree_east(latitude + step) <= 101 * meters_per_degree_east(latitude)
+    }
+  }
+}
+
+test meters_per_degree_east {
+  0           => 111_195
+  27_700_000  => 98_451
+  -45_000_000 => 78_627
+  85_000_000  => 9_691
+}

@@ -1,7 +1,7 @@
 // The saved map, and the rules that every change to it has to follow.
 import server/saved_state
 import server/store
-import ./areas { Area }
+import ./areas { Area, Span }
 import ./names { Label, LabelKey, Mention }
 import ./points { degree, Point }
 import ./refusal { Refusal }
@@ -216,24 +216,79 @@ fn Atlas.only(self, mention: Mention) -> Feature fails Refusal {
   feature
 }
 
+// Whether the list has each landmark whose point passes the test.
+spec fn Atlas.lists_all(self, found: [(LabelKey, Feature)], test: fn(Point) -> Bool) -> Bool {
+  every key: LabelKey {
+    if @features.row(key) is some(feature)
+        and feature.shape is :landmark(landmark)
+        and test(landmark.point) {
+      any (_, listed) in found { identical(listed, feature) }
+    }
+  }
+}
+
 // Returns the landmarks in an area, standing or not, and some that are just north or south of it.
 pub fn Atlas.landmarks_in(self, area: Area) -> List<(LabelKey, Feature)> {
   claim every (_, feature) in result { @has(feature) }
+  claim @lists_all(result, point => area.contains(point))
 
   var found = List<(LabelKey, Feature)>()
+  spans = area.longitudes()
   for band in band_of(area.south)..=band_of(area.north) {
-    for span in area.longitudes() {
-      walk = @features.all_by(it => it.landmarks).from((band, span.low)).through((band, span.high))
-      found.append(walk.to_list())
+    invariant @lists_all(found, point => area.contains(point) and band_of(point.latitude) < band)
+
+    for at, span in spans {
+      invariant @lists_all(found, point => area.contains(point) and band_of(point.latitude) < band)
+      invariant @lists_all(
+        found,
+        point => band_of(point.latitude) == band
+          and any i in 0..at { spans[i].has(point.longitude) },
+      )
+
+      found.append(@landmarks_along(band, span))
     }
   }
 
   found
 }
 
+fn Atlas.landmarks_along(self, band: Int, span: Span) -> List<(LabelKey, Feature)> {
+  claim every (_, feature) in result { @has(feature) }
+  claim @lists_all(result, point => band_of(point.latitude) == band and span.has(point.longitude))
+
+  rows =
+    @features.all_by(it => it.landmarks).from((band, span.low)).through((band, span.high)).to_list()
+  prove every key: LabelKey {
+    if @features.row(key) is some(feature)
+        and feature.shape is :landmark(landmark)
+        and band_of(landmark.point.latitude) == band
+        and span.has(landmark.point.longitude) {
+      @features.rows_with(it => it.landmarks, (band, landmark.point.longitude)).has(key)
+    }
+  }
+
+  prove every key: LabelKey {
+    if @features.row(key) is some(feature)
+        and feature.shape is :landmark(landmark)
+        and band_of(landmark.point.latitude) == band
+        and span.has(landmark.point.longitude) {
+      rows.map(row => row.0).has(key)
+    }
+  }
+
+  rows
+}
+
 // Returns the rivers that could be near a point. None is as long as a degree of latitude.
 pub fn Atlas.rivers_around(self, point: Point) -> List<(LabelKey, Feature)> {
   claim every (_, feature) in result { @has(feature) }
+  claim every key: LabelKey {
+    if @features.row(key) is some(feature)
+        and feature.shape is :river(river)
+        and (river.course[0].latitude - point.latitude).abs() <= degree {
+      any (_, listed) in result { identical(listed, feature) }
+    }
+  }
 
   @features
     .all_by(it => it.rivers)

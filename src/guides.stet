@@ -47,6 +47,16 @@ table Confusion      | factor: Int {
 // The lower its cost, the better a guide a landmark is.
 data Candidate { feature: Feature, landmark: Landmark, bearing: Bearing, cost: Int }
 
+// A standing landmark within 5 km. A degree is a little wider at one end than at the other, so the
+// distance back is allowed 100 m more. areas.tests shows that it never needs that much.
+spec fn is_in_reach(map: Atlas, feature: Feature, point: Point) -> Bool {
+  map.has(feature)
+    and not feature.is_destroyed
+    and feature.shape is :landmark(landmark)
+    and areas.offset_between(landmark.point, point).is_within(5_000)
+    and areas.offset_between(point, landmark.point).is_within(5_100)
+}
+
 // Returns the best landmark, then a second if that helps, and then a side if a river is near.
 pub fn describe(map: Atlas, point: Point) -> List<Guide> fails Refusal {
   claim if succeeds {
@@ -55,6 +65,11 @@ pub fn describe(map: Atlas, point: Point) -> List<Guide> fails Refusal {
 
   claim if succeeds {
     every guide in result { guide.is_fit(map, point) }
+  }
+
+  claim if fails { fails :nothing_nearby }
+  claim every feature: Feature {
+    if is_in_reach(map, feature, point) { succeeds }
   }
 
   candidates = candidates_near(map, point)
@@ -92,6 +107,10 @@ fn candidates_near(map: Atlas, point: Point) -> List<Candidate> {
     may_guide(map, candidate.feature, :bearing(candidate.bearing), point)
   }
 
+  claim every feature: Feature {
+    if is_in_reach(map, feature, point) { result.size > 0 }
+  }
+
   // The scale at a landmark differs a little from the scale at the point, so look further.
   nearby = map.landmarks_in(areas.square(point, max_guide_distance + 100))
 
@@ -100,7 +119,17 @@ fn candidates_near(map: Atlas, point: Point) -> List<Candidate> {
   for ((name, _), _) in nearby { nearby_by_name.increment(name) }
 
   var candidates = List<Candidate>()
-  for ((name, _), feature) in nearby {
+  prove every feature: Feature {
+    if is_in_reach(map, feature, point) {
+      any (_, listed) in nearby { identical(listed, feature) }
+    }
+  }
+
+  for at, ((name, _), feature) in nearby {
+    invariant every i in 0..at {
+      if is_in_reach(map, nearby[i].1, point) { candidates.size > 0 }
+    }
+
     if feature.is_destroyed { continue }
     :landmark(landmark) = feature.shape else panic("only landmarks are in that index")
     bearing = bearings.bearing_from(landmark.point, point) else continue
