@@ -45,6 +45,15 @@ pub fn around(origin: Point, east: Span, north: Span) -> Area {
     if east.has(offset.east) and north.has(offset.north) { result.contains(point) }
   }
 
+  // It reaches no more than a meter beyond them.
+  claim every point: Point {
+    offset = offset_between(origin, point)
+    if -100_000 <= east.low and east.high <= 100_000 and result.contains(point) {
+      east.low - 1 <= offset.east <= east.high + 1
+        and north.low - 1 <= offset.north <= north.high + 1
+    }
+  }
+
   across = angles(east, meters_per_degree_east(origin.latitude))
   spanning(origin, across, up: angles(north, meters_per_degree))
 }
@@ -54,6 +63,13 @@ fn spanning(origin: Point, across: Span, up: Span) -> Area {
   claim every point: Point {
     eastward = points.wrapped(point.longitude - origin.longitude)
     if across.has(eastward) and up.has(point.latitude - origin.latitude) { result.contains(point) }
+  }
+
+  claim every point: Point {
+    if -half_turn <= across.low and across.high < half_turn and result.contains(point) {
+      across.has(points.wrapped(point.longitude - origin.longitude))
+        and up.has(point.latitude - origin.latitude)
+    }
   }
 
   Area {
@@ -91,6 +107,12 @@ fn angles(meters: Span, scale: Int) -> Span {
     if meters.has((angle * scale).floor_div(degree)) { result.has(angle) }
   }
 
+  claim every angle: Int {
+    if scale <= degree and result.has(angle) {
+      meters.low - 1 <= (angle * scale).floor_div(degree) <= meters.high + 1
+    }
+  }
+
   Span {
     low: (meters.low * degree).floor_div(scale),
     high: ((meters.high + 1) * degree).floor_div(scale),
@@ -102,11 +124,18 @@ pub fn Area.contains(self, point: Point) -> Bool {
     and 0 <= points.wrapped(point.longitude - @west) <= @east - @west
 }
 
+// Whether none of this box's edges is beyond the other's.
+pub spec fn Area.is_inside(self, other: Area) -> Bool {
+  other.south <= @south and @north <= other.north and other.west <= @west and @east <= other.east
+}
+
 // Returns the part of this box that's also in the other.
 pub fn Area.overlap(self, other: Area) -> Area? {
   claim every point: Point {
     (result is some(both) and both.contains(point)) == (@contains(point) and other.contains(point))
   }
+
+  claim if result is some(both) { both.is_inside(self) }
 
   other_west = @west + points.wrapped(other.west - @west)
   south = max(@south, other.south)
@@ -120,6 +149,10 @@ pub fn Area.overlap(self, other: Area) -> Area? {
 pub fn Area.joined(self, other: Area) -> Area {
   claim every point: Point {
     if @contains(point) or other.contains(point) { result.contains(point) }
+  }
+
+  claim every outer: Area {
+    if @is_inside(outer) and other.is_inside(outer) { result.is_inside(outer) }
   }
 
   other_west = @west + points.wrapped(other.west - @west)

@@ -42,6 +42,23 @@ spec fn Direction.fits(self, offset: Offset) -> Bool {
   2 * sideways.abs() <= ahead
 }
 
+// What's worth searching. It's near the spot that the figures name: within a fifth of the distance
+// along a line due north, east, south or west, and otherwise within half of it, plus 27 m.
+pub spec fn Bearing.is_near(self, offset: Offset) -> Bool {
+  :away(distance, direction) = self else return offset.east.abs() <= 27 and offset.north.abs() <= 27
+  is_near_along(offset.east, distance, direction.eastward, direction.northward)
+    and is_near_along(offset.north, distance, direction.northward, direction.eastward)
+}
+
+// A diagonal takes 71% of its distance along each axis.
+spec fn is_near_along(meters: Int, distance: Int, along: Int, across: Int) -> Bool {
+  if across == 0 {
+    return (meters - along * distance).abs() <= distance / 5 + 27
+  }
+
+  (meters - along * distance * 71 / 100).abs() <= distance / 2 + 27
+}
+
 // Returns none if the landmark is too far away.
 pub fn bearing_from(landmark: Point, point: Point) -> Bearing? {
   claim (result is none) == (areas.offset_between(landmark, point).length() > 5_000)
@@ -87,6 +104,10 @@ pub fn Bearing.area(self, landmark: Point) -> Area {
     if @fits(areas.offset_between(landmark, point)) { result.contains(point) }
   }
 
+  claim every point: Point {
+    if result.contains(point) { @is_near(areas.offset_between(landmark, point)) }
+  }
+
   (east, north) = @extents()
   areas.around(landmark, east, north)
 }
@@ -99,6 +120,14 @@ fn Bearing.extents(self) -> (Span, Span) {
     spec ring = @ring()
     shares_of_radius(offset.east.abs(), offset.north.abs(), ring.low, ring.high)
     shares_of_radius(offset.north.abs(), offset.east.abs(), ring.low, ring.high)
+  }
+
+  claim -100_000 <= result.0.low and result.0.high <= 100_000
+  claim every offset: Offset {
+    if result.0.low - 1 <= offset.east <= result.0.high + 1
+        and result.1.low - 1 <= offset.north <= result.1.high + 1 {
+      @is_near(offset)
+    }
   }
 
   ring = @ring()

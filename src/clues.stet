@@ -38,12 +38,23 @@ pub spec fn Relation.holds(self, shape: Shape, point: Point) -> Bool {
   }
 }
 
+// A side sets no limit of its own on how large an area is.
+pub spec fn Relation.is_near(self, shape: Shape, point: Point) -> Bool {
+  :bearing(bearing) = self else return true
+  shape is :landmark(landmark) and bearing.is_near(areas.offset_between(landmark.point, point))
+}
+
 // Returns the part of `area` that agrees with one more clue. A description begins with a landmark,
 // and before that there's no area.
 pub fn Relation.narrow(self, area: Area?, shape: Shape) -> Area? {
   claim every point: Point {
     was_possible = if area is some(earlier) { earlier.contains(point) } else { self is :bearing(_) }
     if was_possible and @holds(shape, point) { result is some(part) and part.contains(point) }
+  }
+
+  claim if result is some(part) and area is some(earlier) { part.is_inside(earlier) }
+  claim every point: Point {
+    if result is some(part) and part.contains(point) { @is_near(shape, point) }
   }
 
   match (self, shape) {

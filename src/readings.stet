@@ -17,9 +17,23 @@ const max_steps = 1_000_000
 // One feature for each clue, and the area that they have in common.
 pub data Reading { guides: List<Guide>, area: Area }
 
+// All of its area is near the spot that each distance and direction names.
+pub spec fn Reading.is_searchable(self) -> Bool { is_near_all(@area, @guides) }
+
+spec fn is_near_all(area: Area, guides: [Guide]) -> Bool {
+  every point: Point {
+    if area.contains(point) {
+      every guide in guides { guide.clue.relation.is_near(guide.feature.shape, point) }
+    }
+  }
+}
+
 // Returns none if the guides disagree.
 fn Reading.of(guides: [Guide]) -> Reading? {
-  claim if result is some(reading) { identical(reading.guides[..], guides) }
+  claim if result is some(reading) {
+    identical(reading.guides[..], guides) and reading.is_searchable()
+  }
+
   claim every point: Point {
     if guides.size > 0
         and guides[0].clue.relation is :bearing(_)
@@ -31,6 +45,7 @@ fn Reading.of(guides: [Guide]) -> Reading? {
   var area: Area? = none
   for at, guide in guides {
     invariant at == 0 or area is not none
+    invariant if area is some(so_far) { is_near_all(so_far, guides[..at]) }
     invariant every point: Point {
       if area is some(so_far)
           and guides[0].clue.relation is :bearing(_)
@@ -74,7 +89,9 @@ spec fn Reading.is_of_oldest(self, map: Atlas, description: [Clue]) -> Bool {
 // unique, so however many namesakes were added since, the first reading is the one that it meant.
 pub fn locate(map: Atlas, description: [Clue], steps: Int = max_steps) -> Readings fails Refusal {
   claim if succeeds {
-    result.found.size > 0 and every reading in result.found { reading.repeats(map, description) }
+    result.found.size > 0 and every reading in result.found {
+      reading.repeats(map, description) and reading.is_searchable()
+    }
   }
 
   claim every point: Point {
@@ -153,7 +170,9 @@ type Search {
   steps_left: Int,
   readings: Readings = Readings {},
 }
-  claim every reading in @readings.found { reading.repeats(@map, @description) }
+  claim every reading in @readings.found {
+    reading.repeats(@map, @description) and reading.is_searchable()
+  }
 
 // Whether the search is still on its first try, and that will lead to the point.
 spec fn Search.is_bound_for(self, point: Point, picks: [Int]) -> Bool {

@@ -129,6 +129,8 @@ pub fn River.narrow(self, area: Area, side: Side) -> Area? {
     }
   }
 
+  claim if result is some(part) { part.is_inside(area) }
+
   if area.overlap(@vicinity) is none { return none }
   depth = @depth()
   if @stops_in_line_with(area, side, depth) { return area }
