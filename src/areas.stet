@@ -24,7 +24,17 @@ fn meters_per_degree_east(latitude: Int) -> Int {
     else panic("a degree is over 9 km wide anywhere near the map")
 }
 
+pub spec fn is_to_scale(angle: Int, meters: Int) -> Bool {
+  (angle < 0) == (meters < 0)
+    and angle.abs() * 9_000 <= (meters.abs() + 1) * degree
+    and (meters.abs() - 1) * degree <= angle.abs() * meters_per_degree
+}
+
 pub fn offset_between(origin: Point, point: Point) -> Offset {
+  // A degree is at least 9 km, and at most 112.
+  claim is_to_scale(points.wrapped(point.longitude - origin.longitude), result.east)
+  claim is_to_scale(point.latitude - origin.latitude, result.north)
+
   eastward = points.wrapped(point.longitude - origin.longitude)
   Offset {
     east: (eastward * meters_per_degree_east(origin.latitude)).floor_div(degree),
@@ -32,7 +42,12 @@ pub fn offset_between(origin: Point, point: Point) -> Offset {
   }
 }
 
-pub fn Offset.length(self) -> Int { (@east * @east + @north * @north).isqrt() }
+pub fn Offset.length(self) -> Int {
+  claim result * result <= @east * @east + @north * @north < (result + 1) * (result + 1)
+  claim result >= @east.abs() and result >= @north.abs()
+
+  (@east * @east + @north * @north).isqrt()
+}
 
 pub spec fn Offset.is_within(self, meters: Int) -> Bool {
   @east * @east + @north * @north <= meters * meters

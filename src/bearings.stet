@@ -67,7 +67,18 @@ pub fn bearing_from(landmark: Point, point: Point) -> Bearing? {
   offset = areas.offset_between(landmark, point)
   meters = offset.length()
   if meters > max_guide_distance { return none }
+  proof ring_has_length(offset, meters)
   if meters < min_margin { :at } else { :away(round_figure(meters), direction_of(offset)) }
+}
+
+proof fn ring_has_length(offset: Offset, meters: Int) {
+  spec square = offset.east * offset.east + offset.north * offset.north
+
+  require 0 <= meters, meters * meters <= square < (meters + 1) * (meters + 1)
+
+  claim every inner: Int, outer: Int {
+    if 0 <= inner <= meters < outer { is_in_ring(offset, inner, outer) }
+  }
 }
 
 fn round_figure(meters: Int) -> Distance {

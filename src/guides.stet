@@ -193,7 +193,9 @@ fn river_guide(map: Atlas, point: Point) -> Guide? {
 
   var nearest: (Feature, Sighting)? = none
   for (_, feature) in map.rivers_around(point) {
-    invariant if nearest is some((best, seen)) { may_guide(map, best, :side(seen.side), point) }
+    invariant if nearest is some((best, seen)) and seen.is_clear {
+      may_guide(map, best, :side(seen.side), point)
+    }
 
     if feature.is_destroyed { continue }
     :river(river) = feature.shape else panic("only rivers are in that index")

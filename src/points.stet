@@ -1,4 +1,5 @@
 // Points on the earth, in millionths of a degree. One of those is at most 11 cm on the ground.
+import ./courses
 import ./refusal { Refusal }
 
 pub const degree = 1_000_000
@@ -17,6 +18,7 @@ pub fn wrapped(angle: Int) -> Longitude { (angle + half_turn).floor_mod(2 * half
 // Returns the point that's `step` of `count` equal steps along the way to another.
 pub fn Point.toward(self, other: Point, step: Int, count: Int) -> Point {
   require 0 <= step <= count, count > 0
+  claim courses.is_at(self, other, courses.Share { part: step, whole: count }, result)
 
   Point {
     latitude: @latitude + (other.latitude - @latitude) * step / count,

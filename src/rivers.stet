@@ -1,7 +1,10 @@
 // Which side of a river a point is on. A point is on the north side if the river is due south of
 // it, and likewise for the others. That stays true around bends, and needs no knowledge of the
 // flow.
+part proofs/rivers
+
 import ./areas { Area, Offset }
+import ./courses { Share, step_between }
 import ./points { Point }
 import ./refusal { Refusal }
 
@@ -31,10 +34,26 @@ pub data Sighting { side: Side, meters: Int, is_clear: Bool }
 // A short length of a river. `run` is the whole straight line that it's part of.
 data Piece { start: Point, end: Point, run: Offset }
 
+spec fn is_near_a_corner(course: [Point], point: Point) -> Bool {
+  any corner in course {
+    offset = areas.offset_between(corner, point)
+    offset.east.abs() <= 5_000 and offset.north.abs() <= 5_000
+  }
+}
+
 pub fn River.new(course: [Point]) -> River fails Refusal {
+  claim if succeeds { result.course == course }
+  claim every point: Point {
+    if succeeds and is_near_a_corner(course, point) { result.vicinity.contains(point) }
+  }
+
   if not (2 <= course.size <= max_points) { fail :bad_river }
   var vicinity = areas.square(course[0], side_depth), length = 0
   for i in 1..course.size {
+    invariant every point: Point {
+      if is_near_a_corner(course[..i], point) { vicinity.contains(point) }
+    }
+
     length += areas.offset_between(course[i - 1], course[i]).length()
     if length > max_length { fail :bad_river }
     vicinity = vicinity.joined(areas.square(course[i], side_depth))
@@ -44,17 +63,60 @@ pub fn River.new(course: [Point]) -> River fails Refusal {
 }
 
 fn River.pieces(self) -> List<Piece> {
+  claim every spot: Point {
+    if courses.is_on(@course, spot) { covers(result, spot) }
+  }
+
+  claim every piece in result {
+    courses.has_stretch(@course, piece.start, piece.end) and piece.is_short()
+  }
+
   var pieces = List<Piece>()
   for i in 1..@course.size {
+    invariant every spot: Point {
+      if courses.is_on(@course[..i], spot) { covers(pieces, spot) }
+    }
+
+    invariant every piece in pieces {
+      courses.has_stretch(@course, piece.start, piece.end) and piece.is_short()
+    }
+
     (from, to) = (@course[i - 1], @course[i])
     run = areas.offset_between(from, to)
     count = run.length() / max_piece_length + 1
+    prove step_between(from, to).east.abs() <= 2_250 * count
+    prove step_between(from, to).north.abs() <= 2_250 * count
     for step in 0..count {
-      pieces.push(Piece {
+      invariant every spot: Point {
+        if courses.is_on(@course[..i], spot) { covers(pieces, spot) }
+      }
+
+      invariant every piece in pieces {
+        courses.has_stretch(@course, piece.start, piece.end) and piece.is_short()
+      }
+
+      invariant every share: Share, spot: Point {
+        if step > 0
+            and courses.is_at(from, to, share, spot)
+            and share.is_at_most(Share { part: step, whole: count }) {
+          covers(pieces, spot)
+        }
+      }
+
+      piece = Piece {
         start: from.toward(to, step, count),
         end: from.toward(to, step + 1, count),
         run,
-      })
+      }
+
+      spec first = Share { part: step, whole: count }
+      spec last = Share { part: step + 1, whole: count }
+      proof courses.box_has_line(from, to, first, last, piece.start, piece.end)
+      prove courses.has_stretch(@course, piece.start, piece.end)
+      proof courses.steps_are_even(step_between(from, to).east, step, count, 2_250)
+      proof courses.steps_are_even(step_between(from, to).north, step, count, 2_250)
+      prove piece.is_short()
+      pieces.push(piece)
     }
   }
 
@@ -63,6 +125,14 @@ fn River.pieces(self) -> List<Piece> {
 
 // Returns `side_depth` in millionths of a degree, as it is where the river starts.
 fn River.depth(self) -> Depth {
+  claim 44_000 <= result.latitude <= 600_000 and 44_000 <= result.longitude <= 600_000
+  claim every point: Point {
+    step = step_between(@course[0], point)
+    offset = areas.offset_between(@course[0], point)
+    (if step.north == result.latitude { (offset.north - 5_000).abs() <= 1 })
+      and (if step.east == result.longitude { (offset.east - 5_000).abs() <= 1 })
+  }
+
   square = areas.square(@course[0], side_depth)
   Depth { latitude: (square.north - square.south) / 2, longitude: (square.east - square.west) / 2 }
 }
@@ -80,25 +150,77 @@ fn strip(box: Area, side: Side, depth: Depth) -> Area {
 }
 
 fn Piece.strip(self, side: Side, depth: Depth) -> Area {
+  claim every spot: Point, point: Point {
+    if courses.is_in_box(@start, @end, spot) and side.leads(spot, point, depth) {
+      result.contains(point)
+    }
+  }
+
+  claim every point: Point {
+    if @is_short() and 0 <= side.depth(depth) <= 600_000 and result.contains(point) {
+      @faces(side, point, depth)
+    }
+  }
+
   strip(areas.between(@start, @end), side, depth)
 }
 
+// Whether a straight walk from the point, back along that side's compass line, meets the river as
+// it's drawn within `side_depth`.
 pub spec fn River.has_on_side(self, side: Side, point: Point) -> Bool {
-  @vicinity.contains(point)
-    and any piece in @pieces() { piece.strip(side, @depth()).contains(point) }
+  @vicinity.contains(point) and any spot: Point {
+    courses.is_on(@course, spot) and side.leads(spot, point, @depth())
+  }
+}
+
+// Whether the point is due north of the spot, or east, south or west, and within that depth of it.
+spec fn Side.leads(self, spot: Point, point: Point, depth: Depth) -> Bool {
+  is_in_line = if self is :north | :south {
+    spot.longitude == point.longitude
+  } else {
+    spot.latitude == point.latitude
+  }
+
+  is_in_line and 0 <= @gap(spot, point) <= @depth(depth)
+}
+
+// How far the point is from the spot toward this side, in millionths of a degree.
+spec fn Side.gap(self, spot: Point, point: Point) -> Int {
+  step = step_between(spot, point)
+  match self {
+    :north => step.north
+    :east => step.east
+    :south => -step.north
+    :west => -step.east
+  }
+}
+
+spec fn Side.depth(self, depth: Depth) -> Int {
+  if self is :north | :south { depth.latitude } else { depth.longitude }
 }
 
 // Returns the nearest sighting of the river from a point, if there's one near enough to mention.
 pub fn River.sighting_from(self, point: Point) -> Sighting? {
-  claim if result is some(sighting) { @has_on_side(sighting.side, point) }
+  claim if result is some(sighting) and sighting.is_clear { @has_on_side(sighting.side, point) }
 
   if not @vicinity.contains(point) { return none }
-  depth = @depth()
+
+  // No sighting is as far as half of a side's depth. That leaves room for its piece's length.
+  full = @depth()
+  depth = Depth { latitude: full.latitude / 2, longitude: full.longitude / 2 }
   var nearest: Sighting? = none
   for piece in @pieces() {
+    invariant if nearest is some(best) and best.is_clear { @has_on_side(best.side, point) }
+
     for side in Side.all {
+      invariant if nearest is some(best) and best.is_clear { @has_on_side(best.side, point) }
+
       if not piece.strip(side, depth).contains(point) { continue }
       sighting = piece.sighting(side, point)
+      prove if sighting.is_clear { @has_on_side(side, point) } by {
+        walk_meets_piece(@course, piece, side, point, depth, full)
+      }
+
       if sighting.meters <= (nearest?.meters else max_side_distance) { nearest = sighting }
     }
   }
@@ -107,6 +229,9 @@ pub fn River.sighting_from(self, point: Point) -> Sighting? {
 }
 
 fn Piece.sighting(self, side: Side, point: Point) -> Sighting {
+  claim result.side == side
+  claim if result.is_clear { side.gap(@start, point) > 0 and side.gap(@end, point) > 0 }
+
   meters = min(
     side.ahead(areas.offset_between(@start, point)),
     side.ahead(areas.offset_between(@end, point)),
@@ -135,7 +260,14 @@ pub fn River.narrow(self, area: Area, side: Side) -> Area? {
   depth = @depth()
   if @stops_in_line_with(area, side, depth) { return area }
   var hull: Area? = none
-  for piece in @pieces() {
+  pieces = @pieces()
+  for at, piece in pieces {
+    invariant every spot: Point, point: Point {
+      if covers(pieces[..at], spot) and side.leads(spot, point, depth) and area.contains(point) {
+        hull is some(so_far) and so_far.contains(point)
+      }
+    }
+
     part = area.overlap(piece.strip(side, depth)) else continue
     hull = if hull is some(earlier) { earlier.joined(part) } else { part }
   }

@@ -50,3 +50,22 @@ test "a river's course has limits" {
   expect sketch.course(List.filled(1_001, (0, 0))) fails :bad_river
   expect River(towns) fails :bad_river
 }
+
+// A degree is a sixth narrower at the north end of this river than at the south.
+test "a side is given up to 1 km away, even at the far end of a long river near the pole" {
+  sketch = Sketch { town: Point { latitude: 84_100_000, longitude: 0 } }
+  corners: List<(Int, Int)> = [(0, 0), (0, 99_000)]
+  river = sketch.course(if each(false, true) { corners.reversed() } else { corners })
+  north = each(500, 98_500)
+  expect sketch.side(river, 990, north) == :east and sketch.side(river, -990, north) == :west
+  expect sketch.side(river, 1_010, north) is none
+}
+
+test "when it's read back, a side reaches 5 km from the river" {
+  sketch = Sketch {}
+  side = each(Side.all)
+  (east, north) = (side.eastward, side.northward)
+  river = sketch.course([(-2_000 * north, -2_000 * east), (2_000 * north, 2_000 * east)])
+  expect river.narrow(areas.square(sketch.point(4_950 * east, 4_950 * north), 20), side) is not none
+  expect river.narrow(areas.square(sketch.point(5_050 * east, 5_050 * north), 20), side) is none
+}
