@@ -2,11 +2,16 @@
 // it uses none of the code that those claims check.
 import ./points { Point }
 
+// A difference between two longitudes, taken the short way around the earth.
+pub spec fn short_way(angle: Int) -> Int {
+  (angle + 180_000_000).floor_mod(360_000_000) - 180_000_000
+}
+
 // In millionths of a degree.
 pub spec data Step { east: Int, north: Int }
 
 pub spec fn step_between(from: Point, to: Point) -> Step {
-  Step { east: points.wrapped(to.longitude - from.longitude), north: to.latitude - from.latitude }
+  Step { east: short_way(to.longitude - from.longitude), north: to.latitude - from.latitude }
 }
 
 // A share of the way along a line.
@@ -115,7 +120,7 @@ spec fn spot_at(from: Point, to: Point, share: Share) -> Point {
   proof shares_keep_order(share, share, line.north)
   Point {
     latitude: from.latitude + share.of(line.north),
-    longitude: points.wrapped(from.longitude + share.of(line.east)),
+    longitude: short_way(from.longitude + share.of(line.east)),
   }
 }
 

@@ -246,6 +246,34 @@ fn Side.sideways(self, offset: Offset) -> Int {
   offset.east * @northward - offset.north * @eastward
 }
 
+// Whether the spot is in line with the area, for someone who faces this side.
+spec fn Side.is_in_line(self, spot: Point, area: Area, margin: Int) -> Bool {
+  if self is :east | :west {
+    return area.south - margin <= spot.latitude <= area.north + margin
+  }
+
+  -margin <= courses.short_way(spot.longitude - area.west) <= area.east - area.west + margin
+}
+
+// Whether all of the box is on this side of the spot.
+spec fn Side.has_box(self, spot: Point, box: Area) -> Bool {
+  match self {
+    :north => box.south >= spot.latitude
+    :east => courses.short_way(box.west - spot.longitude) >= 0
+    :south => box.north <= spot.latitude
+    :west => courses.short_way(spot.longitude - box.east) >= 0
+  }
+}
+
+// Whether `part` reaches no further to the wrong side than the river does as it passes the area.
+spec fn River.is_behind(self, part: Area, area: Area, side: Side) -> Bool {
+  any spot: Point {
+    courses.is_on(@course, spot)
+      and side.is_in_line(spot, area, max_piece_span)
+      and side.has_box(spot, part)
+  }
+}
+
 // Returns a box around the part of `area` that's on one side of the river.
 pub fn River.narrow(self, area: Area, side: Side) -> Area? {
   claim every point: Point {
@@ -255,6 +283,13 @@ pub fn River.narrow(self, area: Area, side: Side) -> Area? {
   }
 
   claim if result is some(part) { part.is_inside(area) }
+
+  // It cuts the area off at the river, unless the drawing stops in line with that area.
+  claim if result is some(part)
+      and not side.is_in_line(@course[0], area, margin: 0)
+      and not side.is_in_line(@course[@course.size - 1], area, margin: 0) {
+    @is_behind(part, area, side)
+  }
 
   if area.overlap(@vicinity) is none { return none }
   depth = @depth()
@@ -268,7 +303,17 @@ pub fn River.narrow(self, area: Area, side: Side) -> Area? {
       }
     }
 
+    invariant if hull is some(so_far) { so_far.is_inside(area) and @is_behind(so_far, area, side) }
+
     part = area.overlap(piece.strip(side, depth)) else continue
+    proof courses.stretch_crosses_box(@course, piece.start, piece.end, piece.start)
+    prove side.is_in_line(piece.start, area, max_piece_span)
+        and side.is_in_line(piece.end, area, max_piece_span) by {
+      cases side
+    }
+
+    prove side.has_box(piece.start, part) or side.has_box(piece.end, part) by { cases side }
+    prove @is_behind(part, area, side)
     hull = if hull is some(earlier) { earlier.joined(part) } else { part }
   }
 
@@ -277,6 +322,10 @@ pub fn River.narrow(self, area: Area, side: Side) -> Area? {
 
 // The real river goes on where its drawing stops, so there it can't rule out any of an area.
 fn River.stops_in_line_with(self, area: Area, side: Side, depth: Depth) -> Bool {
+  claim if result {
+    side.is_in_line(@course[0], area, 0) or side.is_in_line(@course[@course.size - 1], area, 0)
+  }
+
   [@course[0], @course[@course.size - 1]].any(end => {
     area.overlap(strip(areas.between(end, end), side, depth)) is not none
   })
