@@ -23,6 +23,12 @@ pub fn staff_from_settings() -> Staff {
 
 // Wrong tokens aren't counted by address. Anyone could forge a mapper's, and so lock them out.
 pub fn Staff.role_of(self, token: Str) -> Role? {
+  claim if result is some(role) {
+    any auth.verify_token_text(text, list) returned some(_) {
+      text == token and identical(list, if role is :mapper { @mappers } else { @dispatchers })
+    }
+  }
+
   if auth.verify_token_text(token, @mappers) is not none { return :mapper }
   if auth.verify_token_text(token, @dispatchers) is not none { return :dispatcher }
   none

@@ -17,6 +17,23 @@ pub fn reply_to(staff: Staff, datagram: [u8]) -> Text? {
   claim before save(_) { Staff.role_of returned some(:mapper) }
   claim never uses saved_state.Database.change except [save]
 
+  // An answer is sent whole.
+  claim every run(_, _) returned whole {
+    result is some(reply) and reply.ends_with(" " + whole + "\n")
+  }
+
+  // The token that's checked is the request's own, and it's checked just once.
+  claim Staff.role_of.calls.size <= 1
+  claim before Staff.role_of(_, token) { protocol.parse_request(datagram)?.token == token }
+
+  // A stranger is told nothing but that they were denied, in no more bytes than they sent.
+  claim before run(_, _) { Staff.role_of returned some(_) }
+  claim if result is some(reply) and not Staff.role_of returned some(_) {
+    reply.size <= datagram.size
+      and protocol.parse_request(datagram) is some(request)
+      and reply == request.tag + " error denied: unknown token\n"
+  }
+
   request = try protocol.parse_request(datagram)
   role = staff.role_of(request.token) else {
     // This may be another server's reply, and the two mustn't answer each other forever.

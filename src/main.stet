@@ -12,6 +12,10 @@ import ./access { Staff }
 import ./atlas { database }
 import ./commands
 
+// So the claims of `reply_to` cover every change to the map, and every datagram that's sent.
+claim never uses saved_state.Database.change except [commands.reply_to]
+claim never uses Udp except [net.listen_udp, next_datagram, answer]
+
 const max_datagram_size = 65_535
 
 // Further datagrams wait in the socket, or are dropped and sent again.
@@ -34,6 +38,10 @@ fn next_datagram(socket: net.Socket) -> tasks.Next<Datagram> {
 }
 
 fn answer(socket: net.Socket, staff: Staff, datagram: Datagram) {
+  claim before Udp.reply(_, _, sent) {
+    any commands.reply_to(_, _) returned some(reply) { sent == reply.bytes }
+  }
+
   reply = commands.reply_to(staff, datagram.bytes) else return
 
   // A reply that can't be sent is like one that's lost on the way, and the client asks again.

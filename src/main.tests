@@ -60,6 +60,55 @@ test "only a mapper can change the map" {
   })
 }
 
+const changes: List<Text> = [
+  "landmark Well (East); 1,2; 5",
+  "landmark Pump (East); 1,2; 5",
+  "river Creek (East); 1,2 1,2.1",
+  "destroyed Well",
+  "standing Well; 1",
+]
+
+test "a dispatcher can make no kind of change" {
+  with_server(() => {
+    expect ask("landmark Well (East); 1,2; 3") == "ok"
+    expect ask("destroyed Well") == "ok report 1"
+    for change in changes {
+      expect send("t1 {dispatcher} {change}").starts_with("t1 error read_only")
+    }
+
+    expect ask("show Well").ends_with("; prominence 3; destroyed by report 1")
+    expect outcome("show Pump") == "unknown_name" and outcome("show Creek") == "unknown_name"
+  })
+}
+
+test "a stranger learns nothing of the map, or of how near their guess was" {
+  guesses: List<Text> = [
+    "ann",
+    "ann:{mapper}",
+    mapper[..mapper.size - 1],
+    "{mapper}0",
+    mapper.upper_ascii(),
+  ]
+  queries: List<Text> = ["describe 1,2", "locate at Well", "show Well", "describe nowhere"]
+  with_server(() => {
+    if each(false, true) { expect ask("landmark Well (East); 1,2; 3") == "ok" }
+    for guess in guesses {
+      for command in queries + changes {
+        expect send("t1 {guess} {command.pad_end(40)}") == "t1 error denied: unknown token\n"
+      }
+    }
+  })
+}
+
+test "the server won't start if a dispatcher has a mapper's token" {
+  with_server(() => {
+    send_sigterm()
+    since = checkpoint()
+    start(["DISPATCHERS=bo:{mapper}"])
+    expect since.exit_codes() == [2]
+  })
+}
+
 test "a stranger never gets more bytes than they sent" {
   with_server(() => { expect send("t1 x landmark") == "" })
 }
