@@ -1,3 +1,4 @@
+import random
 import ./globe { towns }
 import ./sketches { Sketch }
 
@@ -78,4 +79,107 @@ test "the side of the nearest river is given, unless that river is marked destro
   expect sketch.describe(0, 150) == "350 m south of Tower"
   sketch.destroy("Mill Creek (Lower)")
   expect sketch.describe(0, 100) == "400 m south of Tower; north side of Mill Creek (Upper)"
+}
+
+// ## A plain version of the rules in NOTES.md for choosing landmarks
+
+data Site {
+  name: Text,
+  qualifier: Text,
+  point: Point,
+  prominence: Prominence,
+  is_far: Bool,
+  is_destroyed: Bool,
+}
+
+// Half of the names are long, and take two bytes for each letter. Every site is either within 3 km
+// of the town or 90 km from it.
+fn Sketch.scatter(edit self, edit dice: random.Rng) -> List<Site> {
+  names = List.filled_by(8, i => "Place {i}" + "é".repeat(i % 2 * dice.between(20, 75)))
+  reach = if dice.below(2) == 0 { 150 } else { 2_000 }
+  var sites = List<Site>()
+  for i in 0..dice.between(1, 12) {
+    is_far = dice.below(5) == 0
+    east = if is_far { 90_000 } else { dice.between(-reach, reach) }
+    north = dice.between(-reach, reach)
+    site = Site {
+      name: names[dice.below(names.size)],
+      qualifier: "Ward {i}",
+      point: @point(east, north),
+      prominence: dice.between(1, 5),
+      is_far,
+      is_destroyed: dice.below(5) == 0,
+    }
+
+    @landmark("{site.name} ({site.qualifier})", east, north, site.prominence)
+    if site.is_destroyed { @destroy("{site.name} ({site.qualifier})") }
+    sites.push(site)
+  }
+
+  sites
+}
+
+// What a site would be worth as a guide to the point.
+data Offer { text: Text, score: Int, area: Area }
+
+fn Site.offer(self, sites: [Site], point: Point) -> Offer? {
+  if @is_destroyed { return none }
+  bearing = try bearings.bearing_from(@point, point)
+  namesakes = sites.filter(other => other.name == @name and other.qualifier != @qualifier)
+  penalty = if namesakes.is_empty() {
+    1
+  } else if namesakes.all(other => other.is_far) {
+    2
+  } else {
+    6
+  }
+
+  name = if namesakes.is_empty() { @name } else { "{@name} ({@qualifier})" }
+  Offer {
+    text: if bearing is :away(meters, direction) {
+      "{meters} m {direction.word} of {name}"
+    } else {
+      "at {name}"
+    },
+    score: 600 * penalty * (areas.offset_between(@point, point).length() + 100) / @prominence,
+    area: bearing.area(@point),
+  }
+}
+
+fn Offer.may_follow(self, first: Offer) -> Bool {
+  both = first.area.overlap(@area) else return false
+  not first.text.starts_with("at ")
+    and @score <= 4 * first.score
+    and F64(both.extent()) <= 0.75 * F64(first.area.extent())
+    and "{first.text}; {@text}".char_count() <= 160
+}
+
+// Any of them will do in a tie.
+fn best_of(offers: [Offer]) -> List<Offer> {
+  offers.filter(offer => offers.all(other => offer.score <= other.score))
+}
+
+fn fair_descriptions(offers: [Offer]) -> List<Text> {
+  best_of(offers).flat_map(first => {
+    seconds = best_of(offers.filter(offer => offer.may_follow(first)))
+    if seconds.is_empty() {
+      [first.text]
+    } else {
+      seconds.map(second => "{first.text}; {second.text}")
+    }
+  })
+}
+
+test "the landmarks that are chosen are those that a plain version chooses" (seed: u64, town: u8) {
+  var sketch = Sketch { town: towns[town % 4] }, dice = random.new(seed)
+  sites = sketch.scatter(edit dice)
+  for _ in 0..20 {
+    (east, north) = (dice.between(-150, 150), dice.between(-150, 150))
+    offers = sites.filter_map(site => site.offer(sites, sketch.point(east, north)))
+    if offers.is_empty() {
+      expect sketch.describe(east, north) fails :nothing_nearby
+    } else {
+      expect fair_descriptions(offers).has(sketch.describe(east, north))
+    }
+  }
 }
