@@ -175,6 +175,25 @@ test "a description is read back as an area" {
   })
 }
 
+test "a description still leads to its landmark after a power failure and many namesakes" {
+  with_server(() => {
+    expect ask("landmark Well (Zoo); 0,0; 3") == "ok"
+    description = ask("describe 0.003,0").lines()[1]
+    before = ask("locate {description}").lines()
+    expect ask("landmark Well (Alley 0); 1,0; 5") == "ok"
+    power_loss()
+    start([])
+    outcomes =
+      tasks.map_index(10, i => outcome("landmark Well (Alley {i + 1}); 1,{i}; 5", "mapper-{i}"))
+    expect outcomes.all(reply => reply == "ok")
+
+    after = ask("locate {description}").lines()
+    expect after[..4]
+      == ["several", "350 m north of Well (Zoo)", before[2], "350 m north of Well (Alley 0)"]
+    expect after.size == 22 and after[21] == "more"
+  })
+}
+
 test "a river is saved, can't be redrawn, and gives a description its side" {
   with_server(() => {
     expect ask("landmark Clock Tower (Old Town); 27.7,85.3; 5") == "ok"

@@ -1,3 +1,5 @@
+import random
+import ./bearings { Bearing, Direction }
 import ./sketches { Sketch }
 
 fn Sketch.locate(self, text: Str) -> Readings { locate(@map, clues.parse_description(text)) }
@@ -59,4 +61,46 @@ test "a side of the river settles which namesake is meant, and narrows its area"
 
   expect sketch.locate("400 m N of Bagmati") fails :wrong_kind
   expect sketch.locate("at Tower; north side of School") fails :wrong_kind
+}
+
+// One way to take the clues so far, as it would be repeated, and the area that it leaves.
+data Guess { clues: List<Text>, area: Area? }
+
+// A plain version, which tries every combination of namesakes, oldest first.
+test "a description has a reading for each combination of places that agrees" (seed: u64) {
+  var sketch = Sketch {}, dice = random.new(seed), description = List<Text>()
+  var guesses: List<Guess> = [Guess { clues: [], area: none }]
+  for name in ["School", "Temple", "Well"][..dice.between(1, 3)] {
+    (meters, direction) = (dice.between(400, 600), Direction.all[dice.below(3)])
+    clue = "{meters} m {direction.word} of {name}"
+    description.push(clue)
+    var options = List<(Text, Area)>()
+    for age in 0..dice.between(2, 5) {
+      (east, north) = (dice.between(-300, 300), dice.between(-300, 300))
+      qualifier = "Ward {9 - age}"
+      sketch.landmark("{name} ({qualifier})", east, north)
+      options.push(
+        ("{clue} ({qualifier})", Bearing.away(meters, direction).area(sketch.point(east, north)))
+      )
+    }
+
+    guesses = guesses.flat_map(guess => options.filter_map(((text, own)) => {
+      area = if guess.area is some(earlier) { try earlier.overlap(own) } else { own }
+      some(Guess { clues: guess.clues + [text], area })
+    }))
+  }
+
+  if guesses.is_empty() {
+    expect sketch.locate(description.join("; ")) fails :contradiction
+    return
+  }
+
+  readings = sketch.locate(description.join("; "))
+  expect readings.found.map(reading => Guess {
+    clues: reading.guides.map(guide => guide.clue.text()),
+    area: reading.area,
+  }) == guesses.first_items(10)
+
+  // With exactly ten, it may stop before it knows that there are no more.
+  if guesses.size != 10 { expect readings.is_complete == (guesses.size < 10) }
 }

@@ -1,5 +1,6 @@
 expect listing(["a"]) == "ok\na"
 expect listing(["a", "b"]) == "several\na\nb"
+expect listing(["a", "b", "c", "d", "e"]) == "several\na\nb\nc\nd\ne"
 expect listing(["a"], is_complete: false) == "several\na\nmore"
 
 test "an entry that doesn't fit is left out whole" {
