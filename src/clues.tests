@@ -36,3 +36,21 @@ test "a clue reads back as it was written" (bearing: Bearing, side: Side, which:
   expect parse_description("{landmark.text()}; {river.text()}") == [landmark, river]
   expect parse_description("{river.text()}; {landmark.text()}") == [landmark, river]
 }
+
+// The claims take a direction's steps on trust, and say nothing of what it's called.
+test "each direction's word and letters mean that way on a compass" {
+  (word, letters, eastward, northward) = each(
+    ("north", "N", 0, 1),
+    ("north-east", "NE", 1, 1),
+    ("east", "E", 1, 0),
+    ("south-east", "SE", 1, -1),
+    ("south", "S", 0, -1),
+    ("south-west", "SW", -1, -1),
+    ("west", "W", -1, 0),
+    ("north-west", "NW", -1, 1),
+  )
+  clue = parse_clue("400 m {each(word, letters)} of Tower")
+  :bearing(:away(_, direction)) = clue.relation else panic("it has a direction")
+  expect (direction.eastward, direction.northward) == (eastward, northward)
+  expect clue.text() == "400 m {word} of Tower"
+}

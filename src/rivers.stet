@@ -237,7 +237,9 @@ fn Piece.sighting(self, side: Side, point: Point) -> Sighting {
     side.ahead(areas.offset_between(@end, point)),
   )
   runs_across = 2 * side.sideways(@run).abs() > side.ahead(@run).abs()
-  Sighting { side, meters, is_clear: runs_across and meters >= min_side_distance }
+
+  // Offsets are rounded down, so 9.1 m to the south or the west counts as 10.
+  Sighting { side, meters, is_clear: runs_across and meters > min_side_distance }
 }
 
 fn Side.ahead(self, offset: Offset) -> Int { offset.east * @eastward + offset.north * @northward }

@@ -69,3 +69,30 @@ test "when it's read back, a side reaches 5 km from the river" {
   expect river.narrow(areas.square(sketch.point(4_950 * east, 4_950 * north), 20), side) is not none
   expect river.narrow(areas.square(sketch.point(5_050 * east, 5_050 * north), 20), side) is none
 }
+
+test "no side is given within 10 m of the river, on either bank" {
+  sketch = Sketch {}
+  river = sketch.course([(-500, 0), (500, 0)])
+  expect sketch.side(river, 0, 9) is none and sketch.side(river, 0, -9) is none
+  expect sketch.side(river, 0, 11) == :north and sketch.side(river, 0, -11) == :south
+}
+
+// Each river is due south of the point, and stops before it comes due east or west of it.
+test "no side is given where the river runs nearly along the compass line" {
+  sketch = Sketch {}
+  expect sketch.side(sketch.course([(-110, -200), (110, 200)]), 0, 300) == :north
+  expect sketch.side(sketch.course([(-90, -200), (90, 200)]), 0, 300) is none
+}
+
+// The claim of `narrow` only knows a piece's length in degrees, as it would be near a pole.
+test "a side cuts an area within 25 m of where a slanting river leaves it" {
+  sketch = Sketch { town: towns[each(0..towns.size)] }
+  side = each(Side.all)
+  slant = each(-500, 500)
+  (east, north) = (side.eastward, side.northward)
+  (reach_east, reach_north) = (1_000 * north + slant * east, 1_000 * east + slant * north)
+  river = sketch.course([(-reach_east, -reach_north), (reach_east, reach_north)])
+  part = river.narrow(areas.square(sketch.town, 200), side) else panic("half of it is on each side")
+  expect part.contains(sketch.point(-97 * east, -97 * north))
+  expect not part.contains(sketch.point(-125 * east, -125 * north))
+}
