@@ -81,6 +81,15 @@ test "the side of the nearest river is given, unless that river is marked destro
   expect sketch.describe(0, 100) == "400 m south of Tower; north side of Mill Creek (Upper)"
 }
 
+// Rivers are looked up by the latitude of their first point.
+test "a river is found near its far end, however long it is" {
+  var sketch = Sketch {}
+  sketch.landmark("Tower (Old Town)", 300, 0)
+  toward = each(1, -1)
+  sketch.river("Bagmati (City)", [(0, 99_800 * toward), (0, -100 * toward)])
+  expect sketch.describe(300, 0) == "at Tower; east side of Bagmati"
+}
+
 // ## A plain version of the rules in NOTES.md for choosing landmarks
 
 data Site {
