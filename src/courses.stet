@@ -66,9 +66,6 @@ proof fn shares_of_a_size(a: Share, b: Share, size: Int) {
 
   spec less = a.of(size)
   prove less * a.whole <= size * a.part
-  prove less * a.whole * b.whole <= size * a.part * b.whole
-  prove size * a.part * b.whole <= size * b.part * a.whole
-  prove less * b.whole <= size * b.part
 }
 
 // What lies between two spots on a line is in their box.
@@ -88,6 +85,8 @@ pub proof fn box_has_line(
     }
   } by {
     spec line = step_between(from, to)
+
+    // The spot is between the two ends along each axis.
     shares_keep_order(first, share, line.east)
     shares_keep_order(share, last, line.east)
     shares_keep_order(first, share, line.north)

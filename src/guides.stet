@@ -119,12 +119,6 @@ fn candidates_near(map: Atlas, point: Point) -> List<Candidate> {
   for ((name, _), _) in nearby { nearby_by_name.increment(name) }
 
   var candidates = List<Candidate>()
-  prove every feature: Feature {
-    if is_in_reach(map, feature, point) {
-      any (_, listed) in nearby { identical(listed, feature) }
-    }
-  }
-
   for at, ((name, _), feature) in nearby {
     invariant every i in 0..at {
       if is_in_reach(map, nearby[i].1, point) { candidates.size > 0 }

@@ -73,24 +73,10 @@ fn River.pieces(self) -> List<Piece> {
 
   var pieces = List<Piece>()
   for i in 1..@course.size {
-    invariant every spot: Point {
-      if courses.is_on(@course[..i], spot) { covers(pieces, spot) }
-    }
-
-    invariant every piece in pieces {
-      courses.has_stretch(@course, piece.start, piece.end) and piece.is_short()
-    }
-
     (from, to) = (@course[i - 1], @course[i])
     run = areas.offset_between(from, to)
     count = run.length() / max_piece_length + 1
-    prove step_between(from, to).east.abs() <= 2_250 * count
-    prove step_between(from, to).north.abs() <= 2_250 * count
     for step in 0..count {
-      invariant every spot: Point {
-        if courses.is_on(@course[..i], spot) { covers(pieces, spot) }
-      }
-
       invariant every piece in pieces {
         courses.has_stretch(@course, piece.start, piece.end) and piece.is_short()
       }
@@ -115,7 +101,6 @@ fn River.pieces(self) -> List<Piece> {
       prove courses.has_stretch(@course, piece.start, piece.end)
       proof courses.steps_are_even(step_between(from, to).east, step, count, 2_250)
       proof courses.steps_are_even(step_between(from, to).north, step, count, 2_250)
-      prove piece.is_short()
       pieces.push(piece)
     }
   }
@@ -210,11 +195,7 @@ pub fn River.sighting_from(self, point: Point) -> Sighting? {
   depth = Depth { latitude: full.latitude / 2, longitude: full.longitude / 2 }
   var nearest: Sighting? = none
   for piece in @pieces() {
-    invariant if nearest is some(best) and best.is_clear { @has_on_side(best.side, point) }
-
     for side in Side.all {
-      invariant if nearest is some(best) and best.is_clear { @has_on_side(best.side, point) }
-
       if not piece.strip(side, depth).contains(point) { continue }
       sighting = piece.sighting(side, point)
       prove if sighting.is_clear { @has_on_side(side, point) } by {

@@ -46,7 +46,5 @@ proof fn walk_meets_piece(
     if courses.is_in_box(piece.start, piece.end, spot) {
       0 < side.gap(spot, point) <= side.depth(full)
     }
-  } by {
-    cases side
   }
 }
