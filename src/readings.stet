@@ -276,6 +276,7 @@ fn Search.record(edit self, picks: [Int]) {
 // Repeats the description as it was understood, and gives its area on a second line.
 pub fn Reading.text(self) -> Text {
   claim if @guides.size <= 3 { result.size < replies.room_for_entries }
+  claim result.starts_with(guides.text(@guides)) and result.ends_with(@area.text())
 
   "{guides.text(@guides)}\n{@area.text()}"
 }
