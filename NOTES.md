@@ -43,6 +43,8 @@
   with an area, the side takes nothing off it. An area wholly past the drawing is a contradiction.
 - A reverse request needs a landmark. If its names have too many combinations to search, it's refused
   as ambiguous, or its list ends with `more`.
+- If a name has gained namesakes since a description was given, it may have several readings. The one
+  that was meant comes first.
 - A place that's destroyed is followed by `[destroyed]` when a description is read back.
 - Every `destroyed` is a new report, so a late copy of one marks the place destroyed again. A late
   copy of a `landmark` sets its prominence again.

@@ -67,27 +67,56 @@ with the line `more` if any may be missing. NOTES.md has the finer rules.
 
 ## What's proved, and what's tested
 
-Proved, for any map and point, of calls that return, and taking the store's tables on trust:
+The proofs take the store's tables and the library's token lookup on trust, and measure on a flat map
+around each landmark. They cover the calls that return, so they don't rule out a panic, which would
+leave one request unanswered.
 
-- The clues that are chosen for a point, applied to the places that they were chosen from, give an
-  area that contains the point.
+Proved of the map:
+
+- No change moves, renames or removes a place, alters which is older, or lowers its count of reports.
+  The store also checks this as it saves each change.
+- `destroyed` works exactly when the name fits just one place, and marks that place. `standing` also
+  needs the latest report's number, and clears the mark. Neither touches any other place.
+- Adding a place changes no other, and never revives a destroyed one. A new landmark is refused only
+  if the map is full.
+
+Proved of `describe`:
+
 - Each clue is about a place that's on the map and isn't marked destroyed.
 - Each clue has that place's whole name, and has its qualifier exactly when the map files another
-  place under the same name.
-- Each distance and direction is right, within its margin, on a flat map around the landmark.
-- A list of areas or places never makes a reply longer than 1,200 bytes.
-- Adding a place never revives a destroyed one, and `standing` works only with the latest report's
-  number.
-- A request saves a change only after a token check has found a mapper.
+  place under the same name. Both are whole in the reply's text.
+- Each distance and direction is right, within its margin. For a side, a walk back along that compass
+  line meets the river as it's drawn.
+- It gives a description whenever a standing landmark is within 5 km. That takes the distance back
+  from the point to be at most 100 m more, which is only tested.
 
-Checked on every change: nothing on the map is moved, renamed or removed.
+Proved of `locate`:
+
+- Given the clues that `describe` chose, on that map or any that it has become since, the first
+  reading is of the same places, and its area has the point. The reply always has that reading whole.
+- All of an area is near the spot that each distance and direction names. On each axis that's within
+  half of the distance plus 27 m, or a fifth plus 27 m along a line due north, east, south or west.
+- A side never enlarges an area, and cuts it off where the river passes. That leaves out a river whose
+  drawing ends in line with the area, and counts bends up to 0.0023 degrees (260 m) to either side.
+
+Proved of every request:
+
+- No reply is longer than 1,200 bytes.
+- A change is saved only after the request's own token was found among the mappers'.
+- A stranger is told nothing but `denied`, and in no more bytes than they sent.
+
+The proofs about changes, and about reading back, start from an empty map and follow each change.
+Nothing checks a saved map again as it's loaded.
 
 Only tested:
 
-- Writing clues and areas as text with their names whole, reading that text, and finding the same
-  places again by name, even after the map has changed.
-- Which names count as the same, that nearby landmarks are found at all, and which are preferred.
+- Reading requests, and handing each change to the right function.
+- That a description's text is read back as the same clues, and that an area's corners are printed right.
+- Which names count as the same, and what each direction is called.
+- Which landmarks are preferred, and that `locate` lists every other reading or says `more`. Both are
+  compared with plain versions.
+- When a side is given and for which river, and that it cuts an area within 25 m of the river.
 - That bearings and river sides are true on a round earth, including across the 180th meridian.
-- The token check itself, and that confirmed changes survive crashes, power failures and races.
+- Reading the tokens at the start, and that confirmed changes survive crashes, power failures and races.
 - Speed. With 99,000 landmarks in a city 33 km wide, `describe` took about 8 ms. With the whole map
   packed into a few kilometers, as in test/full_map.stet, it took 0.4 s, while other requests waited.
