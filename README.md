@@ -77,8 +77,8 @@ Proved of the map:
   The store also checks this as it saves each change.
 - `destroyed` works exactly when the name fits just one place, and marks that place. `standing` also
   needs the latest report's number, and clears the mark. Neither touches any other place.
-- Adding a place changes no other, and never revives a destroyed one. A new landmark is refused only
-  if the map is full.
+- Adding a place changes no other, and never revives a destroyed one. A landmark with a new name or
+  qualifier is only turned down if the map is full, or if it can't be saved.
 
 Proved of `describe`:
 
@@ -110,13 +110,14 @@ Nothing checks a saved map again as it's loaded.
 
 Only tested:
 
-- Reading requests, and handing each change to the right function.
-- That a description's text is read back as the same clues, and that an area's corners are printed right.
-- Which names count as the same, and what each direction is called.
+- Reading requests, accepting a good token, and handing each request to the right function.
+- That a description's text is read back as the same clues, and that an area is printed right.
+- Which names count as the same, what each direction is called, and whether a box has a point. The
+  claims share these with the code.
 - Which landmarks are preferred, and that `locate` lists every other reading or says `more`. Both are
   compared with plain versions.
 - When a side is given and for which river, and that it cuts an area within 25 m of the river.
 - That bearings and river sides are true on a round earth, including across the 180th meridian.
-- Reading the tokens at the start, and that confirmed changes survive crashes, power failures and races.
+- Loading the tokens, and that confirmed changes survive crashes, power failures and races.
 - Speed. With 99,000 landmarks in a city 33 km wide, `describe` took about 8 ms. With the whole map
   packed into a few kilometers, as in test/full_map.stet, it took 0.4 s, while other requests waited.
