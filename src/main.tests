@@ -254,13 +254,37 @@ test "a new report wins a race with taking back an old one" {
   })
 }
 
-test "whatever fails, a report that was confirmed is kept" {
+// A late copy of the datagram is a second report, so the next tests have those.
+test "whatever else fails, a report that was confirmed is kept, and counted once" {
   with_server(() => {
     expect ask("landmark Well (East); 1,2; 3") == "ok"
-    reply = simulate(() => ask("destroyed Well"))
+    reply = simulate(except: [:late_request], () => ask("destroyed Well"))
     shown = ask("show Well", "reader")
     expect shown.ends_with("; destroyed by report 1")
       or (shown.ends_with("; standing") and reply != "ok report 1")
+  })
+}
+
+test "whatever fails, and however often it's copied, a report that was confirmed is kept" {
+  with_server(() => {
+    expect ask("landmark Well (East); 1,2; 3") == "ok"
+    confirmed = simulate(() => ask("destroyed Well")).strip_prefix("ok report ")?.to_int()
+    shown = ask("show Well", "reader")
+    if shown.cut_text("; destroyed by report ").1?.to_int() is some(latest) {
+      expect latest >= (confirmed else 1)
+    } else {
+      expect shown.ends_with("; standing") and confirmed is none
+    }
+  })
+}
+
+test "a copy of a report that the network makes is a second report" {
+  with_server(() => {
+    expect ask("landmark Well (East); 1,2; 3") == "ok"
+    reply =
+      simulate(replay: "repeated(datagram, 1), disk_full(write, 2)", () => ask("destroyed Well"))
+    expect reply == "ok report 1"
+    expect ask("show Well", "reader").ends_with("; destroyed by report 2")
   })
 }
 
