@@ -77,6 +77,16 @@ test "no side is given within 10 m of the river, on either bank" {
   expect sketch.side(river, 0, 11) == :north and sketch.side(river, 0, -11) == :south
 }
 
+test "no side is given within 10 m of a slanting river, or of the tip of a bend" {
+  sketch = Sketch {}
+  slanting = sketch.course(List.filled_by(201, i => (i - 100, i - 100)))
+  expect sketch.side(slanting, 0, 13) is none
+
+  // The tip is 3 m away but on no compass line, and the next reach is over 500 m to the south.
+  bend = sketch.course([(-500, -500), (0, 0), (-400, -500), (500, -600)])
+  expect sketch.side(bend, 2, 2) is none
+}
+
 // Each river is due south of the point, and stops before it comes due east or west of it.
 test "no side is given where the river runs nearly along the compass line" {
   sketch = Sketch {}
