@@ -1,4 +1,5 @@
-import ./globe { towns }
+import random
+import ./globe { towns, travel }
 import ./sketches { Sketch }
 
 fn Sketch.side(self, river: River, east: Int, north: Int) -> Side? {
@@ -85,6 +86,53 @@ test "no side is given within 10 m of a slanting river, or of the tip of a bend"
   // The tip is 3 m away but on no compass line, and the next reach is over 500 m to the south.
   bend = sketch.course([(-500, -500), (0, 0), (-400, -500), (500, -600)])
   expect sketch.side(bend, 2, 2) is none
+}
+
+// Walks down the river a quarter of a meter at a time.
+fn meters_to_river(corners: [(Int, Int)], east: Int, north: Int) -> F64 {
+  var least = F64.infinity()
+  for i in 1..corners.size {
+    (from, to) = (corners[i - 1], corners[i])
+    steps = 4 * ((to.0 - from.0).abs() + (to.1 - from.1).abs()) + 1
+    for step in 0..=steps {
+      share = F64(step) / F64(steps)
+      across = F64(from.0 - east) + share * F64(to.0 - from.0)
+      up = F64(from.1 - north) + share * F64(to.1 - from.1)
+      least = min(least, (across * across + up * up).sqrt())
+    }
+  }
+
+  least
+}
+
+// Rounding to a millionth of a degree may move a point and a river 0.2 m closer or further apart.
+test "however a river winds, no side is given within 10 m of it" (seed: u64, town: u8) {
+  sketch = Sketch { town: towns[town % 4] }
+  var dice = random.new(seed), corners: List<(Int, Int)> = [(0, 0)]
+  stride = [4, 20, 80][dice.below(3)]
+  for i in 0..dice.between(1, 12) {
+    (east, north) = corners[i]
+    corners.push((east + dice.between(-stride, stride), north + dice.between(-stride, stride)))
+  }
+
+  river = sketch.course(corners)
+  for (corner_east, corner_north) in corners {
+    for _ in 0..10 {
+      (east, north) = (corner_east + dice.between(-15, 15), corner_north + dice.between(-15, 15))
+      if sketch.side(river, east, north) is not none {
+        expect meters_to_river(corners, east, north) > 9.8
+      }
+    }
+  }
+}
+
+test "whichever way a straight river runs, a side is given 40 m from it" {
+  sketch = Sketch { town: towns[each(0..towns.size)] }
+  for degrees in 0..360 by 5 {
+    heading = F64(degrees)
+    river = River([travel(sketch.town, 500.0, heading), travel(sketch.town, -500.0, heading)])
+    expect river.sighting_from(travel(sketch.town, 40.0, heading + 90.0))?.is_clear == true
+  }
 }
 
 // Each river is due south of the point, and stops before it comes due east or west of it.
