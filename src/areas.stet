@@ -53,6 +53,28 @@ pub spec fn Offset.is_within(self, meters: Int) -> Bool {
   @east * @east + @north * @north <= meters * meters
 }
 
+// Whether a line through these corners comes within some meters of the point. It doesn't use
+// offsets, since their rounding can add over a meter.
+pub fn is_near_line(point: Point, corners: [Point], meters: Int) -> Bool {
+  east_scale = F64(meters_per_degree_east(point.latitude)) / F64(degree)
+  north_scale = F64(meters_per_degree) / F64(degree)
+  for i in 1..corners.size {
+    (from, to) = (corners[i - 1], corners[i])
+    east = F64(points.wrapped(point.longitude - from.longitude)) * east_scale
+    north = F64(point.latitude - from.latitude) * north_scale
+    run_east = F64(points.wrapped(to.longitude - from.longitude)) * east_scale
+    run_north = F64(to.latitude - from.latitude) * north_scale
+
+    // How much of the way from one corner to the next the nearest spot is.
+    ahead = east * run_east + north * run_north
+    share = if ahead > 0.0 { min(ahead / (run_east.powi(2) + run_north.powi(2)), 1.0) } else { 0.0 }
+    square = (east - share * run_east).powi(2) + (north - share * run_north).powi(2)
+    if square <= F64(meters).powi(2) { return true }
+  }
+
+  false
+}
+
 // Returns a box with every point whose offset from `origin` is in these spans.
 pub fn around(origin: Point, east: Span, north: Span) -> Area {
   claim every point: Point {

@@ -206,7 +206,10 @@ pub fn River.sighting_from(self, point: Point) -> Sighting? {
     }
   }
 
-  nearest
+  // A river may pass nearer than it is along any compass line.
+  sighting = try nearest
+  is_clear = sighting.is_clear and not areas.is_near_line(point, @course, min_side_distance)
+  Sighting { ..sighting, is_clear }
 }
 
 fn Piece.sighting(self, side: Side, point: Point) -> Sighting {
@@ -218,9 +221,7 @@ fn Piece.sighting(self, side: Side, point: Point) -> Sighting {
     side.ahead(areas.offset_between(@end, point)),
   )
   runs_across = 2 * side.sideways(@run).abs() > side.ahead(@run).abs()
-
-  // Offsets are rounded down, so 9.1 m to the south or the west counts as 10.
-  Sighting { side, meters, is_clear: runs_across and meters > min_side_distance }
+  Sighting { side, meters, is_clear: runs_across and meters > 0 }
 }
 
 fn Side.ahead(self, offset: Offset) -> Int { offset.east * @eastward + offset.north * @northward }
