@@ -51,6 +51,16 @@ test "a namesake counts against a landmark, and more so if it's nearby" {
   expect sketch.describe(0, 0).cut(';').0 == "600 m north of Bridge"
 }
 
+test "a namesake is nearby if it's within 5 km, whether it's a landmark or a river" {
+  var sketch = Sketch {}
+  sketch.landmark("Bagmati (Market)", 0, 100)
+  sketch.landmark("Tower (Old Town)", 0, -500)
+  sketch.landmark("Bagmati (Hill)", 5_000, 5_400)
+  expect sketch.describe(0, 0).cut(';').0 == "100 m south of Bagmati (Market)"
+  sketch.river("Bagmati (City)", [(-9_000, 1_500), (9_000, 1_500)])
+  expect sketch.describe(0, 0).cut(';').0 == "500 m north of Tower"
+}
+
 test "a second landmark has to narrow the search" {
   var sketch = Sketch {}
   sketch.landmark("Tower (Old Town)", 0, -400, prominence: 5)
