@@ -102,52 +102,70 @@ test "a river is found near its far end, however long it is" {
 
 // ## A plain version of the rules in NOTES.md for choosing landmarks
 
+// A river runs due north and south, and its point is where it passes the town.
 data Site {
   name: Text,
   qualifier: Text,
   point: Point,
   prominence: Prominence,
-  is_far: Bool,
+  is_river: Bool,
   is_destroyed: Bool,
 }
 
-// Half of the names are long, and take two bytes for each letter. Every site is either within 3 km
-// of the town or 90 km from it.
+// Half of the names are long, and take two bytes for each letter. Sites lie near the town, on
+// either side of 5 km from it, and 90 km away. No river is near enough for its side to be given.
 fn Sketch.scatter(edit self, edit dice: random.Rng) -> List<Site> {
   names = List.filled_by(8, i => "Place {i}" + "é".repeat(i % 2 * dice.between(20, 75)))
   reach = if dice.below(2) == 0 { 150 } else { 2_000 }
   var sites = List<Site>()
   for i in 0..dice.between(1, 12) {
-    is_far = dice.below(5) == 0
-    east = if is_far { 90_000 } else { dice.between(-reach, reach) }
-    north = dice.between(-reach, reach)
+    kind = dice.below(10)
+    is_river = kind == 0
+    (east, north) = match kind {
+      0 => (dice.between(1_500, 8_000), 0)
+      1 | 2 => (dice.between(-7_000, 7_000), dice.between(-7_000, 7_000))
+      3 | 4 => (90_000, dice.between(-reach, reach))
+      else => (dice.between(-reach, reach), dice.between(-reach, reach))
+    }
+
     site = Site {
       name: names[dice.below(names.size)],
       qualifier: "Ward {i}",
       point: @point(east, north),
       prominence: dice.between(1, 5),
-      is_far,
+      is_river,
       is_destroyed: dice.below(5) == 0,
     }
 
-    @landmark("{site.name} ({site.qualifier})", east, north, site.prominence)
-    if site.is_destroyed { @destroy("{site.name} ({site.qualifier})") }
+    label = "{site.name} ({site.qualifier})"
+    if is_river {
+      @river(label, [(east, -9_000), (east, 0), (east, 9_000)])
+    } else {
+      @landmark(label, east, north, site.prominence)
+    }
+
+    if site.is_destroyed { @destroy(label) }
     sites.push(site)
   }
 
   sites
 }
 
+fn Site.meters_from(self, point: Point) -> Int {
+  offset = areas.offset_between(point, @point)
+  if @is_river { offset.east } else { offset.length() }
+}
+
 // What a site would be worth as a guide to the point.
 data Offer { text: Text, score: Int, area: Area }
 
 fn Site.offer(self, sites: [Site], point: Point) -> Offer? {
-  if @is_destroyed { return none }
+  if @is_destroyed or @is_river { return none }
   bearing = try bearings.bearing_from(@point, point)
   namesakes = sites.filter(other => other.name == @name and other.qualifier != @qualifier)
   penalty = if namesakes.is_empty() {
     1
-  } else if namesakes.all(other => other.is_far) {
+  } else if namesakes.all(other => other.meters_from(point) > 5_000) {
     2
   } else {
     6
@@ -194,7 +212,12 @@ test "the landmarks that are chosen are those that a plain version chooses" (see
   sites = sketch.scatter(edit dice)
   for _ in 0..20 {
     (east, north) = (dice.between(-150, 150), dice.between(-150, 150))
-    offers = sites.filter_map(site => site.offer(sites, sketch.point(east, north)))
+    point = sketch.point(east, north)
+
+    // The rule says "about 5 km", so either answer would do here.
+    if sites.any(site => (site.meters_from(point) - 5_000).abs() <= 100) { continue }
+
+    offers = sites.filter_map(site => site.offer(sites, point))
     if offers.is_empty() {
       expect sketch.describe(east, north) fails :nothing_nearby
     } else {
