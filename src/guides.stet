@@ -3,6 +3,7 @@ import ./areas { Area }
 import ./atlas { Atlas, Feature, Landmark, Prominence }
 import ./bearings { Bearing, max_guide_distance }
 import ./clues { Clue, Relation }
+import ./names { LabelKey }
 import ./points { Point }
 import ./refusal { Refusal }
 import ./rivers { Sighting }
@@ -116,7 +117,8 @@ fn candidates_near(map: Atlas, point: Point) -> List<Candidate> {
 
   // A ruin counts here, since a driver may not know that it has fallen.
   var nearby_by_name = Map<Text, Int>()
-  for ((name, _), _) in nearby { nearby_by_name.increment(name) }
+  count_names_near(point, nearby, edit nearby_by_name)
+  count_names_near(point, map.rivers_around(point), edit nearby_by_name)
 
   var candidates = List<Candidate>()
   for at, ((name, _), feature) in nearby {
@@ -146,6 +148,17 @@ fn candidates_near(map: Atlas, point: Point) -> List<Candidate> {
 
   candidates.sort_by_int(candidate => candidate.cost)
   candidates
+}
+
+fn count_names_near(point: Point, features: [(LabelKey, Feature)], edit counts: Map<Text, Int>) {
+  for ((name, _), feature) in features {
+    is_near = match feature.shape {
+      :landmark(landmark) => bearings.bearing_from(landmark.point, point) is not none
+      :river(river) => areas.is_near_line(point, river.course, max_guide_distance)
+    }
+
+    if is_near { counts.increment(name) }
+  }
 }
 
 // The extra 100 m keeps an obscure landmark from winning just by being next door. Every prominence
