@@ -56,18 +56,31 @@ pub fn Atlas.new() -> Atlas { Atlas {} }
 
 pub Atlas is saved_state.Stored {
   fn rules(before: Atlas, after: Atlas, edit tx: saved_state.Tx) {
+    is_refiled = only_refiles(before, after)
     stays = after.features.all_changes(before.features, (_, was, now) => may_become(was, now))
-    tx.guard_rule("nothing on the map is moved, renamed, reordered or removed", stays)
+    tx.guard_rule("nothing on the map is moved, renamed, reordered or removed", stays or is_refiled)
     comes_last = after.features.all_changes(before.features, (key, was, now) => {
       if was is not none { return true }
       added = now else return true
       key == added.label.key() and before.features.size() <= added.serial < after.features.size()
     })
 
-    tx.guard_rule("a new feature is filed under its label, and comes last", comes_last)
+    tx.guard_rule(
+      "a new feature is filed under its label, and comes last",
+      comes_last or is_refiled,
+    )
     proved require if before.is_valid() { stays and comes_last }
     proved require if before.is_valid() { after.is_valid() and after.follows(before) }
   }
+}
+
+// Whether all that happened is that some features went, unchanged, to their own labels' keys.
+fn only_refiles(before: Atlas, after: Atlas) -> Bool {
+  after.features.size() == before.features.size()
+    and after.features.all_changes(before.features, (_, was, _) => {
+      moved = was else return true
+      after.features.get(moved.label.key()) == moved
+    })
 }
 
 // A description that has been read out must keep its meaning, and no report's number is used twice.
@@ -422,4 +435,37 @@ pub fn Atlas.mark_standing(edit self, mention: Mention, report: Int) fails Refus
   feature = @only(mention)
   if report != feature.reports { fail :stale }
   @features.put(feature.label.key(), Feature { ..feature, is_destroyed: false })
+}
+
+// ## Loading
+
+// Two saved places whose labels have come to sound the same.
+pub data Twins { one: Label, other: Label }
+
+pub Twins is Shown {
+  fn text(self) -> Text {
+    "the map has both {@one.in_full().text()} and {@other.in_full().text()}, which sound the same"
+  }
+}
+
+// A saved key is how a label sounded to the release that saved it. That can change with `sound_of`,
+// or with the libraries that it calls, and then the feature can't be found by its name.
+pub fn Atlas.misfiled(self) -> List<(LabelKey, Feature)> {
+  claim if @is_valid() { result.is_empty() }
+
+  @features.all().to_list().filter(((key, feature)) => key != feature.label.key())
+}
+
+// Files each feature under its label as that sounds today.
+pub fn Atlas.refile(edit self) fails Twins {
+  claim if (old self).is_valid() { succeeds and identical(self, old self) }
+
+  misfiled = @misfiled()
+  if misfiled.is_empty() { return }
+  for (key, _) in misfiled { @features.remove(key) }
+  for (_, feature) in misfiled {
+    key = feature.label.key()
+    if @features.get(key) is some(twin) { fail Twins { one: twin.label, other: feature.label } }
+    @features.insert(key, feature)
+  }
 }

@@ -23,16 +23,21 @@ test "a name finds all that sound like it, oldest first, and a qualifier picks o
   expect atlas.qualifiers_of("Wel") fails :unknown_name
 }
 
+fn would_save(before: Atlas, after: Atlas) -> Bool {
+  var tx = saved_state.fake_tx("", Moment.epoch())
+  saved_state.run_rules(before, after, edit tx)
+  tx.broken_rule is none
+}
+
 // Returns whether the store would save a change to a map whose only feature is a ruined well.
 fn is_allowed(change: fn(edit Atlas, LabelKey, Feature)) -> Bool {
   var before = atlas_of(["Well (West)"])
   mention = names.parse_mention("Well")
   _ = before.mark_destroyed(mention)
   well = before.only(mention)
-  var after = copy before, tx = saved_state.fake_tx("", Moment.epoch())
+  var after = copy before
   change(edit after, well.label.key(), well)
-  saved_state.run_rules(before, after, edit tx)
-  tx.broken_rule is none
+  would_save(before, after)
 }
 
 fn may_put(change: fn(Feature) -> Feature) -> Bool {
@@ -57,4 +62,51 @@ test "the store's rule refuses a new feature that's misfiled, or could pass for 
   serial = each(0..3)
   expect is_allowed((edit map, _, well) => map.features.put(key, Feature { ..well, label, serial }))
     == (key == label.key() and serial == 1)
+}
+
+// The same features, each under the key of the label that's given for it.
+fn Atlas.filed_as(self, labels: [Str]) -> Atlas {
+  var atlas = Atlas.new()
+  for feature in @features.all().values() {
+    atlas.features.put(names.parse_label(labels[feature.serial]).key(), feature)
+  }
+
+  atlas
+}
+
+test "refiling restores a map, whatever keys its features were saved under" {
+  labels = ["Well (West)", "Well (East)", "Pump (West)", "Pump (East)", "Mill (West)"]
+  var right = atlas_of(labels[..3])
+  _ = right.mark_destroyed(names.parse_mention("Pump"))
+  keys = [labels[each(0..5)], labels[each(0..5)], labels[each(0..5)]]
+  if Set.of(keys).size < 3 { return }
+
+  saved = right.filed_as(keys)
+  var loaded = copy saved
+  loaded.refile()
+  expect loaded.features.all().to_list() == right.features.all().to_list()
+  expect would_save(saved, loaded)
+}
+
+test "refiling never puts one place over another" {
+  var saved = atlas_of(["Well (West)"])
+  well = saved.only(names.parse_mention("Well"))
+  twin = Feature { ..well, label: names.parse_label("WELL (west)"), serial: 1 }
+  saved.features.put(("WELL", "west"), twin)
+  expect saved.refile() fails Twins { .. }
+}
+
+test "the store's rule lets nothing else change while a map is refiled" {
+  right = atlas_of(["Well (West)", "Pump (West)"])
+  saved = right.filed_as(["Mill (West)", "Pump (West)"])
+  feature = right.only(names.parse_mention(each("Well", "Pump")))
+  var after = copy right
+  match each(0..4) {
+    0 => after.features.put(feature.label.key(), Feature { ..feature, is_destroyed: true })
+    1 => after.features.remove(feature.label.key())
+    2 => after.features.put(("mill", "east"), feature)
+    else => after = right.filed_as(["Well (East)", "Pump (West)"])
+  }
+
+  expect not would_save(saved, after)
 }

@@ -7,13 +7,14 @@ import net
 import serving
 import system
 import tasks
+import server/rules
 import server/saved_state
 import ./access { Staff }
 import ./atlas { database }
 import ./commands
 
-// So the claims of `reply_to` cover every change to the map, and every datagram that's sent.
-claim never uses saved_state.Database.change except [commands.reply_to]
+// So the claims of `reply_to` cover every change to a place, and every datagram that's sent.
+claim never uses saved_state.Database.change except [commands.reply_to, refile_saved_map]
 claim never uses Udp except [net.listen_udp, next_datagram, answer]
 
 const max_datagram_size = 65_535
@@ -64,6 +65,12 @@ fn serve(socket: net.Socket, staff: Staff) -> Bool {
   )
 }
 
+// It writes nothing unless it has to, so that the server can start and answer on a full disk.
+fn refile_saved_map() {
+  if database.state().misfiled().is_empty() { return }
+  database.change(rules.no_caller(), (map, _) => map.refile())
+}
+
 // The exit code is 2 for a bad setting, 3 if the data is in use, 4 if it's damaged, and 1 for any
 // other failure.
 fn main() {
@@ -73,6 +80,7 @@ fn main() {
   folder: Path = options.data?.path() else "data"
   _serving = serving.begin()
   with saved_state.Store = database.open_in(folder) {
+    refile_saved_map()
     socket = net.listen_udp(options.listen.host, options.listen.port)
     Console.line("listening on {options.listen}")
     if not database.upkeep().run(() => serve(socket, staff)) {

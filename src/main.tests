@@ -9,10 +9,13 @@ with scenarios
 const mapper = "mapper-0123456789"
 const dispatcher = "dispatcher-0123456789"
 
-fn with_server(scenario: fn()) {
+fn with_server(scenario: fn()) { with_server_on([], scenario) }
+
+fn with_server_on(files: [(Str, [u8])], scenario: fn()) {
   scenarios.run(
     main,
     settings: ["--listen", "127.0.0.1:8090", "MAPPERS=ann:{mapper}", "DISPATCHERS=bo:{dispatcher}"],
+    files: files,
     scenario,
   )
 }
@@ -208,6 +211,25 @@ test "a river is saved, can't be redrawn, and gives a description its side" {
       == "ok\nBagmati (City); 27.702000,85.280000; river of 2 points; standing"
     expect ask("describe 27.703,85.303")
       == "ok\n450 m north-east of Clock Tower; north side of Bagmati"
+  })
+}
+
+// The data folder of a server whose keys were at their first version.
+const first_map = embed "samples/first_map/"
+
+test "every place that an earlier release saved can still be named" {
+  paths = first_map.map(((name, _)) => "data/{name}")
+  with_server_on(List.filled_by(paths.size, i => (paths[i][..], first_map[i].1)), () => {
+    if each(false, true) {
+      power_loss()
+      start([])
+    }
+
+    expect ask("describe 27.703,85.303")
+      == "ok\n450 m north-east of Clock Tower; north side of Bagmati"
+    expect ask("locate at Chợ Đông Ba (Huế)").starts_with("ok\nat Chợ Đông Ba\narea 16.469")
+    expect ask("destroyed Chợ Đông Ba") == "ok report 1"
+    expect ask("destroyed School (ቀበሌ ፩)") == "ok report 2"
   })
 }
 
