@@ -37,6 +37,23 @@ test "a shared name gets its qualifier, even if the namesake is far away or dest
   expect sketch.describe(0, 200) == "200 m north of St. Mary's (Harbor)"
 }
 
+test "a shared name gets its qualifier, even if it was typed on another keyboard" {
+  (first, second) = each(
+    ("Chợ Đông Ba", "Cho Dong Ba"),
+    ("Łódź Gate", "Lodz Gate"),
+    ("Sacré-Cœur", "Sacre-Coeur"),
+    ("St Mary's", "St Mary\u{2bc}s"),
+    ("Jami\u{2bf} Mosque", "Jami' Mosque"),
+    ("مسجد", "مس\u{640}جد"),
+    ("\u{6a9}تابخانه", "\u{643}تابخانه"),
+    ("Tower", "Tower\u{3164}"),
+  )
+  var sketch = Sketch {}
+  sketch.landmark("{first} (Harbor)", 0, 0)
+  sketch.landmark("{second} (Hill)", 90_000, 0)
+  expect sketch.describe(0, 200) == "200 m north of {first} (Harbor)"
+}
+
 test "a namesake counts against a landmark, and more so if it's nearby" {
   var sketch = Sketch {}
   sketch.landmark("School (A)", 0, 100)

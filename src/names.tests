@@ -28,6 +28,10 @@ test "a name that can't be spoken, or that could pass for another part of a repl
   expect parse_mention(text) fails :bad_name
 }
 
+test "a name that's only an apostrophe or a blank is refused, though Unicode calls it a letter" {
+  expect parse_mention(each("\u{2bc}", "\u{640}", "\u{3164}")) fails :bad_name
+}
+
 test "a name that's too long is refused, and isn't cut short" {
   name = "é".repeat(80)
   qualifier = "é".repeat(60)
