@@ -10,6 +10,44 @@ test "names that differ only in how they're written sound the same" {
   expect sound_of(a) == sound_of(b)
 }
 
+// Every character that has one of Unicode's properties.
+fn chars_with(property: Str) -> Set<Char> {
+  var found = Set<Char>()
+  for range in (unicode.property_ranges(property) else panic("it's a property")).chunks(2) {
+    for code in range[0]..=range[1] {
+      if Char.of(u32(code)) is some(c) { found.add(c) }
+    }
+  }
+
+  found
+}
+
+test "no space, punctuation or invisible character makes a name another" {
+  for c in chars_with(each("White_Space", "Punctuation", "Default_Ignorable_Code_Point")) {
+    expect sound_of("Ma{c}ry") == sound_of("Mary")
+  }
+}
+
+// What decomposes is left out, since some of that, such as a raised h, stands for a letter.
+test "no accent or apostrophe that's used in Latin, Cyrillic, Hebrew or Arabic makes a name another" {
+  var written = chars_with("scx={each("Latin", "Cyrillic", "Hebrew", "Arabic")}")
+  written.add_all(chars_with("scx=Common"))
+  for c in chars_with("Diacritic").intersection(written) {
+    if unicode.nfkd("{c}") != "{c}" or unicode.fold_full("{c}") != "{c}" { continue }
+    expect (c, sound_of("Ma{c}ry")) == (c, sound_of("Mary"))
+  }
+}
+
+test "each letter of Europe's Latin alphabets can be typed in plain ASCII, except for thorn" {
+  for c in chars_with("Letter") {
+    if c is '\u{c0}'..='\u{17f}' and c is not 'Þ' | 'þ' {
+      expect (c, sound_of("{c}").bytes.is_ascii()) == (c, true)
+    }
+  }
+}
+
+expect sound_of("かき") != sound_of("かぎ")
+expect sound_of("ビル") != sound_of("ビール")
 expect sound_of("School 1") != sound_of("School 2")
 expect sound_of("काली") != sound_of("कुल")
 
