@@ -48,7 +48,15 @@ pub type Atlas {
     store.Table(max_rows: max_features),
 }
 
-pub Atlas is store.Tables
+// Give the keys a new version whenever `sound_of` changes, so that no earlier release starts on
+// them.
+pub Atlas is store.Tables { features as store.key_version(2, by: sounded_again) }
+
+// Returns none for a label that has no sound left, since nobody could name its place.
+fn sounded_again(key: LabelKey) -> LabelKey? {
+  (name, qualifier) = (names.sound_of(key.0), names.sound_of(key.1))
+  if name.is_empty() or qualifier.is_empty() { none } else { (name, qualifier) }
+}
 
 pub const database = saved_state.Database<Atlas>.new()
 

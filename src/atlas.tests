@@ -64,6 +64,9 @@ test "the store's rule refuses a new feature that's misfiled, or could pass for 
     == (key == label.key() and serial == 1)
 }
 
+expect sounded_again(("łodz", "đong")) == ("lodz", "dong")
+expect sounded_again(("well", "\u{1160}")) is none
+
 // The same features, each under the key of the label that's given for it.
 fn Atlas.filed_as(self, labels: [Str]) -> Atlas {
   var atlas = Atlas.new()

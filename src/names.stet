@@ -1,4 +1,5 @@
 // What places are called, and which names would sound the same over the radio.
+import text_search
 import unicode
 import ./refusal { Refusal }
 
@@ -32,25 +33,30 @@ pub fn Mention.text(self) -> Text {
 // "St. Mary's" and "st marys" are the same name.
 pub fn sound_of(name: Str) -> Text {
   var sound = ""
-  for letter in unicode.nfkd(unicode.fold_full(unicode.nfkd(name))).chars {
-    if unicode.digit_value(letter) is some(digit) {
+  for c in text_search.fold(unicode.nfkd(unicode.fold_full(unicode.nfkd(name)))).chars {
+    if unicode.digit_value(c) is some(digit) {
       sound.add_int(digit)
-    } else if letter == 'ı' {
-      sound.push('i')  // Its capital is I, which Unicode folds to a dotted i.
-    } else if unicode.is_letter(letter) or is_vowel_sign(letter) {
-      sound.push_char(letter)
+    } else if is_heard(c) {
+      sound.push_char(c)
     }
   }
 
   sound
 }
 
-// Scripts such as Devanagari write their vowels as marks, which aren't mere accents. The marks of
-// Latin, Hebrew and Arabic are often left out in writing.
-fn is_vowel_sign(mark: Char) -> Bool {
-  unicode.category(mark) is :nonspacing_mark | :spacing_mark
-    and mark is not '\u{300}'..='\u{36f}' | '\u{591}'..='\u{6ff}'
-    and not unicode.is_default_ignorable(mark)
+fn is_heard(c: Char) -> Bool {
+  not unicode.is_default_ignorable(c) and match unicode.category(c) {
+    :modifier_letter | :nonspacing_mark | :spacing_mark => not is_accent(c)
+    else => unicode.is_letter(c)
+  }
+}
+
+// Scripts such as Devanagari write their vowels as marks, which aren't mere accents, and nor are
+// the marks of Japanese. Those that scripts share, such as apostrophes, are often left out in
+// writing, as are those of Latin, Cyrillic, Hebrew, Arabic and Syriac.
+fn is_accent(mark: Char) -> Bool {
+  unicode.script(mark) is :common | :inherited | :latin | :cyrillic | :hebrew | :arabic | :syriac
+    and mark is not '\u{3000}'..='\u{30ff}'
 }
 
 // Reads "Clock Tower" or "Clock Tower (Old Town)".
