@@ -264,6 +264,15 @@ test "a report has to say which of two namesakes fell" {
   })
 }
 
+test "places that differ by an Ethiopic numeral aren't taken for each other" {
+  with_server(() => {
+    expect ask("landmark School (ቀበሌ ፩); 9,38; 3") == "ok"
+    expect outcome("destroyed School (ቀበሌ ፪)") == "unknown_name"
+    expect ask("landmark School (ቀበሌ ፪); 9,39; 3") == "ok"
+    expect ask("locate at School (ቀበሌ ፪)").starts_with("ok\nat School (ቀበሌ ፪)\n")
+  })
+}
+
 test "a new report wins a race with taking back an old one" {
   with_server(() => {
     expect ask("landmark Well (East); 1,2; 3") == "ok"
