@@ -46,6 +46,15 @@ test "each letter of Europe's Latin alphabets can be typed in plain ASCII, excep
   }
 }
 
+// Modifier letters are left out, since many are accents. What decomposes is heard by its parts.
+test "every letter and numeral that can be seen counts in a name" {
+  unseen = chars_with("Default_Ignorable_Code_Point")
+  for c in chars_with(each("Cased_Letter", "Other_Letter", "Number")).difference(unseen) {
+    if unicode.nfkd("{c}") != "{c}" { continue }
+    expect (c, sound_of("Ward {c}")) != (c, sound_of("Ward"))
+  }
+}
+
 expect sound_of("かき") != sound_of("かぎ")
 expect sound_of("ビル") != sound_of("ビール")
 expect sound_of("School 1") != sound_of("School 2")
