@@ -52,7 +52,8 @@ pub type Atlas {
 // them.
 pub Atlas is store.Tables { features as store.key_version(2, by: sounded_again) }
 
-// Returns none for a label that has no sound left, since nobody could name its place.
+// Returns none for a label that has no sound left, since nobody could name its place. What the old
+// key left out is put back by `refile`.
 fn sounded_again(key: LabelKey) -> LabelKey? {
   (name, qualifier) = (names.sound_of(key.0), names.sound_of(key.1))
   if name.is_empty() or qualifier.is_empty() { none } else { (name, qualifier) }

@@ -47,6 +47,7 @@ pub fn sound_of(name: Str) -> Text {
 fn is_heard(c: Char) -> Bool {
   not unicode.is_default_ignorable(c) and match unicode.category(c) {
     :modifier_letter | :nonspacing_mark | :spacing_mark => not is_accent(c)
+    :letter_number | :other_number => true
     else => unicode.is_letter(c)
   }
 }
