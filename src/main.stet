@@ -39,9 +39,16 @@ fn next_datagram(socket: net.Socket) -> tasks.Next<Datagram> {
 }
 
 fn answer(socket: net.Socket, staff: Staff, datagram: Datagram) {
-  claim before Udp.reply(_, _, sent) {
-    any commands.reply_to(_, _) returned some(reply) { sent == reply.bytes }
+  // It answers this datagram, at most once, and to its sender.
+  claim Udp.reply.calls.size <= 1
+  claim before Udp.reply(_, receiver, sent) {
+    identical(receiver, datagram.sender)
+      and any commands.reply_to(_, request) returned some(reply) {
+        request == datagram.bytes and sent == reply.bytes
+      }
   }
+
+  claim never uses Udp except [Udp.reply]
 
   reply = commands.reply_to(staff, datagram.bytes) else return
 
