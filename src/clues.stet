@@ -44,6 +44,13 @@ pub spec fn Relation.is_near(self, shape: Shape, point: Point) -> Bool {
   shape is :landmark(landmark) and bearing.is_near(areas.offset_between(landmark.point, point))
 }
 
+// If this is a side, whether `part` lies within what its river leaves of `whole`.
+pub spec fn Relation.cuts_off(self, shape: Shape, part: Area, whole: Area) -> Bool {
+  :side(side) = self else return true
+  shape is :river(river)
+    and any left: Area { part.is_inside(left) and river.cuts_off(left, whole, side) }
+}
+
 // Returns the part of `area` that agrees with one more clue. A description begins with a landmark,
 // and before that there's no area.
 pub fn Relation.narrow(self, area: Area?, shape: Shape) -> Area? {
@@ -52,9 +59,18 @@ pub fn Relation.narrow(self, area: Area?, shape: Shape) -> Area? {
     if was_possible and @holds(shape, point) { result is some(part) and part.contains(point) }
   }
 
-  claim if result is some(part) and area is some(earlier) { part.is_inside(earlier) }
+  claim if result is some(part) {
+    if area is some(earlier) { part.is_inside(earlier) } else { self is :bearing(_) }
+  }
+
   claim every point: Point {
     if result is some(part) and part.contains(point) { @is_near(shape, point) }
+  }
+
+  claim every whole: Area {
+    if result is some(part) and area is some(earlier) and earlier.is_inside(whole) {
+      @cuts_off(shape, part, whole)
+    }
   }
 
   match (self, shape) {

@@ -17,8 +17,19 @@ const max_steps = 1_000_000
 // One feature for each clue, and the area that they have in common.
 pub data Reading { guides: List<Guide>, area: Area }
 
-// All of its area is near the spot that each distance and direction names.
-pub spec fn Reading.is_searchable(self) -> Bool { is_near_all(@area, @guides) }
+// All of its area is near the spot that each distance and direction names. And each river cuts it
+// off, as that river passes the spot that the first of them names.
+pub spec fn Reading.is_searchable(self) -> Bool {
+  is_near_all(@area, @guides) and any whole: Area {
+    is_near_all(whole, @guides.first_items(1)) and is_cut_by_all(@area, whole, @guides)
+  }
+}
+
+spec fn is_cut_by_all(part: Area, whole: Area, guides: [Guide]) -> Bool {
+  part.is_inside(whole) and every guide in guides {
+    guide.clue.relation.cuts_off(guide.feature.shape, part, whole)
+  }
+}
 
 spec fn is_near_all(area: Area, guides: [Guide]) -> Bool {
   every point: Point {
@@ -43,8 +54,15 @@ fn Reading.of(guides: [Guide]) -> Reading? {
   }
 
   var area: Area? = none
+  spec var first: Area? = none
   for at, guide in guides {
-    invariant at == 0 or area is not none
+    invariant (at == 0) == (area is none)
+    invariant if area is some(so_far) {
+      first is some(whole)
+        and is_near_all(whole, guides.first_items(1))
+        and is_cut_by_all(so_far, whole, guides[..at])
+    }
+
     invariant if area is some(so_far) { is_near_all(so_far, guides[..at]) }
     invariant every point: Point {
       if area is some(so_far)
@@ -55,6 +73,7 @@ fn Reading.of(guides: [Guide]) -> Reading? {
     }
 
     area = try guide.clue.relation.narrow(area, guide.feature.shape)
+    spec first = if at == 0 { area } else { first }
   }
 
   Reading { guides, area: try area }

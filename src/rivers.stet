@@ -258,6 +258,13 @@ spec fn River.is_behind(self, part: Area, area: Area, side: Side) -> Bool {
   }
 }
 
+// Whether `part` is cut off at the river, or else the drawing stops in line with the area.
+pub spec fn River.cuts_off(self, part: Area, area: Area, side: Side) -> Bool {
+  side.is_in_line(@course[0], area, margin: 0)
+    or side.is_in_line(@course[@course.size - 1], area, margin: 0)
+    or @is_behind(part, area, side)
+}
+
 // Returns a box around the part of `area` that's on one side of the river.
 pub fn River.narrow(self, area: Area, side: Side) -> Area? {
   claim every point: Point {
@@ -266,14 +273,7 @@ pub fn River.narrow(self, area: Area, side: Side) -> Area? {
     }
   }
 
-  claim if result is some(part) { part.is_inside(area) }
-
-  // It cuts the area off at the river, unless the drawing stops in line with that area.
-  claim if result is some(part)
-      and not side.is_in_line(@course[0], area, margin: 0)
-      and not side.is_in_line(@course[@course.size - 1], area, margin: 0) {
-    @is_behind(part, area, side)
-  }
+  claim if result is some(part) { part.is_inside(area) and @cuts_off(part, area, side) }
 
   if area.overlap(@vicinity) is none { return none }
   depth = @depth()
