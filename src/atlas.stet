@@ -461,6 +461,11 @@ pub Twins is Shown {
 // or with the libraries that it calls, and then the feature can't be found by its name.
 pub fn Atlas.misfiled(self) -> List<(LabelKey, Feature)> {
   claim if @is_valid() { result.is_empty() }
+  claim every key: LabelKey {
+    if @features.row(key) is some(feature) and key != feature.label.key() {
+      any (listed, _) in result { listed == key }
+    }
+  }
 
   @features.all().to_list().filter(((key, feature)) => key != feature.label.key())
 }
@@ -468,6 +473,9 @@ pub fn Atlas.misfiled(self) -> List<(LabelKey, Feature)> {
 // Files each feature under its label as that sounds today.
 pub fn Atlas.refile(edit self) fails Twins {
   claim if (old self).is_valid() { succeeds and identical(self, old self) }
+  claim every key: LabelKey {
+    if succeeds and @features.row(key) is some(feature) { key == feature.label.key() }
+  }
 
   misfiled = @misfiled()
   if misfiled.is_empty() { return }
