@@ -2,7 +2,12 @@
 
 ## Open questions about the spec
 - **What is a qualifier?** The spec doesn't say. Here a mapper gives one with every name, such as a
-  district, and it's spoken only when the name is shared.
+  district, and it's spoken only when the name is shared. Brackets can't be heard, so "Blue School
+  (Riverside)" sounds like another place named "Blue School Riverside", and typing it that way leads
+  to that place or to none. Should a name be tried as a name and a qualifier too?
+- **Does punctuation between digits count?** Not here, so "Km 1.5" is the same name as "Km 15", and
+  reporting one destroyed marks the other if only that is on the map. If it counted, "1,000" and
+  "1000" would be two names, with no qualifier.
 - **Can a landmark be moved or deleted?** Not here, since a description that's already on a driver's
   notepad would then lead somewhere else. A mistaken entry is marked destroyed, and entered again
   under another qualifier.
@@ -10,7 +15,12 @@
   be older than the report. The answer says that it's destroyed.
 - **What is a side of the river?** Here it's a compass side: a point is on the north side if the
   river is due south of it. So one bank can be the north side here and the east side past a bend.
+  A driver who says "north side" where it runs due north gets an area 1 m wide, in the river.
+- **What if a side is named past the end of a river's drawing?** Here it's a contradiction, even if
+  the driver is right. That's how the wrong stretches of a long river are ruled out. The alternative
+  is to give the landmarks' area, and say that the side couldn't be used.
 - **Who may use the server?** Here every request needs a token, and only mappers change the map.
+  Tokens travel in the clear, and nothing limits the pace of guesses or of one caller's requests.
 
 ## Rules that must always hold
 1. If I read back a description that the server gave me, the area has my original point in it, even
@@ -24,13 +34,16 @@
 7. Only a mapper can change the map.
 
 ## Other rules
-- Names are the same if they differ only in case, accents, spaces or punctuation. Other names that
-  sound alike, such as Wright and Right, count as different.
+- Names are the same if they differ only in case, accents, spaces, punctuation, symbols or invisible
+  characters, or in forms of a letter such as Ł and L, or Œ and OE. Other names that sound or look
+  alike, such as Wright and Right, count as different.
 - Landmarks and rivers share one set of names, and a destroyed one keeps its name and qualifier.
 - The best landmark has the lowest (distance + 100 m) / prominence. That's doubled if it has a
-  namesake anywhere, or multiplied by 6 if the namesake is within about 5 km of the point.
-- A second landmark is added if it scores within 4 times the first, takes a quarter off the area, and
-  keeps the description within 160 characters. None is added to "at", which means within 25 m.
+  namesake anywhere, or multiplied by 6 if the namesake, which may be a river, is within 5 km of the
+  point.
+- A second landmark is added if it scores within 4 times the first, takes a quarter off the first's
+  area, and keeps the description within 160 characters. None is added to "at", which means within
+  25 m.
 - Distances are rounded to 10 m below 100 m, to 50 m below 1 km, and to 100 m beyond. There are eight
   directions.
 - When it's read back, a distance may be out by a tenth or by 25 m, whichever is more, and a direction
@@ -44,7 +57,7 @@
 - A reverse request needs a landmark. If its names have too many combinations to search, it's refused
   as ambiguous, or its list ends with `more`.
 - If a name has gained namesakes since a description was given, it may have several readings. The one
-  that was meant comes first.
+  that was meant comes first, unless it took an upgrade to make the names the same.
 - A place that's destroyed is followed by `[destroyed]` when a description is read back.
 - Every `destroyed` is a new report, so a late copy of one marks the place destroyed again. A late
   copy of a `landmark` sets its prominence again.

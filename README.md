@@ -43,10 +43,15 @@ Once it says that it's listening:
 can't change the map. Use random tokens of at least 16 bytes, with no spaces. They travel unencrypted
 and guesses aren't slowed, so keep the server on a private network or a VPN.
 
+Back up the data folder before an upgrade. A release that hears more names as the same won't start if
+two places now have the same name and qualifier, or if a name or qualifier is now blank. It leaves
+the map as it was. Once it has started, an earlier release won't.
+
 ## The protocol
 
 A request is one datagram of UTF-8: `TAG TOKEN COMMAND`. The tag is 1 to 16 ASCII letters or digits,
-and the reply begins with it. If no reply comes, send the request again, which is always safe.
+and the reply begins with it. If no reply comes, send the request again. A second `destroyed` counts
+as a new report, and marks the place again even if someone has just said that it's standing.
 
 | Command | What it does |
 |-|-|
@@ -75,6 +80,8 @@ Proved of the map:
 
 - No change moves, renames or removes a place, alters which is older, or lowers its count of reports.
   The store also checks this as it saves each change.
+- Refiling, which is done as the server starts, leaves each place under its name as that sounds to
+  this release. The store checks that it loses and alters nothing.
 - `destroyed` works exactly when the name fits just one place, and marks that place. `standing` also
   needs the latest report's number, and clears the mark. Neither touches any other place.
 - Adding a place changes no other, and never revives a destroyed one. A landmark with a new name or
@@ -97,16 +104,18 @@ Proved of `locate`:
 - All of an area is near the spot that each distance and direction names. On each axis that's within
   half of the distance plus 27 m, or a fifth plus 27 m along a line due north, east, south or west.
 - A side never enlarges an area, and cuts it off where the river passes. That leaves out a river whose
-  drawing ends in line with the area, and counts bends up to 0.0023 degrees (260 m) to either side.
+  drawing ends in line with the ground near the first landmark's spot, and counts any bend that's in
+  line with that ground, or up to 0.0023 degrees (260 m) to either side.
 
 Proved of every request:
 
-- No reply is longer than 1,200 bytes.
+- It gets at most one reply, which goes to its sender and is no longer than 1,200 bytes.
 - A change is saved only after the request's own token was found among the mappers'.
 - A stranger is told nothing but `denied`, and in no more bytes than they sent.
 
 The proofs about changes, and about reading back, start from an empty map and follow each change.
-Nothing checks a saved map again as it's loaded.
+They don't reach across an upgrade that changes which names sound the same, and only the filing of a
+saved map is checked as it's loaded.
 
 Only tested:
 
@@ -116,8 +125,9 @@ Only tested:
   claims share these with the code.
 - Which landmarks are preferred, and that `locate` lists every other reading or says `more`. Both are
   compared with plain versions.
-- When a side is given and for which river, and that it cuts an area within 25 m of the river.
+- When a side is given and for which river, that none is given within 10 m of it, and that it cuts an
+  area within 25 m of the river.
 - That bearings and river sides are true on a round earth, including across the 180th meridian.
-- Loading the tokens, and that confirmed changes survive crashes, power failures and races.
+- Loading the tokens and an earlier release's map, and that confirmed changes survive crashes, power failures and races.
 - Speed. With 99,000 landmarks in a city 33 km wide, `describe` took about 8 ms. With the whole map
   packed into a few kilometers, as in test/full_map.stet, it took 0.4 s, while other requests waited.
