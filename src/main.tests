@@ -273,6 +273,26 @@ test "places that differ by an Ethiopic numeral aren't taken for each other" {
   })
 }
 
+test "a report doesn't mark a kilometer post whose digits are broken differently" {
+  with_server(() => {
+    expect ask("landmark Km 1.5 (Ring Road); 28.0,85.3; 3") == "ok"
+    expect outcome("destroyed Km 15") == "unknown_name"
+    expect ask("landmark Km 15 (Ring Road); 28.1,85.3; 3") == "ok"
+    expect ask("show km 1,5")
+      == "ok\nKm 1.5 (Ring Road); 28.000000,85.300000; prominence 3; standing"
+    expect ask("describe 28.1,85.3") == "ok\nat Km 15"
+  })
+}
+
+test "a thousands comma doesn't make a name another" {
+  with_server(() => {
+    expect ask("landmark 1,000 Steps (Hill); 28.5,85.3; 3") == "ok"
+    expect ask("show 1000 steps")
+      == "ok\n1,000 Steps (Hill); 28.500000,85.300000; prominence 3; standing"
+    expect outcome("landmark 1000 Steps (Hill); 28.6,85.3; 3") == "taken"
+  })
+}
+
 test "a new report wins a race with taking back an old one" {
   with_server(() => {
     expect ask("landmark Well (East); 1,2; 3") == "ok"
