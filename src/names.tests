@@ -1,3 +1,5 @@
+import random
+
 test "names that differ only in how they're written sound the same" {
   (a, b) = each(
     ("St. Mary's", "st marys"),
@@ -55,6 +57,47 @@ test "every letter and numeral that can be seen counts in a name" {
   }
 }
 
+// What decomposes is heard by its parts, which may be letters, as in №.
+test "any space, punctuation or symbol between two digits is a break" {
+  for c in chars_with(each("White_Space", "Punctuation", "Symbol")) {
+    if unicode.nfkd("{c}") != "{c}" { continue }
+    expect (c, sound_of("Km 1{c}5")) != (c, sound_of("Km 15"))
+    expect (c, sound_of("Km 1{c}5")) == (c, sound_of("Km 1 5"))
+    expect (c, sound_of("Km{c}1{c}A{c}5{c}")) == (c, sound_of("Km1A5"))
+  }
+}
+
+test "no invisible character or accent is a break, or keeps a comma from being alone" {
+  for c in chars_with("Default_Ignorable_Code_Point").union(Set.of(['\u{301}'])) {
+    expect (c, sound_of("Km 1{c}5")) == (c, sound_of("Km 15"))
+    expect (c, sound_of("1{c},{c}0{c}00")) == (c, sound_of("1000"))
+  }
+}
+
+test "names sound the same exactly when they have the same numbers" (seed: u64) {
+  var dice = random.new(seed), drawn = List<(Text, List<Text>)>()
+  gaps = [",", ",", "，", ".", " ", ", ", " ,", ",,", " - ", "+", "\u{2bc}"]
+  for _ in 0..40 {
+    var written = "Km 1", numbers: List<Text> = ["1"]
+    for _ in 0..dice.between(1, 2) {
+      (gap, size) = (gaps[dice.below(gaps.size)], dice.between(1, 4))
+      written.add(gap + ["0", "०"][dice.below(2)].repeat(size))
+      if not (gap is "," | "，" and size == 3) { numbers.push("") }
+      numbers[numbers.size - 1].add("0".repeat(size))
+    }
+
+    drawn.push((written + ["", ",", " ."][dice.below(3)], copy numbers))
+    drawn.push(("km {numbers.join("/")}", numbers))
+  }
+
+  for (a, a_numbers) in drawn {
+    for (b, b_numbers) in drawn {
+      expect (a, b, sound_of(a) == sound_of(b)) == (a, b, a_numbers == b_numbers)
+    }
+  }
+}
+
+expect sound_of("1,000th Step") == sound_of("1000th Step")
 expect sound_of("かき") != sound_of("かぎ")
 expect sound_of("ビル") != sound_of("ビール")
 expect sound_of("School 1") != sound_of("School 2")
