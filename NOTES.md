@@ -5,9 +5,6 @@
   district, and it's spoken only when the name is shared. Brackets can't be heard, so "Blue School
   (Riverside)" sounds like another place named "Blue School Riverside", and typing it that way leads
   to that place or to none. Should a name be tried as a name and a qualifier too?
-- **Does punctuation between digits count?** Not here, so "Km 1.5" is the same name as "Km 15", and
-  reporting one destroyed marks the other if only that is on the map. If it counted, "1,000" and
-  "1000" would be two names, with no qualifier.
 - **Can a landmark be moved or deleted?** Not here, since a description that's already on a driver's
   notepad would then lead somewhere else. A mistaken entry is marked destroyed, and entered again
   under another qualifier.
@@ -37,6 +34,8 @@
 - Names are the same if they differ only in case, accents, spaces, punctuation, symbols or invisible
   characters, or in forms of a letter such as Ł and L, or Œ and OE. Other names that sound or look
   alike, such as Wright and Right, count as different.
+- A break between digits does count (README.md). A digit is 0 to 9 in any script, and an accent or an
+  invisible character is no break. Only `,` and its wide and small forms can mark the thousands.
 - Landmarks and rivers share one set of names, and a destroyed one keeps its name and qualifier.
 - The best landmark has the lowest (distance + 100 m) / prominence. That's doubled if it has a
   namesake anywhere, or multiplied by 6 if the namesake, which may be a river, is within 5 km of the

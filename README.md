@@ -66,6 +66,11 @@ as a new report, and marks the place again even if someone has just said that it
 A clue is `400 m north-east of NAME` (or `400m NE of NAME`), `at NAME` or `north side of RIVER`. Any
 NAME may have its `(QUALIFIER)`, which should be read out with it.
 
+Case, accents, spaces and punctuation don't count in a name or a qualifier, except that any run of
+spaces, punctuation or symbols between two digits counts as one break. So `Km 1.5`, `Km 1,5` and
+`km 1-5` are one name, and `Km 15` is another. A lone comma before exactly three digits is no break,
+so `1,000` is `1000`.
+
 A reply takes at most 1,200 bytes, and is `ok`, `several` or `error CODE: advice`. The codes are in
 src/refusal.stet. `several` lists each place that a shared name could mean, oldest first, and ends
 with the line `more` if any may be missing. NOTES.md has the finer rules.

@@ -50,7 +50,9 @@ pub type Atlas {
 
 // Give the keys a new version whenever `sound_of` changes, so that no earlier release starts on
 // them.
-pub Atlas is store.Tables { features as store.key_version(2, by: sounded_again) }
+pub Atlas is store.Tables {
+  features as store.key_version(2, by: sounded_again).key_version(3, by: left_to_refile)
+}
 
 // Returns none for a label that has no sound left, since nobody could name its place. What the old
 // key left out is put back by `refile`.
@@ -58,6 +60,9 @@ fn sounded_again(key: LabelKey) -> LabelKey? {
   (name, qualifier) = (names.sound_of(key.0), names.sound_of(key.1))
   if name.is_empty() or qualifier.is_empty() { none } else { (name, qualifier) }
 }
+
+// An old key doesn't show where its digits were broken, so only `refile` can mend it.
+fn left_to_refile(key: LabelKey) -> LabelKey? { key }
 
 pub const database = saved_state.Database<Atlas>.new()
 

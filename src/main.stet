@@ -86,7 +86,10 @@ fn main() {
   staff = access.staff_from_settings()
   folder: Path = options.data?.path() else "data"
   _serving = serving.begin()
-  with saved_state.Store = database.open_in(folder) {
+
+  // Refiling may move the whole map in one change.
+  store_options = saved_state.Options { max_change_bytes: system.no_limit }
+  with saved_state.Store = database.open_in(folder, store_options) {
     refile_saved_map()
     socket = net.listen_udp(options.listen.host, options.listen.port)
     Console.line("listening on {options.listen}")

@@ -11,11 +11,12 @@ const dispatcher = "dispatcher-0123456789"
 
 fn with_server(scenario: fn()) { with_server_on([], scenario) }
 
-fn with_server_on(files: [(Str, [u8])], scenario: fn()) {
+fn with_server_on(data_folder: [(Str, [u8])], scenario: fn()) {
+  paths = data_folder.map(((name, _)) => "data/{name}")
   scenarios.run(
     main,
     settings: ["--listen", "127.0.0.1:8090", "MAPPERS=ann:{mapper}", "DISPATCHERS=bo:{dispatcher}"],
-    files: files,
+    files: List.filled_by(paths.size, i => (paths[i][..], data_folder[i].1)),
     scenario,
   )
 }
@@ -218,8 +219,7 @@ test "a river is saved, can't be redrawn, and gives a description its side" {
 const first_map = embed "samples/first_map/"
 
 test "every place that an earlier release saved can still be named" {
-  paths = first_map.map(((name, _)) => "data/{name}")
-  with_server_on(List.filled_by(paths.size, i => (paths[i][..], first_map[i].1)), () => {
+  with_server_on(first_map, () => {
     if each(false, true) {
       power_loss()
       start([])
@@ -230,6 +230,22 @@ test "every place that an earlier release saved can still be named" {
     expect ask("locate at Chợ Đông Ba (Huế)").starts_with("ok\nat Chợ Đông Ba\narea 16.469")
     expect ask("destroyed Chợ Đông Ba") == "ok report 1"
     expect ask("destroyed School (ቀበሌ ፩)") == "ok report 2"
+  })
+}
+
+// The same at their second version. It has only Km 1.5, which is destroyed, and is filed as "km15".
+const second_map = embed "samples/second_map/"
+
+test "a ruin whose name has come to sound different is still a ruin, and is found by that name" {
+  with_server_on(second_map, () => {
+    for _ in 0..2 {
+      expect ask("show Km 1.5")
+        == "ok\nKm 1.5 (Ring Road); 28.000000,85.300000; prominence 3; destroyed by report 1"
+      expect outcome("show Km 15") == "unknown_name"
+      expect outcome("describe 28.0,85.3") == "nothing_nearby"
+      if each(false, true) { power_loss() } else { send_sigterm() }
+      start([])
+    }
   })
 }
 

@@ -30,18 +30,38 @@ pub fn Mention.text(self) -> Text {
 }
 
 // Leaves out what a listener wouldn't catch: case, accents, spaces and punctuation. So
-// "St. Mary's" and "st marys" are the same name.
+// "St. Mary's" and "st marys" are the same name. A break between two digits can be heard, and is
+// kept as a dot.
 pub fn sound_of(name: Str) -> Text {
-  var sound = ""
-  for c in text_search.fold(unicode.nfkd(unicode.fold_full(unicode.nfkd(name)))).chars {
+  chars = text_search.fold(unicode.nfkd(unicode.fold_full(unicode.nfkd(name))))
+    .char_list()
+    .filter(c => is_heard(c) or takes_room(c))
+  var sound = "", last_digit: Int? = none
+  for at, c in chars {
     if unicode.digit_value(c) is some(digit) {
+      if last_digit is some(last) and is_break(chars[last + 1..at], chars[at..]) { sound.push('.') }
       sound.add_int(digit)
+      last_digit = at
     } else if is_heard(c) {
       sound.push_char(c)
+      last_digit = none
     }
   }
 
   sound
+}
+
+// `gap` is what stands between two digits. A comma that only marks the thousands is no break.
+fn is_break(gap: [Char], rest: [Char]) -> Bool {
+  if gap is not [','] { return not gap.is_empty() }
+  digits = rest.find_where(c => not unicode.is_digit(c)) else rest.size
+  digits != 3
+}
+
+// An accent or an invisible character doesn't come between its neighbors.
+fn takes_room(c: Char) -> Bool {
+  not unicode.is_default_ignorable(c)
+    and unicode.category(c) is not :nonspacing_mark | :spacing_mark | :enclosing_mark
 }
 
 fn is_heard(c: Char) -> Bool {
