@@ -29,6 +29,7 @@
 6. A change that the server confirmed isn't lost in a crash, or undone by a late copy of an older
    datagram that would bring a destroyed landmark back.
 7. Only a mapper can change the map.
+8. Starting the server never changes what the mappers entered or reported.
 
 ## Other rules
 - Names are the same if they differ only in case, accents, spaces, punctuation, symbols or invisible

@@ -85,8 +85,9 @@ Proved of the map:
 
 - No change moves, renames or removes a place, alters which is older, or lowers its count of reports.
   The store also checks this as it saves each change.
-- Refiling, which is done as the server starts, leaves each place under its name as that sounds to
-  this release. The store checks that it loses and alters nothing.
+- The only change that starting up can make is to refile. That leaves just the places that were
+  saved, each unaltered, and under its name as that sounds to this release. Any other change takes a
+  datagram that the server received.
 - `destroyed` works exactly when the name fits just one place, and marks that place. `standing` also
   needs the latest report's number, and clears the mark. Neither touches any other place.
 - Adding a place changes no other, and never revives a destroyed one. A landmark with a new name or

@@ -466,6 +466,7 @@ pub Twins is Shown {
 // or with the libraries that it calls, and then the feature can't be found by its name.
 pub fn Atlas.misfiled(self) -> List<(LabelKey, Feature)> {
   claim if @is_valid() { result.is_empty() }
+  claim every (key, feature) in result { @has_at(key, feature) }
   claim every key: LabelKey {
     if @features.row(key) is some(feature) and key != feature.label.key() {
       any (listed, _) in result { listed == key }
@@ -475,17 +476,45 @@ pub fn Atlas.misfiled(self) -> List<(LabelKey, Feature)> {
   @features.all().to_list().filter(((key, feature)) => key != feature.label.key())
 }
 
+// Whether this map has just the features that were saved, unchanged, and each under its own label.
+pub spec fn Atlas.is_refiling_of(self, saved: Atlas) -> Bool {
+  every key: LabelKey {
+    (if @features.row(key) is some(feature) { saved.has(feature) and key == feature.label.key() })
+      and (if saved.features.row(key) is some(feature) { @has(feature) })
+  }
+}
+
 // Files each feature under its label as that sounds today.
 pub fn Atlas.refile(edit self) fails Twins {
   claim if (old self).is_valid() { succeeds and identical(self, old self) }
-  claim every key: LabelKey {
-    if succeeds and @features.row(key) is some(feature) { key == feature.label.key() }
-  }
+  claim if succeeds { @is_refiling_of(old self) }
 
   misfiled = @misfiled()
   if misfiled.is_empty() { return }
-  for (key, _) in misfiled { @features.remove(key) }
-  for (_, feature) in misfiled {
+  for at, (key, _) in misfiled {
+    invariant every other: LabelKey {
+      if any i in 0..at { misfiled[i].0 == other } {
+        @features.row(other) is none
+      } else {
+        identical(@features.row(other), (old @features).row(other))
+      }
+    }
+
+    @features.remove(key)
+  }
+
+  spec kept = self
+  for at, (_, feature) in misfiled {
+    invariant every key: LabelKey {
+      if @features.row(key) is some(filed) { (old self).has(filed) and key == filed.label.key() }
+    }
+
+    invariant every key: LabelKey {
+      if kept.features.row(key) is some(filed) { @has_at(key, filed) }
+    }
+
+    invariant every i in 0..at { @has(misfiled[i].1) }
+
     key = feature.label.key()
     if @features.get(key) is some(twin) { fail Twins { one: twin.label, other: feature.label } }
     @features.insert(key, feature)

@@ -10,12 +10,31 @@ import tasks
 import server/rules
 import server/saved_state
 import ./access { Staff }
-import ./atlas { database }
+import ./atlas { Atlas, database }
 import ./commands
 
-// So the claims of `reply_to` cover every change to a place, and every datagram that's sent.
+// So the claims of `reply_to` and `refile_saved_map` cover every change to the map, and those of
+// `answer` cover every datagram that's sent. `attend` is the store's own upkeep.
 claim never uses saved_state.Database.change except [commands.reply_to, refile_saved_map]
+
+claim never uses saved_state.Store except [
+  commands.reply_to,
+  refile_saved_map,
+  saved_state.Database.attend,
+]
+
+claim never uses files except [
+  saved_state.Database.open_in,
+  saved_state.Database.attend,
+  saved_state.Store,
+]
+
 claim never uses Udp except [net.listen_udp, next_datagram, answer]
+
+// The server never makes up a request of its own.
+claim before commands.reply_to(_, request) {
+  any next_datagram(_) returned :ok(datagram) { datagram.bytes == request }
+}
 
 const max_datagram_size = 65_535
 
@@ -74,6 +93,9 @@ fn serve(socket: net.Socket, staff: Staff) -> Bool {
 
 // It writes nothing unless it has to, so that the server can start and answer on a full disk.
 fn refile_saved_map() {
+  // The store shows each change to `Atlas.rules`, so this covers any that's made here.
+  claim before Atlas.rules(saved, changed, _) { changed.is_refiling_of(saved) }
+
   if database.state().misfiled().is_empty() { return }
   database.change(rules.no_caller(), (map, _) => map.refile())
 }

@@ -249,6 +249,29 @@ test "a ruin whose name has come to sound different is still a ruin, and is foun
   })
 }
 
+test "starting with nothing to refile changes nothing that was entered or reported" {
+  with_server(() => {
+    for command in [
+      "landmark Well (East); 1,2; 1",
+      "landmark Well (West); 1,3; 5",
+      "landmark Well (North); 2,2; 3",
+      "river Well (Creek); 1,2 1,2.1",
+      "destroyed Well (West)",
+      "destroyed Well (Creek)",
+      "destroyed Well (North)",
+      "standing Well (North); 1",
+    ] {
+      expect ask(command).starts_with("ok")
+    }
+
+    before = ask("show Well")
+    send_sigterm()
+    start([])
+    expect ask("show Well") == before
+    expect ask("destroyed Well (North)") == "ok report 2"
+  })
+}
+
 test "the longest reading fits in a reply with every name whole" {
   with_server(() => {
     name = "é".repeat(80)
