@@ -303,6 +303,64 @@ test "a report has to say which of two namesakes fell" {
   })
 }
 
+fn add_blue_schools() {
+  expect ask("landmark Blue School (Riverside); 27.7030,85.3070; 3") == "ok"
+  expect ask("landmark Blue School (Airport Road); 27.6900,85.4500; 2") == "ok"
+}
+
+test "a name and its qualifier can be typed as they were heard, without brackets" {
+  with_server(() => {
+    add_blue_schools()
+    reply = ask("locate 400 m west of Blue School (Riverside)")
+    expect reply.starts_with("ok\n400 m west of Blue School (Riverside)\narea 27.701")
+    expect ask("locate 400 m west of Blue School Riverside") == reply
+    expect ask("locate 400 m west of blue school, riverside") == reply
+    expect ask("destroyed Blue School Airport Road") == "ok report 1"
+    expect ask("show Blue School Airport Road")
+      == "ok\nBlue School (Airport Road); 27.690000,85.450000; prominence 2; destroyed by report 1"
+    expect ask("standing Blue School Airport Road; 1") == "ok"
+  })
+}
+
+test "a name that sounds like another with its qualifier could mean either" {
+  with_server(() => {
+    add_blue_schools()
+    expect ask("landmark Blue School Riverside (East); 27.9000,85.3000; 2") == "ok"
+    readings = ["Blue School Riverside (East)", "Blue School (Riverside)"].map(label => {
+      "400 m west of {label}\n{ask("locate 400 m west of {label}").lines()[2]}"
+    })
+
+    expect ask("locate 400 m west of Blue School Riverside") == "several\n{readings.join("\n")}"
+    expect outcome("destroyed Blue School Riverside") == "ambiguous"
+    expect outcome("standing Blue School Riverside; 0") == "ambiguous"
+    expect ask("show Blue School Riverside").lines() == [
+      "several",
+      "Blue School Riverside (East); 27.900000,85.300000; prominence 2; standing",
+      "Blue School (Riverside); 27.703000,85.307000; prominence 3; standing",
+    ]
+    expect ask("describe 27.9030,85.3030") == "ok\n450 m north-east of Blue School Riverside (East)"
+    expect ask("describe 27.7030,85.3030") == "ok\n400 m west of Blue School (Riverside)"
+  })
+}
+
+test "the longest name and qualifier can be typed without brackets" {
+  with_server(() => {
+    // The second of these is spelled out as 15 letters.
+    letter = each("a", "\u{fdfa}")
+    (name, qualifier) = (letter.repeat(160 / letter.size), letter.repeat(120 / letter.size))
+    expect ask("landmark {name} ({qualifier}); 1,2; 3") == "ok"
+    heard = "{name}{each(" ", ", ", " -".repeat(1_000))}{qualifier}"
+    expect ask("locate at {heard}").starts_with("ok\nat {name}\narea")
+    expect ask("show {heard}").starts_with("ok\n{name} ({qualifier});")
+    expect ask("destroyed {heard}") == "ok report 1"
+    expect ask("standing {heard}; 1") == "ok"
+
+    expect outcome("show {heard}s") == "name_too_long"
+    expect outcome("show {heard} ({qualifier})") == "name_too_long"
+    expect outcome("landmark {heard}; 1,3; 3") == "name_too_long"
+  })
+}
+
 test "places that differ by an Ethiopic numeral aren't taken for each other" {
   with_server(() => {
     expect ask("landmark School (ቀበሌ ፩); 9,38; 3") == "ok"
