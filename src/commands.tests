@@ -64,10 +64,8 @@ fn Disaster.describe(edit self) {
 }
 
 fn Disaster.check_clue(self, clue: Str, spot: (Int, Int)) {
-  meant = @known.filter(feature => {
-    clue.ends_with(" {feature.name}") or clue.ends_with(" {feature.name} ({feature.qualifier})")
-  })
-
+  said = clue.strip_prefix("at ") else clue.cut_text(" of ").1 else panic("{clue} isn't a clue")
+  meant = @fitting(said) + @known.filter(feature => feature.label() == said)
   [feature] = meant[..] else panic("\"{clue}\" names {meant.size} features")
   expect not feature.is_destroyed
   if clue.words().list()[..] is [side, "side", ..] {
@@ -102,18 +100,26 @@ fn seen_from(spot: (Int, Int), corner: (Int, Int), side: Str) -> (Int, Int) {
 
 fn Disaster.read_back(edit self, note: Note) {
   reply = @ask("locate {note.description}")
-  ["area", low, "to", high, ..] = reply.lines()[2].words().list()[..] else panic("{reply}")
+  expect note.is_in(reply.lines()[2])
+
+  heard = @ask("locate {note.description.replace("(", "").replace(")", "")}")
+  expect heard.ends_with("\nmore")
+    or heard.lines().any(line => line.starts_with("area ") and note.is_in(line))
+}
+
+fn Note.is_in(self, area: Str) -> Bool {
+  ["area", low, "to", high, ..] = area.words().list()[..] else panic("{area}")
   (south, west) = degrees(low)
   (north, east) = degrees(high.trim_suffix(";"))
-  expect south <= note.latitude <= north
-  if west < east {
-    expect west <= note.longitude <= east
-  } else {
-    expect west <= note.longitude or note.longitude <= east
-  }
 
   // No landmark is over 2.6 km away, so an area is never this large.
   expect north - south < 0.025
+  south <= @latitude <= north
+    and if west < east {
+      west <= @longitude <= east
+    } else {
+      west <= @longitude or @longitude <= east
+    }
 }
 
 fn degrees(text: Str) -> (F64, F64) {
@@ -134,6 +140,72 @@ test "descriptions name standing places, unmistakably, and still lead back after
       5 | 6 => disaster.destroy()
       else => disaster.describe()
     }
+  }
+
+  for note in copy disaster.notes { disaster.read_back(note) }
+}
+
+// ## A plain version of what a name without brackets fits
+
+// There are few words, so that one place's name is often another's name and qualifier.
+fn Disaster.words(edit self, most: Int) -> Text {
+  var words = List<Str>()
+  for _ in 0..@dice.between(1, most) { words.push(["Gate", "1", "200"][@dice.below(3)]) }
+  words.join(" ")
+}
+
+fn Known.label(self) -> Text { "{@name} ({@qualifier})" }
+
+fn Disaster.fitting(self, typed: Str) -> List<Known> {
+  @known.filter(place => place.name == typed)
+    + @known.filter(place => "{place.name} {place.qualifier}" == typed)
+}
+
+fn Disaster.add_gate(edit self) {
+  spot = @spot()
+  place = Known { name: @words(3), qualifier: @words(2), corners: [spot] }
+  if @known.any(other => other.label() == place.label()) { return }
+  expect @ask("landmark {place.label()}; {@sketch.point(spot.0, spot.1).text()}; 3") == "ok"
+  @known.push(place)
+}
+
+fn Disaster.try_name(edit self, typed: Str) {
+  fitting = @fitting(typed)
+  if fitting.is_empty() {
+    for verb in ["show", "destroyed", "locate at"] {
+      expect @ask("{verb} {typed}") fails :unknown_name
+    }
+
+    return
+  }
+
+  expect @ask("show {typed}").lines()[1..].map(line => copy line.cut(';').0)
+    == fitting.map(place => place.label())
+  expect @ask("locate at {typed}")
+      .lines()
+      .filter(line => line.starts_with("at "))
+      .map(line => copy line)
+    == fitting.map(
+      place => "at {if @fitting(place.name).size > 1 { place.label() } else { place.name }}"
+    )
+
+  if fitting.size > 1 {
+    expect @ask("destroyed {typed}") fails :ambiguous
+    expect @ask("standing {typed}; 0") fails :ambiguous
+    return
+  }
+
+  report = @ask("destroyed {typed}").trim_prefix("ok report ")
+  expect @ask("show {fitting[0].label()}").ends_with("; destroyed by report {report}")
+  expect @ask("standing {typed}; {report}") == "ok"
+}
+
+test "a name fits the places that a plain version finds, and what's heard leads back" (seed: u64) {
+  var disaster = Disaster { sketch: Sketch {}, dice: random.new(seed) }
+  for _ in 0..20 {
+    disaster.add_gate()
+    disaster.describe()
+    for _ in 0..3 { disaster.try_name(disaster.words(4)) }
   }
 
   for note in copy disaster.notes { disaster.read_back(note) }
