@@ -1,5 +1,8 @@
 // Saves a full map as the keys' second version had it, with every place misfiled, and checks that
 // the built server starts on it. Refiling it writes more than the store allows by default.
+//
+// Don't `stet accept` this script, as check suggests. The server would then take its data for a
+// later release's, and refuse it.
 import exec
 import net
 import settings
