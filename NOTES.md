@@ -1,10 +1,6 @@
 # Notes
 
 ## Open questions about the spec
-- **What is a qualifier?** The spec doesn't say. Here a mapper gives one with every name, such as a
-  district, and it's spoken only when the name is shared. Brackets can't be heard, so "Blue School
-  (Riverside)" sounds like another place named "Blue School Riverside", and typing it that way leads
-  to that place or to none. Should a name be tried as a name and a qualifier too?
 - **Can a landmark be moved or deleted?** Not here, since a description that's already on a driver's
   notepad would then lead somewhere else. A mistaken entry is marked destroyed, and entered again
   under another qualifier.
@@ -30,8 +26,12 @@
    datagram that would bring a destroyed landmark back.
 7. Only a mapper can change the map.
 8. Starting the server never changes what the mappers entered or reported.
+9. If I type a description as I heard it, without its brackets, one of the areas has my point, or
+   I'm told that there may be others.
+10. A report never marks a place if what I typed could also mean another.
 
 ## Other rules
+- A mapper gives a qualifier with every name, such as a district.
 - Names are the same if they differ only in case, accents, spaces, punctuation, symbols or invisible
   characters, or in forms of a letter such as Ł and L, or Œ and OE. Other names that sound or look
   alike, such as Wright and Right, count as different.
@@ -40,7 +40,7 @@
 - Landmarks and rivers share one set of names, and a destroyed one keeps its name and qualifier.
 - The best landmark has the lowest (distance + 100 m) / prominence. That's doubled if it has a
   namesake anywhere, or multiplied by 6 if the namesake, which may be a river, is within 5 km of the
-  point.
+  point. Only a place with that very name counts as a namesake here.
 - A second landmark is added if it scores within 4 times the first, takes a quarter off the first's
   area, and keeps the description within 160 characters. None is added to "at", which means within
   25 m.
@@ -64,6 +64,7 @@
 - Someone without a token gets a refusal only for a real command, and only if that's no longer than
   their request. A datagram with no tag, or that isn't UTF-8, gets no reply.
 - Points are rounded to a millionth of a degree, and have to be between 85 south and 85 north.
-- A name may take 160 bytes and a qualifier 120. Neither may hold `; ( ) [ ]` or control codes.
+- A name may take 160 bytes and a qualifier 120. Neither may hold `; ( ) [ ]` or control codes. A
+  longer name without brackets is still looked up, and is `name_too_long` only if it fits nothing.
 - The map holds 100,000 places, of which 2,000 may be rivers. A river has up to 1,000 points and is up
   to 100 km long, so enter a longer one in stretches, each with its own qualifier.

@@ -64,7 +64,13 @@ as a new report, and marks the place again even if someone has just said that it
 | `standing NAME; REPORT` | Takes back the latest report, which it has to name |
 
 A clue is `400 m north-east of NAME` (or `400m NE of NAME`), `at NAME` or `north side of RIVER`. Any
-NAME may have its `(QUALIFIER)`, which should be read out with it.
+NAME may have its `(QUALIFIER)`, which should be read out with it. A reply gives it whenever the name
+alone would fit another place too.
+
+Nobody hears brackets. So in `locate`, `show`, `destroyed` and `standing`, a NAME without them also
+fits each place whose name followed by its qualifier sounds the same, however long the two are:
+`Blue School Riverside` fits `Blue School (Riverside)`. If it fits more than one place, `destroyed`
+and `standing` refuse it as `ambiguous`.
 
 Case, accents, spaces and punctuation don't count in a name or a qualifier, except that any run of
 spaces, punctuation or symbols between two digits counts as one break. So `Km 1.5`, `Km 1,5` and
@@ -72,8 +78,9 @@ spaces, punctuation or symbols between two digits counts as one break. So `Km 1.
 so `1,000` is `1000`.
 
 A reply takes at most 1,200 bytes, and is `ok`, `several` or `error CODE: advice`. The codes are in
-src/refusal.stet. `several` lists each place that a shared name could mean, oldest first, and ends
-with the line `more` if any may be missing. NOTES.md has the finer rules.
+src/refusal.stet. `several` lists the places with that very name, and then those that fit with their
+qualifier, each group oldest first. It ends with the line `more` if any may be missing. NOTES.md has
+the finer rules.
 
 ## What's proved, and what's tested
 
@@ -96,8 +103,8 @@ Proved of the map:
 Proved of `describe`:
 
 - Each clue is about a place that's on the map and isn't marked destroyed.
-- Each clue has that place's whole name, and has its qualifier exactly when the map files another
-  place under the same name. Both are whole in the reply's text.
+- Each clue has that place's whole name, and has its qualifier exactly when the name alone would
+  fit another place too. Both are whole in the reply's text.
 - Each distance and direction is right, within its margin. For a side, a walk back along that compass
   line meets the river as it's drawn.
 - It gives a description whenever a standing landmark is within 5 km. That takes the distance back

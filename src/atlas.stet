@@ -29,10 +29,18 @@ pub data Feature {
 // Rivers are indexed by the latitude of their first point.
 const band_height = 10_000
 
-data FeatureIndexes { landmarks: store.Index<(Int, Int)>, rivers: store.Index<Int> }
+data FeatureIndexes {
+  landmarks: store.Index<(Int, Int)>,
+  rivers: store.Index<Int>,
+  spoken: store.Index<Text>,  // the sound of a name followed by its qualifier
+}
 
 FeatureIndexes is store.Indexes<LabelKey, Feature> {
-  fn add_keys(edit self, _key: LabelKey, feature: Feature) {
+  fn add_keys(edit self, key: LabelKey, feature: Feature) {
+    // The key already finds it by its name, and it mustn't be found twice.
+    spoken = names.sound_of(feature.label.spoken())
+    if spoken != key.0 { @spoken.add(spoken) }
+
     match feature.shape {
       :landmark(Landmark { point, .. }) =>
         @landmarks.add((band_of(point.latitude), point.longitude))
@@ -163,11 +171,23 @@ spec fn Atlas.has_at(self, key: LabelKey, feature: Feature) -> Bool {
   identical(@features.row(key), some(feature))
 }
 
-// Whether there's a feature at this key, and it sounds like the mention.
-spec fn Atlas.could_mean(self, mention: Mention, key: LabelKey) -> Bool {
+// Whether there's a feature at this key that has the mention's very name, and any qualifier in it.
+spec fn Atlas.is_called(self, mention: Mention, key: LabelKey) -> Bool {
   @features.row(key) is not none
     and key.0 == names.sound_of(mention.name)
     and if mention.qualifier is some(qualifier) { key.1 == names.sound_of(qualifier) }
+}
+
+// Whether there's a feature at this key whose name only has this sound with its qualifier after it.
+spec fn Atlas.is_heard_as(self, sound: Text, key: LabelKey) -> Bool {
+  @features.row(key) is some(feature)
+    and key.0 != sound
+    and names.sound_of(feature.label.spoken()) == sound
+}
+
+spec fn Atlas.could_mean(self, mention: Mention, key: LabelKey) -> Bool {
+  @is_called(mention, key)
+    or (mention.qualifier is none and @is_heard_as(names.sound_of(mention.name), key))
 }
 
 // Whether the mention could mean the feature at this key, and no other.
@@ -177,20 +197,20 @@ spec fn Atlas.singles_out(self, mention: Mention, key: LabelKey) -> Bool {
   }
 }
 
-// Whether this feature is older than any other that the mention could mean.
+// Whether this is the oldest feature that has the mention's very name.
 pub spec fn Atlas.first_means(self, mention: Mention, feature: Feature) -> Bool {
   any key: LabelKey {
-    @could_mean(mention, key) and @has_at(key, feature) and every other: LabelKey {
-      if other != key and @could_mean(mention, other) and @features.row(other) is some(namesake) {
+    @is_called(mention, key) and @has_at(key, feature) and every other: LabelKey {
+      if other != key and @is_called(mention, other) and @features.row(other) is some(namesake) {
         feature.serial < namesake.serial
       }
     }
   }
 }
 
-// Returns all that a mention could mean, standing or not, with the oldest first.
+// Returns all that a mention could mean, standing or not. Those with that very name come first.
 pub fn Atlas.named(self, mention: Mention) -> List<Feature> fails Refusal {
-  claim if fails { fails :unknown_name } else { result.size > 0 }
+  claim if fails { fails :unknown_name | :name_too_long } else { result.size > 0 }
   claim every key: LabelKey {
     if @could_mean(mention, key) {
       succeeds and any feature in result { @has_at(key, feature) }
@@ -203,9 +223,16 @@ pub fn Atlas.named(self, mention: Mention) -> List<Feature> fails Refusal {
     }
   }
 
+  // Each group has its oldest first.
   claim if succeeds {
-    every j in 0..result.size {
-      every i in 0..j { result[i].serial <= result[j].serial }
+    namesakes = @features.count_in(:under(names.sound_of(mention.name)))
+    if mention.qualifier is none {
+      namesakes <= result.size
+        and is_oldest_first(result[..namesakes])
+        and is_oldest_first(result[namesakes..])
+        and every feature in result[..namesakes] {
+          any key: LabelKey { @is_called(mention, key) and @has_at(key, feature) }
+        }
     }
   }
 
@@ -215,8 +242,21 @@ pub fn Atlas.named(self, mention: Mention) -> List<Feature> fails Refusal {
 
   // None comes twice.
   claim if succeeds {
-    namesakes = @features.count_in(:under(names.sound_of(mention.name)))
-    result.size == if mention.qualifier is none { namesakes } else { 1 }
+    sound = names.sound_of(mention.name)
+    result.size
+      == if mention.qualifier is none {
+        @features.count_in(:under(sound)) + @features.rows_with(it => it.spoken, sound).size()
+      } else {
+        1
+      }
+  }
+
+  claim every key: LabelKey {
+    if @singles_out(mention, key) { succeeds and result.size == 1 }
+  }
+
+  claim every key: LabelKey {
+    if succeeds and result.size == 1 and @could_mean(mention, key) { @singles_out(mention, key) }
   }
 
   name = names.sound_of(mention.name)
@@ -224,10 +264,83 @@ pub fn Atlas.named(self, mention: Mention) -> List<Feature> fails Refusal {
     return [@features.get((name, names.sound_of(qualifier))) else fail :unknown_name]
   }
 
-  var found = @features.all().under(name).values()
-  if found.is_empty() { fail :unknown_name }
-  found.sort_by_int(feature => feature.serial)
+  found = @with_name(name) + @heard_as(name)
+  if found.is_empty() {
+    fail if mention.name.size > names.max_name_size { :name_too_long } else { :unknown_name }
+  }
+
   found
+}
+
+spec fn is_oldest_first(features: [Feature]) -> Bool {
+  every j in 0..features.size {
+    every i in 0..j { features[i].serial <= features[j].serial }
+  }
+}
+
+// Whether the list has each feature whose key passes the test, and no other, with the oldest first.
+spec fn Atlas.lists_just(self, found: [Feature], test: fn(LabelKey) -> Bool) -> Bool {
+  is_oldest_first(found)
+    and (every key: LabelKey {
+      if @features.row(key) is not none and test(key) {
+        any feature in found { @has_at(key, feature) }
+      }
+    })
+    and (every feature in found {
+      any key: LabelKey { test(key) and @has_at(key, feature) }
+    })
+    and (found.size > 1) == any one: LabelKey, other: LabelKey {
+      one != other
+        and @features.row(one) is not none
+        and @features.row(other) is not none
+        and test(one)
+        and test(other)
+    }
+}
+
+fn Atlas.with_name(self, sound: Text) -> List<Feature> {
+  claim @lists_just(result, key => key.0 == sound)
+  claim result.size == @features.count_in(:under(sound))
+
+  rows = @features.all().under(sound).to_list()
+  spec keys = rows.map(row => row.0)
+  prove every key in keys { @features.row(key) is not none and key.0 == sound }
+  prove every key: LabelKey {
+    if @features.row(key) is not none and key.0 == sound { keys.has(key) }
+  }
+
+  prove if keys.size > 1 { keys[0] != keys[1] }
+  oldest_first(rows)
+}
+
+fn Atlas.heard_as(self, sound: Text) -> List<Feature> {
+  claim @lists_just(result, key => @is_heard_as(sound, key))
+  claim result.size == @features.rows_with(it => it.spoken, sound).size()
+
+  rows = @features.all_with_key(it => it.spoken, sound).to_list()
+  spec keys = rows.map(row => row.0)
+  prove every key in keys { @is_heard_as(sound, key) }
+  prove every key: LabelKey {
+    if @is_heard_as(sound, key) { keys.has(key) }
+  }
+
+  prove if keys.size > 1 { keys[0] != keys[1] }
+  oldest_first(rows)
+}
+
+fn oldest_first(rows: [(LabelKey, Feature)]) -> List<Feature> {
+  claim result.size == rows.size and is_oldest_first(result)
+  claim every (_, feature) in rows {
+    any listed in result { identical(listed, feature) }
+  }
+
+  claim every listed in result {
+    any (_, feature) in rows { identical(listed, feature) }
+  }
+
+  var features = rows.map(row => row.1)
+  features.sort_by_int(feature => feature.serial)
+  features
 }
 
 fn Atlas.only(self, mention: Mention) -> Feature fails Refusal {
@@ -326,23 +439,24 @@ pub fn Atlas.rivers_around(self, point: Point) -> List<(LabelKey, Feature)> {
 
 pub fn Atlas.is_shared(self, sound: Str) -> Bool { @features.count_under(sound) > 1 }
 
-// The name is whole, and has its qualifier exactly when another on the map sounds the same.
+// The name is whole, and has its qualifier exactly when it would fit another feature without it.
 pub spec fn Atlas.identifies(self, mention: Mention, label: Label) -> Bool {
   namesakes = @features.count_in(:under(names.sound_of(label.name)))
   mention.name == label.name
-    and if namesakes > 1 {
+    and if namesakes > 1 or any key: LabelKey { @is_heard_as(names.sound_of(label.name), key) } {
       mention.qualifier == some(label.qualifier)
     } else {
       mention.qualifier is none
     }
 }
 
-// Returns what to call a feature, which includes its qualifier if any other has the same name.
+// Returns what to call a feature, which includes its qualifier if its name could mean another.
 pub fn Atlas.mention_of(self, label: Label) -> Mention {
   claim @identifies(result, label)
 
-  is_shared = @is_shared(names.sound_of(label.name))
-  if is_shared { label.in_full() } else { Mention { name: label.name, qualifier: none } }
+  sound = names.sound_of(label.name)
+  fits_another = @is_shared(sound) or not @heard_as(sound).is_empty()
+  if fits_another { label.in_full() } else { Mention { name: label.name, qualifier: none } }
 }
 
 // Returns what has become of a feature that an earlier map had.

@@ -19,7 +19,7 @@ pub type Description = List<Clue> where 1 <= it.size <= max_clues
 pub const max_clue_size = "10000 m north-east of ".size + names.max_mention_size
 
 pub fn Clue.text(self) -> Text {
-  claim result.size <= max_clue_size
+  claim if @mention.name.size <= names.max_name_size { result.size <= max_clue_size }
   claim result.ends_with(@mention.text())
 
   match @relation {

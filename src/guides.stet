@@ -15,7 +15,7 @@ const comfortable_length = 160
 const max_cost_ratio = 4
 
 // A clue, and the feature that it's about.
-pub data Guide { feature: Feature, clue: Clue }
+pub data Guide { feature: Feature, clue: Clue } where clue.mention.name == feature.label.name
 
 pub fn Guide.new(map: Atlas, feature: Feature, relation: Relation) -> Guide {
   claim identical(result.feature, feature) and result.clue.relation == relation

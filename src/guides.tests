@@ -78,6 +78,14 @@ test "a namesake is nearby if it's within 5 km, whether it's a landmark or a riv
   expect sketch.describe(0, 0).cut(';').0 == "500 m north of Tower"
 }
 
+test "a name that another only has with its qualifier doesn't count against a landmark" {
+  var sketch = Sketch {}
+  sketch.landmark("Blue School (A)", 0, 100)
+  sketch.landmark("Tower (Old Town)", 0, -200)
+  sketch.landmark("Blue (School)", each(4_000, 90_000), 0)
+  expect sketch.describe(0, 0).cut(';').0 == "100 m south of Blue School (A)"
+}
+
 test "a second landmark has to narrow the search" {
   var sketch = Sketch {}
   sketch.landmark("Tower (Old Town)", 0, -400, prominence: 5)

@@ -4,14 +4,16 @@ import unicode
 import ./refusal { Refusal }
 
 // With these limits, the longest description fits in one reply with all of its names whole.
-pub type Name = Text where 1 <= it.size <= 160
+pub const max_name_size = 160
+pub type Name = Text where 1 <= it.size <= max_name_size
 pub type Qualifier = Text where 1 <= it.size <= 120
 
 // What a place is called on the map. No two places have labels that sound the same.
 pub data Label { name: Name, qualifier: Qualifier }
 
-// What a place is called in a request or a reply.
-pub data Mention { name: Name, qualifier: Qualifier? }
+// What a place is called in a request or a reply. Nobody hears brackets, so a request's name may be
+// a name and a qualifier in one, of any length.
+pub data Mention { name: Text, qualifier: Qualifier? }
 
 // The sounds of a name and of its qualifier.
 pub type LabelKey = (Text, Text)
@@ -20,7 +22,10 @@ pub fn Label.key(self) -> LabelKey { (sound_of(@name), sound_of(@qualifier)) }
 
 pub fn Label.in_full(self) -> Mention { Mention { name: @name, qualifier: @qualifier } }
 
-pub const max_mention_size = 160 + " ()".size + 120
+// How the whole label is heard, with no brackets.
+pub fn Label.spoken(self) -> Text { "{@name} {@qualifier}" }
+
+pub const max_mention_size = max_name_size + " ()".size + 120
 
 pub fn Mention.text(self) -> Text {
   claim result.starts_with(@name)
@@ -83,8 +88,9 @@ fn is_accent(mark: Char) -> Bool {
 // Reads "Clock Tower" or "Clock Tower (Old Town)".
 pub fn parse_mention(text: Str) -> Mention fails Refusal {
   (before, after) = text.cut('(')
-  name = Name.of(speakable(before)) else fail :name_too_long
+  name = speakable(before)
   rest = after else return Mention { name, qualifier: none }
+  if name.size > max_name_size { fail :name_too_long }
   inside = unicode.trim(rest).strip_suffix(")") else fail :bad_name
   qualifier = Qualifier.of(speakable(inside)) else fail :name_too_long
   Mention { name, qualifier }
@@ -92,7 +98,8 @@ pub fn parse_mention(text: Str) -> Mention fails Refusal {
 
 pub fn parse_label(text: Str) -> Label fails Refusal {
   mention = parse_mention(text)
-  Label { name: mention.name, qualifier: mention.qualifier else fail :needs_qualifier }
+  name = Name.of(mention.name) else fail :name_too_long
+  Label { name, qualifier: mention.qualifier else fail :needs_qualifier }
 }
 
 // The punctuation that's refused here separates the parts of requests and replies.

@@ -82,7 +82,7 @@ fn Reading.of(guides: [Guide]) -> Reading? {
 // `is_complete` is false if the search stopped early, so that there may be other readings.
 pub data Readings { found: List<Reading> = [], is_complete: Bool = true }
 
-// Whether a description is true of the point, taking each name to mean the oldest that it could.
+// Whether a description is true of the point, taking each name to mean the oldest that has it.
 spec fn is_true_of_oldest(map: Atlas, description: [Clue], point: Point) -> Bool {
   description.size > 0 and description[0].relation is :bearing(_) and every clue in description {
     any feature: Feature {
@@ -104,8 +104,9 @@ spec fn Reading.is_of_oldest(self, map: Atlas, description: [Clue]) -> Bool {
     and every i, clue in description { map.first_means(clue.mention, @guides[i].feature) }
 }
 
-// The oldest features are tried first. The server only leaves out the qualifier of a name that's
-// unique, so however many namesakes were added since, the first reading is the one that it meant.
+// The oldest feature that has each very name is tried first. The server only leaves out the
+// qualifier of a name that's unique, so whatever was added since, the first reading is the one that
+// it meant.
 pub fn locate(map: Atlas, description: [Clue], steps: Int = max_steps) -> Readings fails Refusal {
   claim if succeeds {
     result.found.size > 0 and every reading in result.found {
