@@ -114,6 +114,8 @@ Proved of `locate`:
 
 - Given the clues that `describe` chose, on that map or any that it has become since, the first
   reading is of the same places, and its area has the point. The reply always has that reading whole.
+- Given those clues with a space in place of the brackets, it finds an area that has the point, or
+  knows that there may be others. That the reply then has that area, or says `more`, is only tested.
 - All of an area is near the spot that each distance and direction names. On each axis that's within
   half of the distance plus 27 m, or a fifth plus 27 m along a line due north, east, south or west.
 - A side never enlarges an area, and cuts it off where the river passes. That leaves out a river whose

@@ -190,6 +190,10 @@ spec fn Atlas.could_mean(self, mention: Mention, key: LabelKey) -> Bool {
     or (mention.qualifier is none and @is_heard_as(names.sound_of(mention.name), key))
 }
 
+pub spec fn Atlas.may_mean(self, mention: Mention, feature: Feature) -> Bool {
+  any key: LabelKey { @could_mean(mention, key) and @has_at(key, feature) }
+}
+
 // Whether the mention could mean the feature at this key, and no other.
 spec fn Atlas.singles_out(self, mention: Mention, key: LabelKey) -> Bool {
   @could_mean(mention, key) and every other: LabelKey {
@@ -476,6 +480,23 @@ pub proof fn mention_keeps_its_meaning(
 
   claim later.latest(feature).is_still(feature)
     and later.first_means(mention, later.latest(feature))
+}
+
+// And what it was called may still mean it when that's typed without brackets.
+pub proof fn mention_is_heard(
+  earlier: Atlas,
+  later: Atlas,
+  mention: Mention,
+  feature: Feature,
+  heard: Mention,
+) {
+  require earlier.is_valid(), later.follows(earlier)
+  require earlier.has(feature), earlier.identifies(mention, feature.label)
+  require heard.qualifier is none,
+    heard.name
+      == if mention.qualifier is none { feature.label.name } else { feature.label.spoken() }
+
+  claim later.latest(feature).is_still(feature) and later.may_mean(heard, later.latest(feature))
 }
 
 // ## Changing

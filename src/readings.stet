@@ -4,6 +4,7 @@ import ./areas { Area }
 import ./atlas { Atlas, Feature, Shape }
 import ./clues { Clue }
 import ./guides { Guide }
+import ./names { Mention }
 import ./points { Point }
 import ./refusal { Refusal }
 import ./replies
@@ -82,6 +83,20 @@ fn Reading.of(guides: [Guide]) -> Reading? {
 // `is_complete` is false if the search stopped early, so that there may be other readings.
 pub data Readings { found: List<Reading> = [], is_complete: Bool = true }
 
+// Whether one of the areas has the point, or the caller is told that there may be others.
+spec fn Readings.allow_for(self, point: Point) -> Bool {
+  not @is_complete or any reading in @found { reading.area.contains(point) }
+}
+
+// Whether a description is true of the point, for some choice of what its names mean.
+spec fn may_be_true(map: Atlas, description: [Clue], point: Point) -> Bool {
+  description.size > 0 and description[0].relation is :bearing(_) and every clue in description {
+    any feature: Feature {
+      map.may_mean(clue.mention, feature) and clue.relation.holds(feature.shape, point)
+    }
+  }
+}
+
 // Whether a description is true of the point, taking each name to mean the oldest that has it.
 spec fn is_true_of_oldest(map: Atlas, description: [Clue], point: Point) -> Bool {
   description.size > 0 and description[0].relation is :bearing(_) and every clue in description {
@@ -126,6 +141,12 @@ pub fn locate(map: Atlas, description: [Clue], steps: Int = max_steps) -> Readin
     }
   }
 
+  claim every point: Point {
+    if may_be_true(map, description, point) {
+      if fails { fails :ambiguous } else { result.allow_for(point) }
+    }
+  }
+
   choices = description.map(clue => choices_for(map, clue))
   var search = Search { map, description, choices, steps_left: steps }
   search.continue_from([], none)
@@ -162,6 +183,37 @@ pub fn leads_back(earlier: Atlas, later: Atlas, point: Point) -> Bool {
     and every i, guide in given { reading.guides[i].feature.label == guide.feature.label }
 }
 
+// Rule 9, for a description that's typed with each qualifier straight after its name.
+pub fn leads_back_as_heard(earlier: Atlas, later: Atlas, point: Point) -> Bool {
+  proved require earlier.is_valid() and later.follows(earlier)
+  claim result
+
+  given = guides.describe(earlier, point) catch _ { return true }
+  description = given.map(as_heard)
+  prove every i, guide in given {
+    now = later.latest(guide.feature)
+    later.may_mean(description[i].mention, now) and description[i].relation.holds(now.shape, point)
+  } by {
+    atlas.mention_is_heard(
+      earlier,
+      later,
+      guide.clue.mention,
+      guide.feature,
+      description[i].mention,
+    )
+  }
+
+  prove may_be_true(later, description, point)
+  located = locate(later, description) catch refusal { return refusal is :ambiguous }
+  not located.is_complete or located.found.any(reading => reading.area.contains(point))
+}
+
+fn as_heard(guide: Guide) -> Clue {
+  label = guide.feature.label
+  name: Text = if guide.clue.mention.qualifier is none { label.name } else { label.spoken() }
+  Clue { ..guide.clue, mention: Mention { name, qualifier: none } }
+}
+
 spec fn stays_true(later: Atlas, guide: Guide, point: Point) -> Bool {
   now = later.latest(guide.feature)
   now.is_still(guide.feature)
@@ -174,6 +226,13 @@ fn choices_for(map: Atlas, clue: Clue) -> List<Feature> fails Refusal {
     if map.first_means(clue.mention, feature)
         and (feature.shape is :river(_)) == (clue.relation is :side(_)) {
       succeeds and result.size > 0 and identical(result[0], feature)
+    }
+  }
+
+  claim every feature: Feature {
+    if map.may_mean(clue.mention, feature)
+        and (feature.shape is :river(_)) == (clue.relation is :side(_)) {
+      succeeds and any choice in result { identical(choice, feature) }
     }
   }
 
@@ -208,6 +267,20 @@ spec fn Search.is_bound_for(self, point: Point, picks: [Int]) -> Bool {
     }
 }
 
+// Whether the picks so far are true of the point, and each later clue has a choice that is.
+spec fn Search.may_reach(self, point: Point, picks: [Int]) -> Bool {
+  @description.size > 0
+    and @description[0].relation is :bearing(_)
+    and every i, clue in @description {
+      @choices.get(i) is some(features)
+        and if i < picks.size {
+          features.get(picks[i]) is some(feature) and clue.relation.holds(feature.shape, point)
+        } else {
+          any feature in features { clue.relation.holds(feature.shape, point) }
+        }
+    }
+}
+
 spec fn leaves(area: Area?, picks: [Int], point: Point) -> Bool {
   if area is some(so_far) { so_far.contains(point) } else { picks.is_empty() }
 }
@@ -227,6 +300,9 @@ spec fn Search.continues(self, earlier: Search) -> Bool {
   identical(@map, earlier.map)
     and identical(@description, earlier.description)
     and identical(@choices, earlier.choices)
+    and (every point: Point {
+      if earlier.readings.allow_for(point) { @readings.allow_for(point) }
+    })
     and if earlier.readings.found.first() is some(first) {
       @readings.found.size > 0 and identical(@readings.found[0], first)
     }
@@ -241,6 +317,12 @@ fn Search.continue_from(edit self, picks: [Int], area: Area?) {
     if (old self).is_bound_for(point, picks) and leaves(area, picks, point) { @has_found(point) }
   }
 
+  claim every point: Point {
+    if (old self).may_reach(point, picks) and leaves(area, picks, point) {
+      @readings.allow_for(point)
+    }
+  }
+
   at = picks.size
   if at == @description.size { return @record(picks) }
 
@@ -250,6 +332,15 @@ fn Search.continue_from(edit self, picks: [Int], area: Area?) {
     invariant every point: Point {
       if pick > 0 and (old self).is_bound_for(point, picks) and leaves(area, picks, point) {
         @has_found(point)
+      }
+    }
+
+    invariant every point: Point, tried: Int {
+      if 0 <= tried < pick
+          and (old self).may_reach(point, picks)
+          and leaves(area, picks, point)
+          and @description[at].relation.holds(@choices[at][tried].shape, point) {
+        @readings.allow_for(point)
       }
     }
 
@@ -276,6 +367,10 @@ fn Search.record(edit self, picks: [Int]) {
   claim @continues(old self)
   claim every point: Point {
     if (old self).is_bound_for(point, picks) { @has_found(point) }
+  }
+
+  claim every point: Point {
+    if (old self).may_reach(point, picks) { @readings.allow_for(point) }
   }
 
   var guides = List<Guide>()
