@@ -215,6 +215,31 @@ test "a river is saved, can't be redrawn, and gives a description its side" {
   })
 }
 
+const unfit_side = "error unfit_side: the landmarks agree, but that side doesn't fit the river as it's drawn, so check it or leave it out"
+
+test "a river that runs due north has no north or south side" {
+  with_server(() => {
+    expect ask("landmark Tower (A); 29.0,85.3; 5") == "ok"
+    expect ask("river Kosi (A); 28.9,85.301 29.1,85.301") == "ok"
+    expect ask("locate 400 m north of Tower; {each("north", "south")} side of Kosi") == unfit_side
+    expect ask("locate 400 m north of Tower; east side of Kosi").lines() == [
+      "ok",
+      "400 m north of Tower; east side of Kosi",
+      "area 29.002876,85.300999 to 29.003967,85.302047; center 29.003421,85.301523; 102 by 122 m",
+    ]
+  })
+}
+
+test "a side past the end of a river's drawing isn't blamed on the landmarks" {
+  with_server(() => {
+    expect ask("landmark Tower (A); 29.0,85.3; 5") == "ok"
+    expect ask("landmark Mill (A); 30.0,85.3; 5") == "ok"
+    expect ask("river Seti (A); 30.002,85.25 30.002,85.29") == "ok"
+    expect ask("locate 400 m north of Mill; north side of Seti") == unfit_side
+    expect outcome("locate 400 m north of Mill; at Tower; north side of Seti") == "contradiction"
+  })
+}
+
 // The data folder of a server whose keys were at their first version.
 const first_map = embed "samples/first_map/"
 
