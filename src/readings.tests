@@ -9,6 +9,12 @@ fn Sketch.understand(self, text: Str) -> List<Text> {
   @locate(text).found.map(reading => guides.text(reading.guides))
 }
 
+// Returns "ok", or the code of a refusal.
+fn Sketch.outcome(self, text: Str) -> Text {
+  _ = @locate(text) catch Refusal(refusal) { return refusal.name }
+  "ok"
+}
+
 fn two_schools() -> Sketch {
   var sketch = Sketch {}
   sketch.landmark("School (West)", 0, 0)
@@ -103,4 +109,24 @@ test "a description has a reading for each combination of places that agrees" (s
 
   // With exactly ten, it may stop before it knows that there are no more.
   if guesses.size != 10 { expect readings.is_complete == (guesses.size < 10) }
+}
+
+test "it's a contradiction exactly when the landmarks disagree, whatever sides follow" (seed: u64) {
+  var sketch = Sketch {}, dice = random.new(seed)
+  for i in 0..2 {
+    for name in ["School", "Temple"] {
+      sketch.landmark("{name} (Ward {i})", dice.between(-400, 400), dice.between(-400, 400))
+    }
+
+    start = (dice.between(-900, 900), dice.between(-900, 900))
+    end = (dice.between(-900, 900), dice.between(-900, 900))
+    sketch.river("Creek (Reach {i})", [start, end])
+  }
+
+  landmarks = ["500 m N of School", "500 m N of School; 500 m N of Temple"][dice.below(2)]
+  do_agree = sketch.outcome(landmarks) == "ok"
+  for side in ["north", "east", "south", "west"] {
+    outcome = sketch.outcome("{side} side of Creek; {landmarks}")
+    expect if do_agree { outcome is "ok" | "unfit_side" } else { outcome == "contradiction" }
+  }
 }

@@ -142,6 +142,38 @@ test "no side is given where the river runs nearly along the compass line" {
   expect sketch.side(sketch.course([(-90, -200), (90, 200)]), 0, 300) is none
 }
 
+// Nearly along is within 26.6 degrees, whose tangent is a half. Both ends are too far away to
+// count.
+test "a side fits a straight river exactly when it doesn't run nearly along that compass line" {
+  town = towns[each(0..towns.size)]
+  for degrees in 0..360 by 5 {
+    river = River([travel(town, 6_500.0, F64(degrees)), travel(town, -6_500.0, F64(degrees))])
+    for (side, heading) in [(Side.north, 0), (Side.east, 90), (Side.south, 180), (Side.west, 270)] {
+      is_across = 27 <= (degrees - heading).floor_mod(180) <= 153
+      expect (degrees, side, river.narrow(areas.square(town, 200), side) is not none)
+        == (degrees, side, is_across)
+    }
+  }
+}
+
+test "a side fits if any of the river that puts the area on that side runs across" {
+  sketch = Sketch {}
+  area = areas.square(sketch.town, 200)
+  river = sketch.course([(0, -9_000), (0, 100), (0, 100), (9_000, 100)])
+  north = river.narrow(area, :north) else panic("the reach that runs east has a north side")
+  expect north.contains(sketch.point(100, 150)) and north.contains(sketch.point(0, -100))
+
+  // This one only turns once it has passed the area.
+  bend = sketch.course([(0, -9_000), (0, 0), (0, 0), (0, 300), (9_000, 300)])
+  expect bend.narrow(area, :north) is none and bend.narrow(area, :south) is not none
+}
+
+test "where a drawing stops in line with an area, it takes nothing off it, however it runs" {
+  sketch = Sketch {}
+  area = areas.square(sketch.town, 200)
+  expect sketch.course([(0, -9_000), (0, -1_000)]).narrow(area, :north) == area
+}
+
 // The claim of `narrow` only knows a piece's length in degrees, as it would be near a pole.
 test "a side cuts an area within 25 m of where a slanting river leaves it" {
   sketch = Sketch { town: towns[each(0..towns.size)] }
