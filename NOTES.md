@@ -6,12 +6,6 @@
   under another qualifier.
 - **May a destroyed landmark be named in a reverse request?** Here it may, since the description can
   be older than the report. The answer says that it's destroyed.
-- **What is a side of the river?** Here it's a compass side: a point is on the north side if the
-  river is due south of it. So one bank can be the north side here and the east side past a bend.
-  A driver who says "north side" where it runs due north gets an area 1 m wide, in the river.
-- **What if a side is named past the end of a river's drawing?** Here it's a contradiction, even if
-  the driver is right. That's how the wrong stretches of a long river are ruled out. The alternative
-  is to give the landmarks' area, and say that the side couldn't be used.
 - **Who may use the server?** Here every request needs a token, and only mappers change the map.
   Tokens travel in the clear, and nothing limits the pace of guesses or of one caller's requests.
 
@@ -50,10 +44,15 @@
   by 26.5 degrees. It may be up to 10,000 m.
 - An area is a box around all that the clues allow, so its corners may not fit them. If it crosses
   the 180th meridian, its west edge has the greater longitude.
+- A side is a compass side: a point is on the north side if the river is due south of it. So one bank
+  can be the north side here and the east side past a bend.
 - A side is given only for the nearest river along a compass line, and not within 10 m of its center
-  line or where it runs nearly along that line.
+  line or where it runs nearly along that line, which means within 26.5 degrees.
 - When it's read back, a side reaches 5 km from the river as drawn. Where the drawing stops in line
-  with an area, the side takes nothing off it. An area wholly past the drawing is a contradiction.
+  with an area, the side takes nothing off it, whichever way the river runs.
+- Otherwise a side doesn't fit if none of the area is on it, as past the end of the drawing, or if
+  all of the river that puts the area there runs nearly along that compass line. A second side is
+  judged by the area that the first leaves.
 - A reverse request needs a landmark. If its names have too many combinations to search, it's refused
   as ambiguous, or its list ends with `more`.
 - If a name has gained namesakes since a description was given, it may have several readings. The one

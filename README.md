@@ -82,6 +82,9 @@ src/refusal.stet. `several` lists the places with that very name, and then those
 qualifier, each group oldest first. It ends with the line `more` if any may be missing. NOTES.md has
 the finer rules.
 
+If `locate` finds no area, `contradiction` means that the landmarks disagree. `unfit_side` means that
+they agree, but that a side doesn't fit the river as it's drawn, so check it or leave it out.
+
 ## What's proved, and what's tested
 
 The proofs take the store's tables and the library's token lookup on trust, and measure on a flat map
@@ -106,7 +109,7 @@ Proved of `describe`:
 - Each clue has that place's whole name, and has its qualifier exactly when the name alone would
   fit another place too. Both are whole in the reply's text.
 - Each distance and direction is right, within its margin. For a side, a walk back along that compass
-  line meets the river as it's drawn.
+  line meets the river as it's drawn, where that doesn't run nearly along the line.
 - It gives a description whenever a standing landmark is within 5 km. That takes the distance back
   from the point to be at most 100 m more, which is only tested.
 
@@ -142,6 +145,7 @@ Only tested:
   compared with plain versions.
 - When a side is given and for which river, that none is given within 10 m of it, and that it cuts an
   area within 25 m of the river.
+- That `locate` refuses a side where the river runs nearly along it, and which refusal it gives.
 - That bearings and river sides are true on a round earth, including across the 180th meridian.
 - Loading the tokens and an earlier release's map, and that confirmed changes survive crashes, power failures and races.
 - Speed. With 99,000 landmarks in a city 33 km wide, `describe` took about 8 ms. With the whole map

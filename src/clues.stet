@@ -33,7 +33,7 @@ pub spec fn Relation.holds(self, shape: Shape, point: Point) -> Bool {
   match (self, shape) {
     (:bearing(bearing), :landmark(landmark)) =>
       bearing.fits(areas.offset_between(landmark.point, point))
-    (:side(side), :river(river)) => river.has_on_side(side, point)
+    (:side(side), :river(river)) => river.has_clearly_on_side(side, point)
     else => false
   }
 }

@@ -151,7 +151,8 @@ pub fn locate(map: Atlas, description: [Clue], steps: Int = max_steps) -> Readin
   var search = Search { map, description, choices, steps_left: steps }
   search.continue_from([], none)
   if search.readings.found.is_empty() {
-    fail if search.readings.is_complete { :contradiction } else { :ambiguous }
+    if not search.readings.is_complete { fail :ambiguous }
+    fail if search.do_landmarks_agree { :unfit_side } else { :contradiction }
   }
 
   search.readings
@@ -247,6 +248,7 @@ type Search {
   description: [Clue],
   choices: [List<Feature>],  // what each clue could be about
   steps_left: Int,
+  do_landmarks_agree: Bool = false,  // whether any try has got as far as the sides, which come last
   readings: Readings = Readings {},
 }
   claim every reading in @readings.found {
@@ -349,6 +351,7 @@ fn Search.continue_from(edit self, picks: [Int], area: Area?) {
       return
     }
 
+    if @description[at].relation is :side(_) { @do_landmarks_agree = true }
     shape = @choices[at][pick].shape
     @steps_left -= steps_to_try(shape, area)
     if @description[at].relation.narrow(area, shape) is some(smaller) {

@@ -15,6 +15,7 @@ pub table Refusal | advice: Str {
   needs_landmark  | "a river alone can't place a point, so add a landmark"
   wrong_kind      | "give a distance from a landmark, and a side of a river"
   contradiction   | "no place fits all of those clues, so ask for them again"
+  unfit_side      | "the landmarks agree, but that side doesn't fit the river as it's drawn, so check it or leave it out"
   needs_qualifier | "add a qualifier, as in Clock Tower (Old Town)"
   unknown_name    | "nothing on the map has that name"
   ambiguous       | "that name is shared, so add its qualifier"

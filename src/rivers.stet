@@ -67,12 +67,24 @@ fn River.pieces(self) -> List<Piece> {
     if courses.is_on(@course, spot) { covers(result, spot) }
   }
 
+  claim every side: Side, spot: Point {
+    if is_on_crossing(@course, side, spot) { covers_across(result, side, spot) }
+  }
+
   claim every piece in result {
     courses.has_stretch(@course, piece.start, piece.end) and piece.is_short()
   }
 
+  claim every piece in result { piece.has_run_of(@course) }
+
   var pieces = List<Piece>()
   for i in 1..@course.size {
+    invariant every side: Side, spot: Point {
+      if is_on_crossing(@course[..i], side, spot) { covers_across(pieces, side, spot) }
+    }
+
+    invariant every piece in pieces { piece.has_run_of(@course) }
+
     (from, to) = (@course[i - 1], @course[i])
     run = areas.offset_between(from, to)
     count = run.length() / max_piece_length + 1
@@ -81,11 +93,18 @@ fn River.pieces(self) -> List<Piece> {
         courses.has_stretch(@course, piece.start, piece.end) and piece.is_short()
       }
 
+      invariant every piece in pieces { piece.has_run_of(@course) }
+      invariant every side: Side, spot: Point {
+        if is_on_crossing(@course[..i], side, spot) { covers_across(pieces, side, spot) }
+      }
+
       invariant every share: Share, spot: Point {
         if step > 0
             and courses.is_at(from, to, share, spot)
             and share.is_at_most(Share { part: step, whole: count }) {
-          covers(pieces, spot)
+          any piece in pieces {
+            piece.run == run and courses.is_in_box(piece.start, piece.end, spot)
+          }
         }
       }
 
@@ -99,6 +118,8 @@ fn River.pieces(self) -> List<Piece> {
       spec last = Share { part: step + 1, whole: count }
       proof courses.box_has_line(from, to, first, last, piece.start, piece.end)
       prove courses.has_stretch(@course, piece.start, piece.end)
+      prove courses.has_stretch(@course[i - 1..i + 1], piece.start, piece.end)
+      prove piece.has_run_of(@course)
       proof courses.steps_are_even(step_between(from, to).east, step, count, 2_250)
       proof courses.steps_are_even(step_between(from, to).north, step, count, 2_250)
       pieces.push(piece)
@@ -152,10 +173,30 @@ fn Piece.strip(self, side: Side, depth: Depth) -> Area {
 
 // Whether a straight walk from the point, back along that side's compass line, meets the river as
 // it's drawn within `side_depth`.
-pub spec fn River.has_on_side(self, side: Side, point: Point) -> Bool {
+spec fn River.has_on_side(self, side: Side, point: Point) -> Bool {
   @vicinity.contains(point) and any spot: Point {
     courses.is_on(@course, spot) and side.leads(spot, point, @depth())
   }
+}
+
+// The same, but it has to meet a line of the drawing that isn't nearly along the walk.
+pub spec fn River.has_clearly_on_side(self, side: Side, point: Point) -> Bool {
+  @vicinity.contains(point) and any spot: Point {
+    is_on_crossing(@course, side, spot) and side.leads(spot, point, @depth())
+  }
+}
+
+spec fn is_on_crossing(course: [Point], side: Side, spot: Point) -> Bool {
+  any i in 1..course.size {
+    courses.is_on_line(course[i - 1], course[i], spot)
+      and side.is_crossed_by(areas.offset_between(course[i - 1], course[i]))
+  }
+}
+
+// Whether a run is over 26.5 degrees from this side's compass line. The tangent of that is a half.
+spec fn Side.is_crossed_by(self, run: Offset) -> Bool {
+  (east, north) = (run.east.abs(), run.north.abs())
+  if self is :north | :south { 2 * east > north } else { 2 * north > east }
 }
 
 // Whether the point is due north of the spot, or east, south or west, and within that depth of it.
@@ -186,7 +227,9 @@ spec fn Side.depth(self, depth: Depth) -> Int {
 
 // Returns the nearest sighting of the river from a point, if there's one near enough to mention.
 pub fn River.sighting_from(self, point: Point) -> Sighting? {
-  claim if result is some(sighting) and sighting.is_clear { @has_on_side(sighting.side, point) }
+  claim if result is some(sighting) and sighting.is_clear {
+    @has_clearly_on_side(sighting.side, point)
+  }
 
   if not @vicinity.contains(point) { return none }
 
@@ -198,8 +241,8 @@ pub fn River.sighting_from(self, point: Point) -> Sighting? {
     for side in Side.all {
       if not piece.strip(side, depth).contains(point) { continue }
       sighting = piece.sighting(side, point)
-      prove if sighting.is_clear { @has_on_side(side, point) } by {
-        walk_meets_piece(@course, piece, side, point, depth, full)
+      prove if sighting.is_clear { @has_clearly_on_side(side, point) } by {
+        walk_meets_crossing(@course, piece, side, point, depth, full)
       }
 
       if sighting.meters <= (nearest?.meters else max_side_distance) { nearest = sighting }
@@ -214,14 +257,21 @@ pub fn River.sighting_from(self, point: Point) -> Sighting? {
 
 fn Piece.sighting(self, side: Side, point: Point) -> Sighting {
   claim result.side == side
+  claim if result.is_clear { side.is_crossed_by(@run) }
   claim if result.is_clear { side.gap(@start, point) > 0 and side.gap(@end, point) > 0 }
 
   meters = min(
     side.ahead(areas.offset_between(@start, point)),
     side.ahead(areas.offset_between(@end, point)),
   )
-  runs_across = 2 * side.sideways(@run).abs() > side.ahead(@run).abs()
-  Sighting { side, meters, is_clear: runs_across and meters > 0 }
+  Sighting { side, meters, is_clear: @runs_across(side) and meters > 0 }
+}
+
+// A river that runs nearly along a side's compass line has no such side.
+fn Piece.runs_across(self, side: Side) -> Bool {
+  claim result == side.is_crossed_by(@run)
+
+  2 * side.sideways(@run).abs() > side.ahead(@run).abs()
 }
 
 fn Side.ahead(self, offset: Offset) -> Int { offset.east * @eastward + offset.north * @northward }
@@ -265,11 +315,18 @@ pub spec fn River.cuts_off(self, part: Area, area: Area, side: Side) -> Bool {
     or @is_behind(part, area, side)
 }
 
-// Returns a box around the part of `area` that's on one side of the river.
+// Returns a box around the part of `area` that's on one side of the river. Returns none if no part
+// is, or if all of the river that puts it there runs nearly along that compass line.
 pub fn River.narrow(self, area: Area, side: Side) -> Area? {
   claim every point: Point {
-    if area.contains(point) and @has_on_side(side, point) {
+    if area.contains(point) and @has_clearly_on_side(side, point) {
       result is some(part) and part.contains(point)
+    }
+  }
+
+  claim every point: Point {
+    if result is some(part) and area.contains(point) and @has_on_side(side, point) {
+      part.contains(point)
     }
   }
 
@@ -278,12 +335,20 @@ pub fn River.narrow(self, area: Area, side: Side) -> Area? {
   if area.overlap(@vicinity) is none { return none }
   depth = @depth()
   if @stops_in_line_with(area, side, depth) { return area }
-  var hull: Area? = none
+  var hull: Area? = none, runs_across = false
   pieces = @pieces()
   for at, piece in pieces {
     invariant every spot: Point, point: Point {
       if covers(pieces[..at], spot) and side.leads(spot, point, depth) and area.contains(point) {
         hull is some(so_far) and so_far.contains(point)
+      }
+    }
+
+    invariant every spot: Point, point: Point {
+      if covers_across(pieces[..at], side, spot)
+          and side.leads(spot, point, depth)
+          and area.contains(point) {
+        runs_across
       }
     }
 
@@ -299,9 +364,10 @@ pub fn River.narrow(self, area: Area, side: Side) -> Area? {
     prove side.has_box(piece.start, part) or side.has_box(piece.end, part) by { cases side }
     prove @is_behind(part, area, side)
     hull = if hull is some(earlier) { earlier.joined(part) } else { part }
+    if piece.runs_across(side) { runs_across = true }
   }
 
-  hull
+  if runs_across { hull } else { none }
 }
 
 // The real river goes on where its drawing stops, so there it can't rule out any of an area.
