@@ -1,13 +1,7 @@
 # Notes
 
 ## Open questions about the spec
-- **Can a landmark be moved or deleted?** Not here, since a description that's already on a driver's
-  notepad would then lead somewhere else. A mistaken entry is marked destroyed, and entered again
-  under another qualifier.
-- **May a destroyed landmark be named in a reverse request?** Here it may, since the description can
-  be older than the report. The answer says that it's destroyed.
-- **Who may use the server?** Here every request needs a token, and only mappers change the map.
-  Tokens travel in the clear, and nothing limits the pace of guesses or of one caller's requests.
+None.
 
 ## Rules that must always hold
 1. If I read back a description that the server gave me, the area has my original point in it, even
@@ -26,6 +20,8 @@
 
 ## Other rules
 - A mapper gives a qualifier with every name, such as a district.
+- A place can't be moved or deleted, since a description on a driver's notepad would then lead
+  somewhere else. A mistaken entry is marked destroyed, and entered again under another qualifier.
 - Names are the same if they differ only in case, accents, spaces, punctuation, symbols or invisible
   characters, or in forms of a letter such as Ł and L, or Œ and OE. Other names that sound or look
   alike, such as Wright and Right, count as different.
@@ -57,9 +53,11 @@
   as ambiguous, or its list ends with `more`.
 - If a name has gained namesakes since a description was given, it may have several readings. The one
   that was meant comes first, unless it took an upgrade to make the names the same.
-- A place that's destroyed is followed by `[destroyed]` when a description is read back.
+- A destroyed place may be named in `locate`, since the description can be older than the report. It's
+  followed by `[destroyed]` in the reply.
 - Every `destroyed` is a new report, so a late copy of one marks the place destroyed again. A late
   copy of a `landmark` sets its prominence again.
+- Nothing limits the pace of one caller's requests.
 - Someone without a token gets a refusal only for a real command, and only if that's no longer than
   their request. A datagram with no tag, or that isn't UTF-8, gets no reply.
 - Points are rounded to a millionth of a degree, and have to be between 85 south and 85 north.
