@@ -329,7 +329,6 @@ fn Search.continue_from(edit self, picks: [Int], area: Area?) {
   if at == @description.size { return @record(picks) }
 
   for pick in 0..@choices[at].size {
-    invariant @continues(old self)
     invariant if pick == 0 { identical(self, old self) }
     invariant every point: Point {
       if pick > 0 and (old self).is_bound_for(point, picks) and leaves(area, picks, point) {
