@@ -45,7 +45,8 @@ and guesses aren't slowed, so keep the server on a private network or a VPN.
 
 Back up the data folder before an upgrade. A release that hears more names as the same won't start if
 two places now have the same name and qualifier, or if a name or qualifier is now blank. It leaves
-the map as it was. Once it has started, an earlier release won't.
+the map as it was. Once it has started, an earlier release won't. Its first start may have to refile
+every place, which took under 5 s and 850 MB for a full map with the longest names in Latin letters.
 
 ## The protocol
 
@@ -95,9 +96,9 @@ Proved of the map:
 
 - No change moves, renames or removes a place, alters which is older, or lowers its count of reports.
   The store also checks this as it saves each change.
-- The only change that starting up can make is to refile. That leaves just the places that were
-  saved, each unaltered, and under its name as that sounds to this release. Any other change takes a
-  datagram that the server received.
+- Once the store has loaded the map, the only change that starting up can make is to refile it. That
+  leaves just the places that were loaded, each unaltered, and under its name as that sounds to this
+  release. Any other change takes a datagram that the server received.
 - `destroyed` works exactly when the name fits just one place, and marks that place. `standing` also
   needs the latest report's number, and clears the mark. Neither touches any other place.
 - Adding a place changes no other, and never revives a destroyed one. A landmark with a new name or
