@@ -17,6 +17,10 @@ None.
 9. If I type a description as I heard it, without its brackets, one of the areas has my point, or
    I'm told that there may be others.
 10. A report never marks a place if what I typed could also mean another.
+11. If every clue is true of where the driver is, one of the areas has that point, or I'm told that
+    there may be others.
+12. A description with only the clues that `describe` gives, however they're spelled, gets the same
+    answer as it did before there were loose clues.
 
 ## Other rules
 - A mapper gives a qualifier with every name, such as a district.
@@ -40,6 +44,19 @@ None.
   by 26.5 degrees. It may be up to 10,000 m.
 - An area is a box around all that the clues allow, so its corners may not fit them. If it crosses
   the 180th meridian, its west edge has the greater longitude.
+- The loose clues are `near`, a direction alone, a distance alone, `about` and `between`. With any of
+  them, each edge of an area has a spot that's within 50 m of what each landmark clue allows. That
+  holds before and after each side cuts it, and a reading with no such spot doesn't fit.
+- Such an area allows each loose clue 10 m more, for rounding and the curve of the earth. So clues that
+  just miss each other may still give a small area.
+- Ground is measured on a flat map around each landmark, or around the halfway point of a `between`.
+- Kilometers need a digit on each side of their point, so `.5 km` and `1. km` are `bad_clue`. Only `m`
+  may run straight into a direction, as in `400mNE`, so `400 meters of` doesn't mean south.
+- A `between` is split at an "and" with a space on each side, and is `bad_clue` if it has none. A half
+  that's malformed or too long just names nothing. It's `wrong_kind` if some split names two places,
+  but none names two landmarks. Its names are looked up after those of the other clue.
+- All the readings of one split come before any of the next, wherever the `between` stands.
+- `locate` replies within a second, on a full map and with any number of namesakes.
 - A side is a compass side: a point is on the north side if the river is due south of it. So one bank
   can be the north side here and the east side past a bend.
 - A side is given only for the nearest river along a compass line, and not within 10 m of its center
