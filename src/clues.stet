@@ -108,12 +108,37 @@ fn parse_clue(text: Str) -> Clue fails Refusal {
 // Reads "400 m north-east", "400 m north east", "400m ne" or "north side".
 fn parse_relation(text: Str) -> Relation? {
   if text.words().list()[..] is [side, "side"] { return :side(try Side.from_name(side)) }
-  (number, rest) = text.cut('m')
-  distance = try Distance.of(try number.trim().parse_digits(10))
-  :bearing(:away(distance, try parse_direction(try rest)))
+  (distance, rest) = try parse_distance(text)
+  :bearing(:away(distance, try parse_direction(rest)))
+}
+
+// Reads "400 m" or "1.5km", and also returns what follows it.
+fn parse_distance(text: Str) -> (Distance, Str)? {
+  unit_start = try text.bytes.find_where(byte => byte.is_letter())
+  (number, words) = (text[..unit_start].trim(), text[unit_start..])
+  (unit, rest) = words.cut(' ')
+  (meters, after) = match unit {
+    "km" | "kilometer" | "kilometers" | "kilometre" | "kilometres" =>
+      (try parse_thousandths(number), rest else "")
+    "meter" | "meters" | "metre" | "metres" => (try number.parse_digits(10), rest else "")
+
+    // This one may run into a direction, as in "400mne".
+    else => (try number.parse_digits(10), try words.strip_prefix("m"))
+  }
+
+  (try Distance.of(meters), after)
+}
+
+fn parse_thousandths(text: Str) -> Int? {
+  (whole, fraction) = text.cut('.')
+  decimals = fraction else "0"
+  if whole.is_empty() or not (1 <= decimals.size <= 3) { return none }
+  "{whole}{decimals.pad_end(3, '0')}".parse_digits(10)
 }
 
 fn parse_direction(text: Str) -> Direction? {
   word = text.words().list().join("-")
-  try Direction.all.first_where(direction => word == direction.word or word == direction.letters)
+  try Direction.all.first_where(direction => {
+    word == direction.word or word == direction.letters or word == direction.word.replace("-", "")
+  })
 }

@@ -5,9 +5,60 @@ test "a clue can be typed as it was heard" {
     "430 m north-east of Tower of Hope",
     " 430m  NE  OF Tower of Hope",
     "430 M North East of Tower of Hope",
+    "430mne of Tower of Hope",
+    "0.43 KM Northeast of Tower of Hope",
   )
   expect parse_description(text)
     == [Clue { relation: :bearing(:away(430, :north_east)), mention: tower }]
+}
+
+fn meters_in(distance: Str) -> Int {
+  :bearing(:away(meters, :south_west)) = parse_clue("{distance} southwest of Tower").relation
+    else panic("it has a distance and that direction")
+  meters
+}
+
+test "a distance may be in meters or kilometers, however they're spelled" {
+  gap = each("", " ", "  ")
+  for unit in ["m", "meter", "meters", "metre", "Metres"] { expect meters_in("7{gap}{unit}") == 7 }
+  for unit in ["km", "kilometer", "kilometers", "kilometre", "Kilometres"] {
+    expect meters_in("7{gap}{unit}") == 7_000
+  }
+}
+
+test meters_in {
+  "0.001 km"  => 1
+  "1.5 km"    => 1_500
+  "1.05 km"   => 1_050
+  "1.005 km"  => 1_005
+  "10.000 km" => 10_000
+}
+
+test "a distance that's malformed or out of range is refused" {
+  distance = each(
+    "0 km",
+    "10.001 km",
+    "1.2345 km",
+    "1.5000 km",
+    ".5 km",
+    "1. km",
+    "1,5 km",
+    "1 .5 km",
+    "1.-5 km",
+    "1.2.3 km",
+    "9223372036854776 km",
+    "1.5 m",
+    "1 mile",
+    "km",
+    "400",
+  )
+  expect parse_description("{distance} north of Tower") fails :bad_clue
+}
+
+test "the s of a plural isn't taken for south" {
+  expect parse_description(
+    "4 {each("meters", "metres", "kms", "metersw")} of Tower"
+  ) fails :bad_clue
 }
 
 test "a clue that's incomplete or out of range is refused" {

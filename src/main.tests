@@ -478,3 +478,30 @@ test "the server stops at once when it's told to" {
     expect since.exit_codes() == [0] and checkpoint().at - since.at < 1000
   })
 }
+
+// ## A driver's own words
+
+fn with_town(scenario: fn()) {
+  with_server(() => {
+    expect ask("landmark Clock Tower (Old Town); 27.7000,85.3000; 5") == "ok"
+    expect ask("landmark Stadium (East); 27.7000,85.3120; 5") == "ok"
+    expect ask("river Bagmati (City); 27.7020,85.2500 27.7020,85.3500") == "ok"
+    scenario()
+  })
+}
+
+test "a distance is repeated in meters, however it was spoken" {
+  with_town(() => {
+    for spoken in ["1.5 km northeast", "1500metres NE"] {
+      expect ask("locate {spoken} of Clock Tower").lines() == [
+        "ok",
+        "1500 m north-east of Clock Tower",
+        "area 27.703758,85.304244 to 27.714102,85.315927; center 27.708930,85.310085; 1151 by 1151 m",
+      ]
+    }
+
+    for distance in ["0 km", "10.001 km", "1.2345 km"] {
+      expect outcome("locate {distance} northeast of Clock Tower") == "bad_clue"
+    }
+  })
+}
