@@ -11,6 +11,20 @@ pub data Span { low: Int, high: Int }
 
 pub spec fn Span.has(self, n: Int) -> Bool { @low <= n <= @high }
 
+pub fn Span.widened(self, margin: Int) -> Span { Span { low: @low - margin, high: @high + margin } }
+
+// How near to 0 the span comes, and how far from it.
+pub fn Span.nearest(self) -> Int { max(max(@low, -@high), 0) }
+pub fn Span.furthest(self) -> Int { max(-@low, @high) }
+
+// The most that a number in the span can come to, once it's multiplied.
+pub fn Span.most_times(self, factor: Int) -> Int { max(@low * factor, @high * factor) }
+
+// Like a Point, but it may be out of a Point's range, as the edge of an area may.
+pub data Spot { latitude: Int, longitude: Int }
+
+pub type Edge = south | north | west | east
+
 // The edges are in millionths of a degree, and are included. A box that crosses the 180th meridian
 // has a longitude beyond it, so that west is never more than east.
 pub data Area { south: Int, north: Int, west: Int, east: Int }
@@ -35,12 +49,18 @@ pub fn offset_between(origin: Point, point: Point) -> Offset {
   claim is_to_scale(points.wrapped(point.longitude - origin.longitude), result.east)
   claim is_to_scale(point.latitude - origin.latitude, result.north)
 
-  eastward = points.wrapped(point.longitude - origin.longitude)
+  offset_to(origin, Spot { latitude: point.latitude, longitude: point.longitude })
+}
+
+pub fn offset_to(origin: Point, spot: Spot) -> Offset {
+  eastward = points.wrapped(spot.longitude - origin.longitude)
   Offset {
-    east: (eastward * meters_per_degree_east(origin.latitude)).floor_div(degree),
-    north: ((point.latitude - origin.latitude) * meters_per_degree).floor_div(degree),
+    east: in_meters(eastward, meters_per_degree_east(origin.latitude)),
+    north: in_meters(spot.latitude - origin.latitude, meters_per_degree),
   }
 }
+
+fn in_meters(angle: Int, scale: Int) -> Int { (angle * scale).floor_div(degree) }
 
 pub fn Offset.length(self) -> Int {
   claim result * result <= @east * @east + @north * @north < (result + 1) * (result + 1)
@@ -51,6 +71,12 @@ pub fn Offset.length(self) -> Int {
 
 pub spec fn Offset.is_within(self, meters: Int) -> Bool {
   @east * @east + @north * @north <= meters * meters
+}
+
+// Whether two offsets from one point are within 50 m of each other.
+pub spec fn Offset.is_close_to(self, other: Offset) -> Bool {
+  (east, north) = (@east - other.east, @north - other.north)
+  east * east + north * north <= 50 * 50
 }
 
 // Whether a line through these corners comes within some meters of the point. It doesn't use
@@ -199,6 +225,41 @@ pub fn Area.joined(self, other: Area) -> Area {
     west: min(@west, other_west),
     east: max(@east, other_west + other.east - other.west),
   }
+}
+
+// Returns how far east, and how far north, of `origin` the box reaches.
+pub fn Area.offsets_from(self, origin: Point) -> (Span, Span) {
+  scale = meters_per_degree_east(origin.latitude)
+  west = points.wrapped(@west - origin.longitude)
+  (
+    Span { low: in_meters(west, scale), high: in_meters(west + @east - @west, scale) },
+    Span {
+      low: in_meters(@south - origin.latitude, meters_per_degree),
+      high: in_meters(@north - origin.latitude, meters_per_degree),
+    },
+  )
+}
+
+// The further out that edge is, the greater this is.
+pub fn Area.reach(self, edge: Edge) -> Int {
+  match edge {
+    :south => -@south
+    :north => @north
+    :west => -@west
+    :east => @east
+  }
+}
+
+pub spec fn Area.has_spot(self, spot: Spot) -> Bool {
+  @south <= spot.latitude <= @north and @west <= spot.longitude <= @east
+}
+
+// Whether each of the four edges has a spot on it that passes the test.
+pub spec fn Area.has_on_each_edge(self, test: fn(Spot) -> Bool) -> Bool {
+  (any spot: Spot { @has_spot(spot) and spot.latitude == @south and test(spot) })
+    and (any spot: Spot { @has_spot(spot) and spot.latitude == @north and test(spot) })
+    and (any spot: Spot { @has_spot(spot) and spot.longitude == @west and test(spot) })
+    and (any spot: Spot { @has_spot(spot) and spot.longitude == @east and test(spot) })
 }
 
 // A measure of a box's size, for comparing it with others nearby.

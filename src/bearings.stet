@@ -32,11 +32,11 @@ pub spec fn Bearing.fits(self, offset: Offset) -> Bool {
   is_in_ring(offset, max(distance - margin, 0), distance + margin) and direction.fits(offset)
 }
 
-spec fn is_in_ring(offset: Offset, inner: Int, outer: Int) -> Bool {
+pub spec fn is_in_ring(offset: Offset, inner: Int, outer: Int) -> Bool {
   inner * inner <= offset.east * offset.east + offset.north * offset.north <= outer * outer
 }
 
-spec fn Direction.fits(self, offset: Offset) -> Bool {
+pub spec fn Direction.fits(self, offset: Offset) -> Bool {
   ahead = offset.east * @eastward + offset.north * @northward
   sideways = offset.east * @northward - offset.north * @eastward
   2 * sideways.abs() <= ahead
