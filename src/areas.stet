@@ -283,7 +283,7 @@ pub fn Area.longitudes(self) -> List<Span> {
 // Gives the south-west and north-east corners, the center, and the width and height. The corners
 // are moved out by a millionth, so that the box also has a point that was rounded on its way in.
 pub fn Area.text(self) -> Text {
-  claim result.size <= 200
+  claim result.size <= 190
 
   latitude = (@south + @north) / 2
   south_west = points.coordinate_text(@south - 1, @west - 1)

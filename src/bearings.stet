@@ -1,6 +1,7 @@
 // Where a point is from a landmark, in round figures, and the area that those figures stand for.
 import ./areas { Area, Offset, Span }
 import ./points { Point }
+import ./zones { Zone }
 
 // A landmark that's further away than this, in meters, is no guide.
 pub const max_guide_distance = 5_000
@@ -123,6 +124,14 @@ pub fn Bearing.area(self, landmark: Point) -> Area {
   areas.around(landmark, east, north)
 }
 
+pub fn Bearing.zone(self, landmark: Point) -> Zone {
+  claim result.center == landmark
+  claim every offset: Offset { result.fits(offset) == @fits(offset) }
+
+  :away(_, direction) = self else return Zone { center: landmark, ring: @ring() }
+  Zone { center: landmark, ring: @ring(), direction }
+}
+
 // Returns how far east, and how far north, the bearing could reach.
 fn Bearing.extents(self) -> (Span, Span) {
   claim every offset: Offset {
@@ -155,7 +164,10 @@ fn Bearing.extents(self) -> (Span, Span) {
 
 // Returns the least and the greatest distance that the bearing could mean.
 fn Bearing.ring(self) -> Span {
-  :away(distance, _) = self else return Span { low: 0, high: min_margin }
+  if self is :away(distance, _) { ring_at(distance) } else { Span { low: 0, high: min_margin } }
+}
+
+pub fn ring_at(distance: Distance) -> Span {
   margin = max(distance / 10, min_margin)
   Span { low: max(distance - margin, 0), high: distance + margin }
 }

@@ -2,6 +2,7 @@
 import ./areas { Area }
 import ./atlas { Shape }
 import ./bearings { Bearing, Direction, Distance }
+import ./estimates { Estimate }
 import ./names { Mention }
 import ./points { Point }
 import ./refusal { Refusal }
@@ -10,13 +11,13 @@ import ./rivers { Side }
 // One reply has room for this many of the longest names.
 const max_clues = 3
 
-pub type Relation = bearing(Bearing) | side(Side)
+pub type Relation = bearing(Bearing) | estimate(Estimate) | side(Side)
 
 pub data Clue { relation: Relation, mention: Mention }
 
 pub type Description = List<Clue> where 1 <= it.size <= max_clues
 
-pub const max_clue_size = "10000 m north-east of ".size + names.max_mention_size
+pub const max_clue_size = "about 10000 m north-east of ".size + names.max_mention_size
 
 pub fn Clue.text(self) -> Text {
   claim if @mention.name.size <= names.max_name_size { result.size <= max_clue_size }
@@ -25,6 +26,12 @@ pub fn Clue.text(self) -> Text {
   match @relation {
     :bearing(:at) => "at {@mention.text()}"
     :bearing(:away(distance, direction)) => "{distance} m {direction.word} of {@mention.text()}"
+    :estimate(:near) => "near {@mention.text()}"
+    :estimate(:toward(direction)) => "{direction.word} of {@mention.text()}"
+    :estimate(:away(distance)) => "{distance} m from {@mention.text()}"
+    :estimate(:about(distance, none)) => "about {distance} m from {@mention.text()}"
+    :estimate(:about(distance, some(direction))) =>
+      "about {distance} m {direction.word} of {@mention.text()}"
     :side(side) => "{side.name} side of {@mention.text()}"
   }
 }
@@ -33,12 +40,14 @@ pub spec fn Relation.holds(self, shape: Shape, point: Point) -> Bool {
   match (self, shape) {
     (:bearing(bearing), :landmark(landmark)) =>
       bearing.fits(areas.offset_between(landmark.point, point))
+    (:estimate(estimate), :landmark(landmark)) =>
+      estimate.fits(areas.offset_between(landmark.point, point))
     (:side(side), :river(river)) => river.has_clearly_on_side(side, point)
     else => false
   }
 }
 
-// A side sets no limit of its own on how large an area is.
+// Only a bearing sets a limit of its own on how large an area is.
 pub spec fn Relation.is_near(self, shape: Shape, point: Point) -> Bool {
   :bearing(bearing) = self else return true
   shape is :landmark(landmark) and bearing.is_near(areas.offset_between(landmark.point, point))
@@ -49,38 +58,6 @@ pub spec fn Relation.cuts_off(self, shape: Shape, part: Area, whole: Area) -> Bo
   :side(side) = self else return true
   shape is :river(river)
     and any left: Area { part.is_inside(left) and river.cuts_off(left, whole, side) }
-}
-
-// Returns the part of `area` that agrees with one more clue. A description begins with a landmark,
-// and before that there's no area.
-pub fn Relation.narrow(self, area: Area?, shape: Shape) -> Area? {
-  claim every point: Point {
-    was_possible = if area is some(earlier) { earlier.contains(point) } else { self is :bearing(_) }
-    if was_possible and @holds(shape, point) { result is some(part) and part.contains(point) }
-  }
-
-  claim if result is some(part) {
-    if area is some(earlier) { part.is_inside(earlier) } else { self is :bearing(_) }
-  }
-
-  claim every point: Point {
-    if result is some(part) and part.contains(point) { @is_near(shape, point) }
-  }
-
-  claim every whole: Area {
-    if result is some(part) and area is some(earlier) and earlier.is_inside(whole) {
-      @cuts_off(shape, part, whole)
-    }
-  }
-
-  match (self, shape) {
-    (:bearing(bearing), :landmark(landmark)) => {
-      own = bearing.area(landmark.point)
-      if area is some(earlier) { earlier.overlap(own) } else { own }
-    }
-    (:side(side), :river(river)) => river.narrow(try area, side)
-    else => none
-  }
 }
 
 // Puts the landmarks before the rivers.
@@ -95,21 +72,41 @@ pub fn parse_description(text: Str) -> Description fails Refusal {
 
 fn parse_clue(text: Str) -> Clue fails Refusal {
   lower = text.lower_ascii()
-  if lower.starts_with("at ") {
-    return Clue { relation: :bearing(:at), mention: names.parse_mention(text["at ".size..]) }
-  }
-
-  // The name may have an "of" too, but that comes later.
-  cut = lower.find_bytes(" of ") else fail :bad_clue
-  relation = parse_relation(lower[..cut]) else fail :bad_clue
-  Clue { relation, mention: names.parse_mention(text[cut + " of ".size..]) }
+  (relation, name) = parse_relation(lower) else fail :bad_clue
+  Clue { relation, mention: names.parse_mention(text[text.size - name.size..]) }
 }
 
-// Reads "400 m north-east", "400 m north east", "400m ne" or "north side".
-fn parse_relation(text: Str) -> Relation? {
+// Reads the words before a name, and also returns the name.
+fn parse_relation(text: Str) -> (Relation, Str)? {
+  if text.strip_prefix("at ") is some(name) { return (:bearing(:at), name) }
+  if text.strip_prefix("near ") is some(name) { return (:estimate(:near), name) }
+
+  // The name may have an "of" or a "from" too, but that comes later.
+  if text.cut_text(" from ") is (words, some(name)) and not words.contains(" of") {
+    return (:estimate(try parse_before_from(words)), name)
+  }
+
+  (words, name) = text.cut_text(" of ")
+  (try parse_before_of(words), try name)
+}
+
+// Reads "400 m" or "about 400 m".
+fn parse_before_from(text: Str) -> Estimate? {
+  (distance, "") = try parse_distance(text.trim_prefix("about ").trim()) else return none
+  if text.starts_with("about ") { :about(distance, none) } else { :away(distance) }
+}
+
+// Reads "north side", "north east", "400m ne" or "about 400 m north-east".
+fn parse_before_of(text: Str) -> Relation? {
   if text.words().list()[..] is [side, "side"] { return :side(try Side.from_name(side)) }
-  (distance, rest) = try parse_distance(text)
-  :bearing(:away(distance, try parse_direction(rest)))
+  if parse_direction(text) is some(direction) { return :estimate(:toward(direction)) }
+  (distance, rest) = try parse_distance(text.trim_prefix("about "))
+  direction = try parse_direction(rest)
+  if text.starts_with("about ") {
+    :estimate(:about(distance, direction))
+  } else {
+    :bearing(:away(distance, direction))
+  }
 }
 
 // Reads "400 m" or "1.5km", and also returns what follows it.

@@ -72,6 +72,18 @@ test "a clue that's incomplete or out of range is refused" {
     "10001 m north of Tower",
     "-4 m north of Tower",
     "at Tower;",
+    "near",
+    "nearby Tower",
+    "from Tower",
+    "of Tower",
+    "north from Tower",
+    "400 m north from Tower",
+    "400 m from",
+    "about north of Tower",
+    "about near Tower",
+    "about 400 m of Tower",
+    "about about 400 m from Tower",
+    "about 10001 m from Tower",
   )
   expect parse_description(text) fails :bad_clue
 }
@@ -86,6 +98,28 @@ test "a clue reads back as it was written" (bearing: Bearing, side: Side, which:
   river = Clue { relation: :side(side), mention }
   expect parse_description("{landmark.text()}; {river.text()}") == [landmark, river]
   expect parse_description("{river.text()}; {landmark.text()}") == [landmark, river]
+}
+
+test "an estimate reads back as it was written, in any case" (estimate: Estimate, which: u8) {
+  awkward = ["Tower of Hope", "from Home of Rest", "near Well (of 1 km from A)", "Salt and Pepper"]
+  mention = names.parse_mention(awkward[which % 4])
+  clue = Clue { relation: :estimate(estimate), mention }
+  expect parse_description(clue.text()) == [clue]
+  expect parse_clue(clue.text().upper_ascii()).relation == clue.relation
+}
+
+fn repeated(text: Str) -> Text { parse_clue(text).text() }
+
+test repeated {
+  "NEAR  Well"                      => "near Well"
+  "south west  of Well"             => "south-west of Well"
+  "1km  From Well"                  => "1000 m from Well"
+  "About  0.4 kilometres from Well" => "about 400 m from Well"
+  "about 400mse of Well"            => "about 400 m south-east of Well"
+  "400 m N of Far from Home"        => "400 m north of Far from Home"
+  "400 m N of from Home"            => "400 m north of from Home"
+  "north side of from Home"         => "north side of from Home"
+  "at near Home"                    => "at near Home"
 }
 
 // The claims take a direction's steps on trust, and say nothing of what it's called.

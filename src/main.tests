@@ -306,7 +306,8 @@ test "the longest reading fits in a reply with every name whole" {
       expect ask("destroyed {label}") == "ok report 1"
     }
 
-    clues = labels.map(label => "10000 m south-west of {label}")
+    about = each("", "about ")
+    clues = labels.map(label => "{about}10000 m south-west of {label}")
     reply = send("{"t".repeat(16)} {mapper} locate {clues.join(";")}")
     expect reply.size <= 1200 and reply.lines().size == 3
     expect reply.lines()[1] == clues.map(clue => "{clue} [destroyed]").join("; ")
@@ -503,5 +504,85 @@ test "a distance is repeated in meters, however it was spoken" {
     for distance in ["0 km", "10.001 km", "1.2345 km"] {
       expect outcome("locate {distance} northeast of Clock Tower") == "bad_clue"
     }
+  })
+}
+
+// An area as it's printed, in degrees and meters.
+data Printed { south: F64, west: F64, north: F64, east: F64, width: F64, height: F64 }
+
+fn Printed.new(line: Str) -> Printed {
+  [south, west, north, east, _, _, width, height] =
+    line.split_in(ascii_set(" ,;")).filter_map(word => word.to_float())[..] else panic("{line}")
+  Printed { south, west, north, east, width, height }
+}
+
+fn Printed.has(self, latitude: F64, longitude: F64) -> Bool {
+  @south <= latitude <= @north and @west <= longitude <= @east
+}
+
+// Returns the area of a description that has just one reading, which is repeated as given.
+fn only_area(description: Str, repeated: Str) -> Printed {
+  reply = ask("locate {description}")
+  expect reply.lines().size == 3 and reply.starts_with("ok\n{repeated}\n")
+  Printed(reply.lines()[2])
+}
+
+test "a driver may say only that a landmark is near, or which way they are from it" {
+  with_town(() => {
+    near = only_area("Near clock tower", "near Clock Tower")
+    expect near.has(27.7026, 85.3)
+    expect 595.0 <= near.width <= 710.0 and 595.0 <= near.height <= 710.0
+
+    north = only_area("N of Clock Tower", "north of Clock Tower")
+    expect north.has(27.744, 85.3)
+    expect 4_440.0 <= north.width <= 4_580.0 and 4_990.0 <= north.height <= 5_110.0
+
+    expect outcome("locate near Bagmati") == "wrong_kind"
+  })
+}
+
+test "a distance that's only about right may be out by a third" {
+  with_town(() => {
+    area = only_area("about 0.9 km north of Clock Tower", "about 900 m north of Clock Tower")
+    expect area.has(27.7056, 85.3) and area.has(27.7106, 85.3)
+    expect 1_060.0 <= area.width <= 1_185.0 and 650.0 <= area.height <= 775.0
+  })
+}
+
+test "two distances leave two patches in one area, and a side picks one of them" {
+  with_town(() => {
+    said = "1 km from Clock Tower; 1 kilometer from Stadium"
+    repeated = "1000 m from Clock Tower; 1000 m from Stadium"
+    both = only_area(said, repeated)
+    expect both.has(27.7072, 85.306) and both.has(27.6928, 85.306)
+    expect 330.0 <= both.width <= 520.0 and 1_845.0 <= both.height <= 1_985.0
+
+    one = only_area("{said}; north side of Bagmati", "{repeated}; north side of Bagmati")
+    expect one.has(27.7072, 85.306) and not one.has(27.6928, 85.306)
+    expect 330.0 <= one.width <= 520.0 and 240.0 <= one.height <= 390.0
+  })
+}
+
+test "loose clues disagree if they share no ground, even though their boxes overlap" {
+  with_town(() => {
+    expect outcome("locate near Clock Tower; 2 km from Stadium") == "contradiction"
+    expect outcome("locate near Clock Tower; 2 km from Stadium; north side of Bagmati")
+      == "contradiction"
+    expect ask("locate near Clock Tower; south of Clock Tower; north side of Bagmati") == unfit_side
+  })
+}
+
+test "a loose clue may name a ruin or a namesake, and another clue settles which" {
+  with_town(() => {
+    add_blue_schools()
+    expect ask("destroyed Blue School Riverside") == "ok report 1"
+    expect ask("locate near Blue School").lines().filter(line => not line.starts_with("area "))
+      == ["several", "near Blue School (Riverside) [destroyed]", "near Blue School (Airport Road)"]
+
+    area = only_area(
+      "near Blue School; east of Clock Tower",
+      "near Blue School (Riverside) [destroyed]; east of Clock Tower",
+    )
+    expect 565.0 <= area.width <= 695.0 and 430.0 <= area.height <= 565.0
   })
 }

@@ -3,6 +3,7 @@
 import ./areas { Area }
 import ./atlas { Atlas, Feature, Shape }
 import ./clues { Clue }
+import ./grounds { Ground }
 import ./guides { Guide }
 import ./names { Mention }
 import ./points { Point }
@@ -41,7 +42,7 @@ spec fn is_near_all(area: Area, guides: [Guide]) -> Bool {
 }
 
 // Returns none if the guides disagree.
-fn Reading.of(guides: [Guide]) -> Reading? {
+fn Reading.of(guides: [Guide], edit steps_left: Int) -> Reading? {
   claim if result is some(reading) {
     identical(reading.guides[..], guides) and reading.is_searchable()
   }
@@ -54,30 +55,31 @@ fn Reading.of(guides: [Guide]) -> Reading? {
     }
   }
 
-  var area: Area? = none
+  var ground = Ground {}
   spec var first: Area? = none
   for at, guide in guides {
-    invariant (at == 0) == (area is none)
-    invariant if area is some(so_far) {
+    invariant (at == 0) == (ground.area is none)
+    invariant if ground.area is some(so_far) {
       first is some(whole)
         and is_near_all(whole, guides.first_items(1))
         and is_cut_by_all(so_far, whole, guides[..at])
     }
 
-    invariant if area is some(so_far) { is_near_all(so_far, guides[..at]) }
+    invariant if ground.area is some(so_far) { is_near_all(so_far, guides[..at]) }
     invariant every point: Point {
-      if area is some(so_far)
+      if ground.area is some(so_far)
           and guides[0].clue.relation is :bearing(_)
           and guides[..at].all(earlier => earlier.is_true_of(point)) {
         so_far.contains(point)
       }
     }
 
-    area = try guide.clue.relation.narrow(area, guide.feature.shape)
-    spec first = if at == 0 { area } else { first }
+    if guide.clue.relation is :side(_) { ground = try ground.tightened(edit steps_left) }
+    ground = try ground.narrow(guide.clue.relation, guide.feature.shape)
+    spec first = if at == 0 { ground.area } else { first }
   }
 
-  Reading { guides, area: try area }
+  Reading { guides, area: try ground.tightened(edit steps_left)?.area }
 }
 
 // `is_complete` is false if the search stopped early, so that there may be other readings.
@@ -149,7 +151,7 @@ pub fn locate(map: Atlas, description: [Clue], steps: Int = max_steps) -> Readin
 
   choices = description.map(clue => choices_for(map, clue))
   var search = Search { map, description, choices, steps_left: steps }
-  search.continue_from([], none)
+  search.continue_from([], Ground {})
   if search.readings.found.is_empty() {
     if not search.readings.is_complete { fail :ambiguous }
     fail if search.do_landmarks_agree { :unfit_side } else { :contradiction }
@@ -283,8 +285,8 @@ spec fn Search.may_reach(self, point: Point, picks: [Int]) -> Bool {
     }
 }
 
-spec fn leaves(area: Area?, picks: [Int], point: Point) -> Bool {
-  if area is some(so_far) { so_far.contains(point) } else { picks.is_empty() }
+spec fn leaves(ground: Ground, picks: [Int], point: Point) -> Bool {
+  ground.has(point) and (ground.area is not none or picks.is_empty())
 }
 
 spec fn Search.has_found(self, point: Point) -> Bool {
@@ -310,28 +312,30 @@ spec fn Search.continues(self, earlier: Search) -> Bool {
     }
 }
 
-// `picks` has a position in `choices` for each clue so far, and `area` is what those leave.
+// `picks` has a position in `choices` for each clue so far, and `ground` is what those leave.
 // allow(may-not-terminate): it goes one level deeper for each clue.
-fn Search.continue_from(edit self, picks: [Int], area: Area?) {
+fn Search.continue_from(edit self, picks: [Int], ground: Ground) {
   require picks.size <= @description.size
   claim @continues(old self)
   claim every point: Point {
-    if (old self).is_bound_for(point, picks) and leaves(area, picks, point) { @has_found(point) }
+    if (old self).is_bound_for(point, picks) and leaves(ground, picks, point) { @has_found(point) }
   }
 
   claim every point: Point {
-    if (old self).may_reach(point, picks) and leaves(area, picks, point) {
+    if (old self).may_reach(point, picks) and leaves(ground, picks, point) {
       @readings.allow_for(point)
     }
   }
 
   at = picks.size
+  are_landmarks_done = at == @description.size or @description[at].relation is :side(_)
+  left = if are_landmarks_done { ground.tightened(edit @steps_left) else return } else { ground }
   if at == @description.size { return @record(picks) }
 
   for pick in 0..@choices[at].size {
     invariant if pick == 0 { identical(self, old self) }
     invariant every point: Point {
-      if pick > 0 and (old self).is_bound_for(point, picks) and leaves(area, picks, point) {
+      if pick > 0 and (old self).is_bound_for(point, picks) and leaves(ground, picks, point) {
         @has_found(point)
       }
     }
@@ -339,7 +343,7 @@ fn Search.continue_from(edit self, picks: [Int], area: Area?) {
     invariant every point: Point, tried: Int {
       if 0 <= tried < pick
           and (old self).may_reach(point, picks)
-          and leaves(area, picks, point)
+          and leaves(ground, picks, point)
           and @description[at].relation.holds(@choices[at][tried].shape, point) {
         @readings.allow_for(point)
       }
@@ -352,8 +356,8 @@ fn Search.continue_from(edit self, picks: [Int], area: Area?) {
 
     if @description[at].relation is :side(_) { @do_landmarks_agree = true }
     shape = @choices[at][pick].shape
-    @steps_left -= steps_to_try(shape, area)
-    if @description[at].relation.narrow(area, shape) is some(smaller) {
+    @steps_left -= steps_to_try(shape, left.area)
+    if left.narrow(@description[at].relation, shape) is some(smaller) {
       @continue_from(picks + [pick], smaller)
     }
   }
@@ -387,7 +391,8 @@ fn Search.record(edit self, picks: [Int]) {
     guides.push(Guide(@map, @choices[at][pick], @description[at].relation))
   }
 
-  @readings.found.push(Reading.of(guides) else panic("the search found that these agree"))
+  reading = Reading.of(guides, edit @steps_left) else panic("the search found that these agree")
+  @readings.found.push(reading)
 }
 
 // Repeats the description as it was understood, and gives its area on a second line.

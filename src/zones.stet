@@ -11,7 +11,7 @@ const leeway = 10
 const cell_size = 64
 
 // A ring around a point, or the slice of it that lies in one direction.
-pub data Zone { center: Point, ring: Span, direction: Direction? }
+pub data Zone { center: Point, ring: Span, direction: Direction? = none }
   where 0 <= ring.low <= ring.high <= 20_000
 
 pub spec fn Zone.fits(self, offset: Offset) -> Bool {

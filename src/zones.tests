@@ -7,9 +7,7 @@ fn tight_box(zones: [Zone]) -> Area? {
   tighten(zones[0].area(), zones, edit steps_left)
 }
 
-fn ring(center: Point, low: Int, high: Int) -> Zone {
-  Zone { center, ring: Span { low, high }, direction: none }
-}
+fn ring(center: Point, low: Int, high: Int) -> Zone { Zone { center, ring: Span { low, high } } }
 
 test "the box around two rings has both of the places where they cross, and little else" {
   sketch = Sketch { town: towns[each(0..towns.size)] }
