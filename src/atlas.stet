@@ -441,6 +441,11 @@ pub fn Atlas.rivers_around(self, point: Point) -> List<(LabelKey, Feature)> {
     .to_list()
 }
 
+// Whether anything has a name with this sound, or has it once its qualifier follows.
+pub fn Atlas.has_sound(self, sound: Str) -> Bool {
+  @features.count_under(sound) > 0 or not @heard_as(sound).is_empty()
+}
+
 pub fn Atlas.is_shared(self, sound: Str) -> Bool { @features.count_under(sound) > 1 }
 
 // The name is whole, and has its qualifier exactly when it would fit another feature without it.
