@@ -7,11 +7,15 @@ import ./names { Mention }
 import ./points { Point }
 import ./refusal { Refusal }
 import ./rivers { Side }
+import ./splits
 
 // One reply has room for this many of the longest names.
 const max_clues = 3
 
-pub type Relation = bearing(Bearing) | estimate(Estimate) | side(Side)
+// A `between` is two clues in a row, one for each landmark. Only the map can tell which "and"
+// divides their names, so in a request each has both names as its mention.
+pub type Relation = bearing(Bearing) | estimate(Estimate) | between(End) | side(Side)
+pub type End = first | second
 
 pub data Clue { relation: Relation, mention: Mention }
 
@@ -32,6 +36,8 @@ pub fn Clue.text(self) -> Text {
     :estimate(:about(distance, none)) => "about {distance} m from {@mention.text()}"
     :estimate(:about(distance, some(direction))) =>
       "about {distance} m {direction.word} of {@mention.text()}"
+    :between(:first) => "between {@mention.text()}"
+    :between(:second) => "and {@mention.text()}"
     :side(side) => "{side.name} side of {@mention.text()}"
   }
 }
@@ -65,9 +71,17 @@ pub fn parse_description(text: Str) -> Description fails Refusal {
   parts = text.split(';').list()
   if parts.size > max_clues { fail :too_many_clues }
   description =
-    parts.map(part => parse_clue(part.trim())).sorted_by(clue => clue.relation is :side(_))
+    parts.flat_map(part => parse_part(part.trim())).sorted_by(clue => clue.relation is :side(_))
+  if description.size > max_clues { fail :too_many_clues }
   if description[0].relation is :side(_) { fail :needs_landmark }
   description
+}
+
+fn parse_part(text: Str) -> List<Clue> fails Refusal {
+  if not text.lower_ascii().starts_with("between ") { return [parse_clue(text)] }
+  mention = Mention { name: text["between ".size..].trim(), qualifier: none }
+  if splits.ands_in(mention.name).is_empty() { fail :bad_clue }
+  End.all.map(end => Clue { relation: :between(end), mention })
 }
 
 fn parse_clue(text: Str) -> Clue fails Refusal {

@@ -73,6 +73,10 @@ test "a clue that's incomplete or out of range is refused" {
     "-4 m north of Tower",
     "at Tower;",
     "near",
+    "between Tower",
+    "between Tower and",
+    "between  and Tower",
+    "between Sand Tower",
     "nearby Tower",
     "from Tower",
     "of Tower",
@@ -89,6 +93,8 @@ test "a clue that's incomplete or out of range is refused" {
 }
 
 expect parse_description("at A; at B; at C; at D") fails :too_many_clues
+expect parse_description("at A; between B and C; at D") fails :too_many_clues
+expect parse_description("between A and B; between C and D") fails :too_many_clues
 expect parse_description("north side of Bagmati") fails :needs_landmark
 
 test "a clue reads back as it was written" (bearing: Bearing, side: Side, which: u8) {

@@ -1,20 +1,27 @@
 // Narrows the map down to a search area, one clue at a time.
 import ./areas { Area }
-import ./atlas { Shape }
+import ./atlas { Feature }
 import ./clues { Relation }
+import ./estimates
 import ./points { Point }
 import ./zones { Zone }
 
 // What the clues so far leave. A description begins with a landmark, and before that there's no
 // area.
-pub data Ground { area: Area? = none, zones: List<Zone> = [], is_loose: Bool = false }
+pub data Ground {
+  area: Area? = none,
+  zones: List<Zone> = [],
+  is_loose: Bool = false,
+  first_end: Feature? = none,  // of a `between` whose second comes next
+}
 
 pub spec fn Ground.has(self, point: Point) -> Bool {
   zones.all_have(@zones, point) and if @area is some(area) { area.contains(point) }
 }
 
 // Returns the part that agrees with one more clue, going only by the boxes around the clues.
-pub fn Ground.narrow(self, relation: Relation, shape: Shape) -> Ground? {
+pub fn Ground.narrow(self, relation: Relation, feature: Feature) -> Ground? {
+  spec shape = feature.shape
   claim every point: Point {
     if @has(point)
         and relation.holds(shape, point)
@@ -38,12 +45,19 @@ pub fn Ground.narrow(self, relation: Relation, shape: Shape) -> Ground? {
     }
   }
 
-  match (relation, shape) {
+  match (relation, feature.shape) {
     (:bearing(bearing), :landmark(landmark)) => {
       area = try @overlap(bearing.area(landmark.point))
       Ground { area, zones: copy @zones + [bearing.zone(landmark.point)], is_loose: @is_loose }
     }
     (:estimate(estimate), :landmark(landmark)) => @within(estimate.zone(landmark.point))
+    (:between(:first), :landmark(_)) => Ground { ..copy self, first_end: feature }
+    (:between(:second), :landmark(second)) => {
+      other = try @first_end
+      :landmark(first) = other.shape else return none
+      if other.label == feature.label { return none }
+      @within(try estimates.zone_between(first.point, second.point))
+    }
     (:side(side), :river(river)) => Ground { ..copy self, area: try river.narrow(try @area, side) }
     else => none
   }

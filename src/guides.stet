@@ -19,9 +19,18 @@ pub data Guide { feature: Feature, clue: Clue } where clue.mention.name == featu
 
 pub fn Guide.new(map: Atlas, feature: Feature, relation: Relation) -> Guide {
   claim identical(result.feature, feature) and result.clue.relation == relation
-  claim map.identifies(result.clue.mention, feature.label)
+  claim result.is_unmistakable(map)
 
-  Guide { feature, clue: Clue { relation, mention: map.mention_of(feature.label) } }
+  label = feature.label
+  mention = if relation is :between(_) { label.in_full() } else { map.mention_of(label) }
+  Guide { feature, clue: Clue { relation, mention } }
+}
+
+// In a `between`, the qualifiers also show where one name ends and the other begins.
+pub spec fn Guide.is_unmistakable(self, map: Atlas) -> Bool {
+  if @clue.relation is not :between(_) { return map.identifies(@clue.mention, @feature.label) }
+  @clue.mention.name == @feature.label.name
+    and @clue.mention.qualifier == some(@feature.label.qualifier)
 }
 
 // All that a driver relies on.
@@ -97,9 +106,17 @@ pub fn text(guides: [Guide]) -> Text {
     every guide in guides { result.contains(guide.clue.mention.text()) }
   }
 
-  guides
-    .map(guide => guide.clue.text() + if guide.feature.is_destroyed { " [destroyed]" } else { "" })
-    .join("; ")
+  var joined = ""
+  for at, guide in guides {
+    if at > 0 {
+      joined.add(if guide.clue.relation is :between(:second) { " " } else { "; " })
+    }
+
+    joined.add(guide.clue.text())
+    if guide.feature.is_destroyed { joined.add(" [destroyed]") }
+  }
+
+  joined
 }
 
 // Returns the standing landmarks that are near enough, with the best first.

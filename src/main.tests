@@ -586,3 +586,54 @@ test "a loose clue may name a ruin or a namesake, and another clue settles which
     expect 565.0 <= area.width <= 695.0 and 430.0 <= area.height <= 565.0
   })
 }
+
+test "a driver may be between two landmarks, which counts as two clues" {
+  with_town(() => {
+    area = only_area(
+      "between clock tower and stadium",
+      "between Clock Tower (Old Town) and Stadium (East)",
+    )
+    expect area.has(27.705, 85.306)
+    expect 1_225.0 <= area.width <= 1_340.0 and 1_225.0 <= area.height <= 1_340.0
+
+    expect outcome("locate between clock tower and stadium; near Stadium; north side of Bagmati")
+      == "too_many_clues"
+    expect outcome("locate between Stadium and Stadium") == "contradiction"
+    expect outcome("locate between Stadium and Nowhere") == "unknown_name"
+    expect outcome("locate between Stadium and Bagmati") == "wrong_kind"
+  })
+}
+
+test "a between mixes with another clue, and marks each of its ruins" {
+  with_town(() => {
+    expect ask("destroyed Stadium") == "ok report 1"
+    north = only_area(
+      "north side of Bagmati; BETWEEN Stadium AND Clock Tower Old Town",
+      "between Stadium (East) [destroyed] and Clock Tower (Old Town); north side of Bagmati",
+    )
+    expect north.has(27.705, 85.306) and not north.has(27.701, 85.306)
+
+    west = only_area(
+      "near Clock Tower; between Clock Tower and Stadium",
+      "near Clock Tower; between Clock Tower (Old Town) and Stadium (East) [destroyed]",
+    )
+    expect west.has(27.7, 85.302) and not west.has(27.7, 85.304) and not west.has(27.7, 85.299)
+  })
+}
+
+test "each way to split a between has its own readings, earliest first" {
+  with_town(() => {
+    expect ask("landmark Salt and Pepper (A); 28.5,85.30; 3") == "ok"
+    expect ask("landmark Mill (A); 28.5,85.31; 3") == "ok"
+    expect ask("landmark Salt (A); 28.0,85.30; 3") == "ok"
+    expect ask("landmark Pepper and Mill (A); 28.0,85.31; 3") == "ok"
+    reply = ask("locate between Salt and Pepper and Mill")
+    ["several", first, first_area, second, second_area] = reply.lines()[..] else panic("{reply}")
+    expect first == "between Salt (A) and Pepper and Mill (A)"
+    expect Printed(first_area).has(28.0, 85.305)
+    expect second == "between Salt and Pepper (A) and Mill (A)"
+    expect Printed(second_area).has(28.5, 85.305)
+
+    expect outcome("locate between Salt and Mill") == "contradiction"
+  })
+}

@@ -9,6 +9,7 @@ import ./names { Mention }
 import ./points { Point }
 import ./refusal { Refusal }
 import ./replies
+import ./splits
 
 // About this many fit in a reply, if their names are short.
 const max_readings = 10
@@ -75,7 +76,7 @@ fn Reading.of(guides: [Guide], edit steps_left: Int) -> Reading? {
     }
 
     if guide.clue.relation is :side(_) { ground = try ground.tightened(edit steps_left) }
-    ground = try ground.narrow(guide.clue.relation, guide.feature.shape)
+    ground = try ground.narrow(guide.clue.relation, guide.feature)
     spec first = if at == 0 { ground.area } else { first }
   }
 
@@ -111,8 +112,7 @@ spec fn is_true_of_oldest(map: Atlas, description: [Clue], point: Point) -> Bool
 // It has each of the clues, and names each one's feature unmistakably.
 pub spec fn Reading.repeats(self, map: Atlas, description: [Clue]) -> Bool {
   @guides.size == description.size and every i, guide in @guides {
-    guide.clue.relation == description[i].relation
-      and map.identifies(guide.clue.mention, guide.feature.label)
+    guide.clue.relation == description[i].relation and guide.is_unmistakable(map)
   }
 }
 
@@ -149,9 +149,19 @@ pub fn locate(map: Atlas, description: [Clue], steps: Int = max_steps) -> Readin
     }
   }
 
-  choices = description.map(clue => choices_for(map, clue))
+  choices =
+    description.map(clue => if clue.relation is :between(_) { [] } else { choices_for(map, clue) })
   var search = Search { map, description, choices, steps_left: steps }
-  search.continue_from([], Ground {})
+  if description.find_where(clue => clue.relation is :between(:first)) is some(at) {
+    for split in splits.of_landmarks(map, description[at].mention.name) {
+      search.choices[at] = split.firsts
+      search.choices[at + 1] = split.seconds
+      search.continue_from([], Ground {})
+    }
+  } else {
+    search.continue_from([], Ground {})
+  }
+
   if search.readings.found.is_empty() {
     if not search.readings.is_complete { fail :ambiguous }
     fail if search.do_landmarks_agree { :unfit_side } else { :contradiction }
@@ -248,7 +258,7 @@ fn choices_for(map: Atlas, clue: Clue) -> List<Feature> fails Refusal {
 type Search {
   map: read Atlas,
   description: [Clue],
-  choices: [List<Feature>],  // what each clue could be about
+  choices: List<List<Feature>>,  // what each clue could be about
   steps_left: Int,
   do_landmarks_agree: Bool = false,  // whether any try has got as far as the sides, which come last
   readings: Readings = Readings {},
@@ -355,9 +365,8 @@ fn Search.continue_from(edit self, picks: [Int], ground: Ground) {
     }
 
     if @description[at].relation is :side(_) { @do_landmarks_agree = true }
-    shape = @choices[at][pick].shape
-    @steps_left -= steps_to_try(shape, left.area)
-    if left.narrow(@description[at].relation, shape) is some(smaller) {
+    @steps_left -= steps_to_try(@choices[at][pick].shape, left.area)
+    if left.narrow(@description[at].relation, @choices[at][pick]) is some(smaller) {
       @continue_from(picks + [pick], smaller)
     }
   }
@@ -382,7 +391,7 @@ fn Search.record(edit self, picks: [Int]) {
   var guides = List<Guide>()
   for at, pick in picks {
     invariant guides.size == at
-    invariant every guide in guides { @map.identifies(guide.clue.mention, guide.feature.label) }
+    invariant every guide in guides { guide.is_unmistakable(@map) }
     invariant every i in 0..at {
       identical(guides[i].feature, @choices[i][picks[i]])
         and guides[i].clue.relation == @description[i].relation

@@ -1,5 +1,7 @@
 import random
+import ./atlas { Landmark }
 import ./bearings { Bearing, Direction }
+import ./globe { towns, travel }
 import ./sketches { Sketch }
 
 fn Sketch.locate(self, text: Str) -> Readings { locate(@map, clues.parse_description(text)) }
@@ -129,4 +131,34 @@ test "it's a contradiction exactly when the landmarks disagree, whatever sides f
     outcome = sketch.outcome("{side} side of Creek; {landmarks}")
     expect if do_agree { outcome is "ok" | "unfit_side" } else { outcome == "contradiction" }
   }
+}
+
+test "a between takes two different landmarks that are at most 10 km apart, even if they're namesakes" {
+  var sketch = Sketch { town: towns[each(0..towns.size)] }
+  heading = each(0.0, 45.0, 90.0)
+  for (label, meters) in [("Well (A)", 0.0), ("Well (B)", 9_995.0), ("Well (C)", -10_005.0)] {
+    point = travel(sketch.town, meters, heading)
+    sketch.map.add(names.parse_label(label), :landmark(Landmark { point, prominence: 3 }))
+  }
+
+  expect sketch.understand("between Well and Well")
+    == ["between Well (A) and Well (B)", "between Well (B) and Well (A)"]
+}
+
+test "two landmarks in one place have a small area between them" {
+  var sketch = Sketch {}
+  sketch.landmark("Well (A)", 0, 0)
+  sketch.landmark("Pump (A)", 0, 0)
+  area = sketch.locate("between Well and Pump").found[0].area
+  expect area.contains(sketch.point(25, 0)) and not area.contains(sketch.point(75, 0))
+}
+
+test "the earliest split comes first, even after a clue that has namesakes" {
+  var sketch = Sketch {}
+  for label in ["Well (Old)", "A and B (1)", "C (1)"] { sketch.landmark(label, 0, 0) }
+  for label in ["Well (New)", "A (1)", "B and C (1)"] { sketch.landmark(label, 2_000, 0) }
+  expect sketch.understand("near Well; between A and B and C") == [
+    "near Well (New); between A (1) and B and C (1)",
+    "near Well (Old); between A and B (1) and C (1)",
+  ]
 }

@@ -10,7 +10,7 @@ pub table Refusal | advice: Str {
   name_too_long   | "a name may take 160 bytes, and a qualifier 120"
   bad_prominence  | "prominence goes from 1 to 5"
   bad_river       | "a river needs 2 to 1000 points, and may be 100 km long"
-  bad_clue        | "write a clue as 400 m north-east of NAME, 400 m from NAME, either of those after about, north-east of NAME, at NAME, near NAME or north side of RIVER, up to 10000 m"
+  bad_clue        | "write a clue as 400 m north-east of NAME, 400 m from NAME, either of those after about, north-east of NAME, at NAME, near NAME, between NAME and NAME, or north side of RIVER, up to 10000 m"
   too_many_clues  | "a description may have three clues"
   needs_landmark  | "a river alone can't place a point, so add a landmark"
   wrong_kind      | "give a distance from a landmark, and a side of a river"
