@@ -621,6 +621,25 @@ test "a between mixes with another clue, and marks each of its ruins" {
   })
 }
 
+test "the longest names can be typed without brackets in a between, and come back whole" {
+  with_server(() => {
+    letter = each("a", "\u{fdfa}")
+    name = letter.repeat(160 / letter.size)
+    qualifiers = ["\u{fdfa}", "\u{fdfb}"].map(other => other.repeat(40))
+    for qualifier in qualifiers {
+      expect ask("landmark {name} ({qualifier}); -84.9,-179; 5") == "ok"
+      expect ask("destroyed {name} ({qualifier})") == "ok report 1"
+    }
+
+    [one, other] = qualifiers.map(qualifier => "{name} ({qualifier}) [destroyed]")[..]
+      else panic("there are two")
+    _ = only_area(
+      "between {name} {qualifiers[0]} and {name} {qualifiers[1]}; near {name} {qualifiers[0]}",
+      "between {one} and {other}; near {one}",
+    )
+  })
+}
+
 test "each way to split a between has its own readings, earliest first" {
   with_town(() => {
     expect ask("landmark Salt and Pepper (A); 28.5,85.30; 3") == "ok"

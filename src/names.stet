@@ -27,6 +27,9 @@ pub fn Label.spoken(self) -> Text { "{@name} {@qualifier}" }
 
 pub const max_mention_size = max_name_size + " ()".size + 120
 
+// No label's sound is longer. The most that a character can grow is tenfold, and a break before it.
+pub const max_sound_size = 11 * max_mention_size
+
 pub fn Mention.text(self) -> Text {
   claim result.starts_with(@name)
   claim if @qualifier is some(qualifier) { result.ends_with("(" + qualifier + ")") }

@@ -58,6 +58,13 @@ test "every letter and numeral that can be seen counts in a name" {
 }
 
 // What decomposes is heard by its parts, which may be letters, as in №.
+test "no character's sound takes over ten times its bytes" {
+  for code in 0..=0x10_ffff {
+    c = Char.of(u32(code)) else continue
+    expect sound_of("{c}").size <= 10 * c.utf8_size()
+  }
+}
+
 test "any space, punctuation or symbol between two digits is a break" {
   for c in chars_with(each("White_Space", "Punctuation", "Symbol")) {
     if unicode.nfkd("{c}") != "{c}" { continue }

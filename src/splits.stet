@@ -54,6 +54,7 @@ pub fn mentions_in(map: Atlas, text: Str) -> List<(Mention, Mention)> {
   var mentions = List<(Mention, Mention)>()
   for i, (start, end) in ands {
     (before, after) = (sound[..heard_ands[i]], sound[heard_ands[i] + "and".size..])
+    if max(before.size, after.size) > names.max_sound_size { continue }
     if not (map.has_sound(before) and map.has_sound(after)) { continue }
     pair = (names.parse_mention(text[..start]), names.parse_mention(text[end..])) catch _ {
       continue

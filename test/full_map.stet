@@ -60,6 +60,17 @@ fn Client.check(edit self, command: Str, start: Str) -> Text {
   reply
 }
 
+// The server has a second for any description. It gets three tries, since the machine may be busy.
+fn Client.locate(edit self, description: Str, start: Str) {
+  for _ in 0..3 {
+    began = Clock.monotonic()
+    _ = @check("locate {description}", start)
+    if Clock.monotonic() - began <= 1s { return }
+  }
+
+  panic("that took over a second")
+}
+
 fn point(north: Int, east: Int) -> Text { "27.{north.zero_pad(6)},85.{east.zero_pad(6)}" }
 
 // They're all within 4 km of each other, and have only two names.
@@ -111,5 +122,13 @@ fn main() {
   _ = client.check("locate at School; 10000 m N of Temple; at School", "error ambiguous")
   _ = client.check("locate at School; north side of Creek; west side of Creek", "error ambiguous")
   _ = client.check("locate at {"x".repeat(65_000)}", "error name_too_long")
+  client.locate("near School; north of Temple; about 1 km from School", "several")
+  client.locate("between School and Temple; south side of Creek", "several")
+  client.locate("10 km from School (Ward 2); 8.1 km from Temple (Ward 1)", "error contradiction")
+  client.locate("north of School; south of Temple; 10 km from School", "error ambiguous")
+  client.locate("between School and Temple; 10 km from School", "error ambiguous")
+  client.locate("near School; north side of Creek; west side of Creek", "error ambiguous")
+  client.locate("between {"and ".repeat(16_000)}School", "error unknown_name")
+  client.locate("between {"\u{fdfa}".repeat(10_000)}{" and".repeat(8_000)} x", "error unknown_name")
   if exec.stop(server, :term, 10s) is not :exited(0) { panic("the server didn't stop cleanly") }
 }
