@@ -14,6 +14,18 @@ pub fn travel(start: Point, meters: F64, heading: F64) -> Point {
   Point { latitude: millionths(end), longitude }
 }
 
+// Returns how far it is along a great circle, and the heading to set out on.
+pub fn route(start: Point, end: Point) -> (F64, F64) {
+  (from, to) = (radians(start.latitude), radians(end.latitude))
+  eastward = radians(end.longitude - start.longitude)
+  east = eastward.sin() * to.cos()
+  north = from.cos() * to.sin() - from.sin() * to.cos() * eastward.cos()
+  arc = east.hypot(north).atan2(from.sin() * to.sin() + from.cos() * to.cos() * eastward.cos())
+  (arc * earth_radius, east.atan2(north).to_degrees())
+}
+
+fn radians(angle: Int) -> F64 { (F64(angle) / 1e6).to_radians() }
+
 fn millionths(radians: F64) -> Int {
   (radians.to_degrees() * 1e6).round().to_int() else panic("an angle is finite")
 }
