@@ -11,7 +11,8 @@ import ./zones { Zone }
 pub data Ground {
   area: Area? = none,
   zones: List<Zone> = [],
-  is_loose: Bool = false,
+  is_loose: Bool = false,      // whether any of the clues is
+  is_tight: Bool = false,      // whether the area has been tightened since it last changed
   first_end: Feature? = none,  // of a `between` whose second comes next
 }
 
@@ -58,7 +59,10 @@ pub fn Ground.narrow(self, relation: Relation, feature: Feature) -> Ground? {
       if other.label == feature.label { return none }
       @within(try estimates.zone_between(first.point, second.point))
     }
-    (:side(side), :river(river)) => Ground { ..copy self, area: try river.narrow(try @area, side) }
+    (:side(side), :river(river)) => {
+      area = try river.narrow(try @area, side)
+      Ground { ..copy self, area, is_tight: @is_tight and @area == area }
+    }
     else => none
   }
 }
@@ -74,6 +78,6 @@ fn Ground.within(self, zone: Zone) -> Ground? {
 // If any clue is loose, this draws the area in to the ground that all the landmarks allow. That
 // takes far longer than narrowing does, so it's only done before a side, and at the end.
 pub fn Ground.tightened(take self, edit steps_left: Int) -> Ground? {
-  if not @is_loose { return self }
-  Ground { ..self, area: try zones.tighten(try @area, @zones, edit steps_left) }
+  if @is_tight or not @is_loose { return self }
+  Ground { ..self, area: try zones.tighten(try @area, @zones, edit steps_left), is_tight: true }
 }

@@ -162,3 +162,13 @@ test "the earliest split comes first, even after a clue that has namesakes" {
     "near Well (Old); between A and B (1) and C (1)",
   ]
 }
+
+test "a side that takes nothing off a loose area leaves it just as it was" {
+  var sketch = two_schools()
+  sketch.river("Bagmati (City)", [(-20_000, -2_000), (20_000, -2_000)])
+  for meters in 100..1_000 by 7 {
+    landmark = "about {meters} m north-east of Tower"
+    expect sketch.locate("{landmark}; north side of Bagmati").found[0].area
+      == sketch.locate(landmark).found[0].area
+  }
+}
