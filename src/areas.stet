@@ -1,4 +1,5 @@
 // Boxes on the map, and meters on the ground. Over a few kilometers the earth is taken to be flat.
+import ./courses { short_way }
 import ./points { degree, half_turn, Point }
 
 const meters_per_degree = 111_195
@@ -17,11 +18,14 @@ pub fn Span.widened(self, margin: Int) -> Span { Span { low: @low - margin, high
 pub fn Span.nearest(self) -> Int { max(max(@low, -@high), 0) }
 pub fn Span.furthest(self) -> Int { max(-@low, @high) }
 
+pub proof fn Span.bounds_square(self, n: Int) {
+  claim if @has(n) {
+    @nearest() * @nearest() <= n * n <= @furthest() * @furthest()
+  }
+}
+
 // The most that a number in the span can come to, once it's multiplied.
 pub fn Span.most_times(self, factor: Int) -> Int { max(@low * factor, @high * factor) }
-
-// Like a Point, but it may be out of a Point's range, as the edge of an area may.
-pub data Spot { latitude: Int, longitude: Int }
 
 pub type Edge = south | north | west | east
 
@@ -49,14 +53,10 @@ pub fn offset_between(origin: Point, point: Point) -> Offset {
   claim is_to_scale(points.wrapped(point.longitude - origin.longitude), result.east)
   claim is_to_scale(point.latitude - origin.latitude, result.north)
 
-  offset_to(origin, Spot { latitude: point.latitude, longitude: point.longitude })
-}
-
-pub fn offset_to(origin: Point, spot: Spot) -> Offset {
-  eastward = points.wrapped(spot.longitude - origin.longitude)
+  eastward = points.wrapped(point.longitude - origin.longitude)
   Offset {
     east: in_meters(eastward, meters_per_degree_east(origin.latitude)),
-    north: in_meters(spot.latitude - origin.latitude, meters_per_degree),
+    north: in_meters(point.latitude - origin.latitude, meters_per_degree),
   }
 }
 
@@ -71,12 +71,6 @@ pub fn Offset.length(self) -> Int {
 
 pub spec fn Offset.is_within(self, meters: Int) -> Bool {
   @east * @east + @north * @north <= meters * meters
-}
-
-// Whether two offsets from one point are within 50 m of each other.
-pub spec fn Offset.is_close_to(self, other: Offset) -> Bool {
-  (east, north) = (@east - other.east, @north - other.north)
-  east * east + north * north <= 50 * 50
 }
 
 // Whether a line through these corners comes within some meters of the point. It doesn't use
@@ -229,6 +223,26 @@ pub fn Area.joined(self, other: Area) -> Area {
 
 // Returns how far east, and how far north, of `origin` the box reaches.
 pub fn Area.offsets_from(self, origin: Point) -> (Span, Span) {
+  claim every spot: Spot {
+    (east, north) = (spot.east_of(origin), spot.north_of(origin))
+    if @has_spot(spot) and (east.abs() <= 100_000 or result.0.high <= 100_000) {
+      result.0.has(east) and result.1.has(north)
+    }
+  } by {
+    spec scale = meters_per_degree_east(origin.latitude)
+    spec west = short_way(@west - origin.longitude)
+    spec angle = short_way(spot.longitude - origin.longitude)
+    spec far = west + @east - @west
+    if @has_spot(spot) and (spot.east_of(origin).abs() <= 100_000 or result.0.high <= 100_000) {
+      prove angle.abs() <= 12 * degree or far <= 12 * degree
+      prove angle == west + spot.longitude - @west
+      prove west * scale <= angle * scale <= far * scale
+    }
+  }
+
+  claim (result.0.high - result.0.low - 1) * degree <= (@east - @west) * meters_per_degree
+  claim (result.1.high - result.1.low - 1) * degree <= (@north - @south) * meters_per_degree
+
   scale = meters_per_degree_east(origin.latitude)
   west = points.wrapped(@west - origin.longitude)
   (
@@ -248,18 +262,6 @@ pub fn Area.reach(self, edge: Edge) -> Int {
     :west => -@west
     :east => @east
   }
-}
-
-pub spec fn Area.has_spot(self, spot: Spot) -> Bool {
-  @south <= spot.latitude <= @north and @west <= spot.longitude <= @east
-}
-
-// Whether each of the four edges has a spot on it that passes the test.
-pub spec fn Area.has_on_each_edge(self, test: fn(Spot) -> Bool) -> Bool {
-  (any spot: Spot { @has_spot(spot) and spot.latitude == @south and test(spot) })
-    and (any spot: Spot { @has_spot(spot) and spot.latitude == @north and test(spot) })
-    and (any spot: Spot { @has_spot(spot) and spot.longitude == @west and test(spot) })
-    and (any spot: Spot { @has_spot(spot) and spot.longitude == @east and test(spot) })
 }
 
 // A measure of a box's size, for comparing it with others nearby.
@@ -292,4 +294,67 @@ pub fn Area.text(self) -> Text {
   width = ((@east - @west + 2) * meters_per_degree_east(latitude)).ceil_div(degree)
   height = ((@north - @south + 2) * meters_per_degree).ceil_div(degree)
   "area {south_west} to {north_east}; center {center}; {width} by {height} m"
+}
+
+// ## For claims about edges
+
+// Like a Point, but it may be past the top of the map or the 180th meridian, as an edge may.
+pub spec data Spot { latitude: Int, longitude: Int }
+
+pub spec fn Spot.is_at(self, point: Point) -> Bool {
+  @latitude == point.latitude and short_way(@longitude) == point.longitude
+}
+
+// These are in meters.
+pub spec fn Spot.east_of(self, origin: Point) -> Int {
+  (short_way(@longitude - origin.longitude) * meters_per_degree_east(origin.latitude)).floor_div(
+    degree
+  )
+}
+
+pub spec fn Spot.north_of(self, origin: Point) -> Int {
+  ((@latitude - origin.latitude) * meters_per_degree).floor_div(degree)
+}
+
+pub proof fn Spot.has_offsets_of(self, point: Point, origin: Point) {
+  require @is_at(point)
+
+  claim if offset_between(origin, point) returns offset {
+    @east_of(origin) == offset.east and @north_of(origin) == offset.north
+  }
+
+  prove short_way(@longitude - origin.longitude)
+    == points.wrapped(point.longitude - origin.longitude)
+}
+
+// Whether the spot is within 50 m of the ground that's at this offset from `origin`.
+pub spec fn Spot.is_close_to(self, origin: Point, ground: Offset) -> Bool {
+  (east, north) = (@east_of(origin) - ground.east, @north_of(origin) - ground.north)
+  east * east + north * north <= 50 * 50
+}
+
+pub spec fn Spot.reach(self, edge: Edge) -> Int {
+  match edge {
+    :south => -@latitude
+    :north => @latitude
+    :west => -@longitude
+    :east => @longitude
+  }
+}
+
+pub spec fn Area.spot_of(self, point: Point) -> Spot {
+  Spot { latitude: point.latitude, longitude: @west + short_way(point.longitude - @west) }
+}
+
+pub spec fn Area.has_spot(self, spot: Spot) -> Bool {
+  @south <= spot.latitude <= @north and @west <= spot.longitude <= @east
+}
+
+pub spec fn Area.has_on(self, edge: Edge, spot: Spot) -> Bool {
+  @has_spot(spot) and match edge {
+    :south => spot.latitude == @south
+    :north => spot.latitude == @north
+    :west => spot.longitude == @west
+    :east => spot.longitude == @east
+  }
 }

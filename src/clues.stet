@@ -1,6 +1,6 @@
 // A description is a few clues, as in "450 m north-east of Clock Tower; south side of Bagmati".
-import ./areas { Area }
-import ./atlas { Shape }
+import ./areas { Area, Offset, Spot }
+import ./atlas { Feature, Shape }
 import ./bearings { Bearing, Direction, Distance }
 import ./estimates { Estimate }
 import ./names { Mention }
@@ -42,6 +42,55 @@ pub fn Clue.text(self) -> Text {
   }
 }
 
+// `describe` never gives one of these.
+pub spec fn Relation.is_loose(self) -> Bool { self is :estimate(_) | :between(_) }
+
+// It begins with a landmark, and any `between` has its two ends in a row.
+pub spec fn is_in_order(description: [Clue]) -> Bool {
+  description.size > 0
+    and description[0].relation is not :side(_) | :between(:second)
+    and description[description.size - 1].relation is not :between(:first)
+    and every i in 1..description.size {
+      (description[i - 1].relation is :between(:first))
+        == (description[i].relation is :between(:second))
+    }
+}
+
+// Where a driver is, and which two places they mean if they say that they're between any.
+pub spec data Truth { point: Point, ends: (Feature, Feature)? = none }
+
+pub spec fn Relation.is_true(self, feature: Feature, truth: Truth) -> Bool {
+  :between(end) = self else return @holds(feature.shape, truth.point)
+  truth.ends is some((first, second))
+    and identical(feature, if end is :first { first } else { second })
+    and first.label != second.label
+    and (first.shape, second.shape) is (:landmark(a), :landmark(b))
+    and estimates.fits_between(
+      a.point,
+      b.point,
+      areas.offset_between(estimates.halfway(a.point, b.point), truth.point),
+    )
+}
+
+// Whether the spot is within 50 m of ground that a clue about landmarks allows. The second end of a
+// `between` answers for both.
+pub spec fn Relation.is_close(self, feature: Feature, previous: Feature?, spot: Spot) -> Bool {
+  opaque
+  if self is :side(_) | :between(:first) { return true }
+  feature.shape is :landmark(landmark) and any ground: Offset {
+    match self {
+      :bearing(bearing) => bearing.fits(ground) and spot.is_close_to(landmark.point, ground)
+      :estimate(estimate) => estimate.fits(ground) and spot.is_close_to(landmark.point, ground)
+      else => previous is some(other)
+        and other.label != feature.label
+        and other.shape is :landmark(first)
+        and estimates.fits_between(first.point, landmark.point, ground)
+        and spot.is_close_to(estimates.halfway(first.point, landmark.point), ground)
+    }
+  }
+}
+
+// One end of a `between` holds of nothing by itself.
 pub spec fn Relation.holds(self, shape: Shape, point: Point) -> Bool {
   match (self, shape) {
     (:bearing(bearing), :landmark(landmark)) =>

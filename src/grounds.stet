@@ -1,7 +1,7 @@
 // Narrows the map down to a search area, one clue at a time.
-import ./areas { Area }
+import ./areas { Area, Spot }
 import ./atlas { Feature }
-import ./clues { Relation }
+import ./clues { Relation, Truth }
 import ./estimates
 import ./points { Point }
 import ./zones { Zone }
@@ -16,24 +16,49 @@ pub data Ground {
   first_end: Feature? = none,  // of a `between` whose second comes next
 }
 
-pub spec fn Ground.has(self, point: Point) -> Bool {
-  zones.all_have(@zones, point) and if @area is some(area) { area.contains(point) }
+// Whether it has the driver's point, and the first end of their `between` if it's waiting for the
+// second.
+pub spec fn Ground.allows(self, truth: Truth) -> Bool {
+  zones.all_have(@zones, truth.point)
+    and (if @area is some(area) { area.contains(truth.point) })
+    and (if @first_end is some(first) { truth.ends is some(ends) and identical(first, ends.0) })
+}
+
+pub spec fn Ground.is_ready_for(self, relation: Relation) -> Bool {
+  (if relation is :side(_) { @area is not none })
+    and (if relation is :between(:second) { @first_end is not none })
+}
+
+pub spec fn Ground.is_sound(self) -> Bool {
+  (if @is_tight { @area is some(area) and zones.hugs(area, @zones) })
 }
 
 // Returns the part that agrees with one more clue, going only by the boxes around the clues.
 pub fn Ground.narrow(self, relation: Relation, feature: Feature) -> Ground? {
   spec shape = feature.shape
-  claim every point: Point {
-    if @has(point)
-        and relation.holds(shape, point)
-        and (@area is not none or relation is not :side(_)) {
-      result is some(part) and part.has(point)
+  claim every truth: Truth {
+    if @allows(truth) and @is_ready_for(relation) and relation.is_true(feature, truth) {
+      result is some(part) and part.allows(truth)
     }
   }
 
   claim if result is some(part) {
-    part.area is some(area)
-      and if @area is some(earlier) { area.is_inside(earlier) } else { relation is not :side(_) }
+    @is_ready_for(relation)
+      and (if @is_sound() { part.is_sound() })
+      and part.is_loose == (@is_loose or relation is :estimate(_) | :between(:second))
+      and if relation is :between(:first) {
+        part.area == @area and identical(part.first_end, some(feature))
+      } else {
+        part.first_end is none
+          and part.area is some(area)
+          and if @area is some(earlier) { area.is_inside(earlier) }
+      }
+  }
+
+  claim every spot: Spot {
+    if result is some(part) and zones.are_all_close(part.zones, spot) {
+      zones.are_all_close(@zones, spot) and relation.is_close(feature, @first_end, spot)
+    }
   }
 
   claim every point: Point {
@@ -61,7 +86,12 @@ pub fn Ground.narrow(self, relation: Relation, feature: Feature) -> Ground? {
     }
     (:side(side), :river(river)) => {
       area = try river.narrow(try @area, side)
-      Ground { ..copy self, area, is_tight: @is_tight and @area == area }
+      Ground {
+        area,
+        zones: copy @zones,
+        is_loose: @is_loose,
+        is_tight: @is_tight and @area == area,
+      }
     }
     else => none
   }
@@ -78,6 +108,24 @@ fn Ground.within(self, zone: Zone) -> Ground? {
 // If any clue is loose, this draws the area in to the ground that all the landmarks allow. That
 // takes far longer than narrowing does, so it's only done before a side, and at the end.
 pub fn Ground.tightened(take self, edit steps_left: Int) -> Ground? {
+  claim if not @is_loose {
+    identical(result, some(self)) and steps_left == old steps_left
+  }
+
+  claim every truth: Truth {
+    if @allows(truth) and @area is not none { result is some(part) and part.allows(truth) }
+  }
+
+  claim if result is some(part) {
+    identical(part, Ground { ..self, area: part.area, is_tight: @is_tight or @is_loose })
+      and (if @is_sound() { part.is_sound() })
+      and if @area is some(earlier) {
+        part.area is some(area) and area.is_inside(earlier)
+      } else {
+        part.area is none
+      }
+  }
+
   if @is_tight or not @is_loose { return self }
   Ground { ..self, area: try zones.tighten(try @area, @zones, edit steps_left), is_tight: true }
 }

@@ -39,11 +39,10 @@ pub spec fn Guide.is_fit(self, map: Atlas, point: Point) -> Bool {
 }
 
 spec fn may_guide(map: Atlas, feature: Feature, relation: Relation, point: Point) -> Bool {
-  map.has(feature) and not feature.is_destroyed and relation.holds(feature.shape, point)
-}
-
-pub spec fn Guide.is_true_of(self, point: Point) -> Bool {
-  @clue.relation.holds(@feature.shape, point)
+  map.has(feature)
+    and not feature.is_destroyed
+    and not relation.is_loose()
+    and relation.holds(feature.shape, point)
 }
 
 // How likely a driver is to go to another place of the same name, and what that multiplies a
@@ -108,6 +107,9 @@ pub fn text(guides: [Guide]) -> Text {
 
   var joined = ""
   for at, guide in guides {
+    invariant joined.size <= at * (clues.max_clue_size + " [destroyed]; ".size)
+    invariant every earlier in guides[..at] { joined.contains(earlier.clue.mention.text()) }
+
     if at > 0 {
       joined.add(if guide.clue.relation is :between(:second) { " " } else { "; " })
     }

@@ -1,8 +1,8 @@
 // Turns a description back into a search area. A name without its qualifier may fit several
 // features, so a description may have several readings.
-import ./areas { Area }
+import ./areas { Area, Edge, Spot }
 import ./atlas { Atlas, Feature, Shape }
-import ./clues { Clue }
+import ./clues { Clue, Truth }
 import ./grounds { Ground }
 import ./guides { Guide }
 import ./names { Mention }
@@ -10,6 +10,7 @@ import ./points { Point }
 import ./refusal { Refusal }
 import ./replies
 import ./splits
+import ./zones
 
 // About this many fit in a reply, if their names are short.
 const max_readings = 10
@@ -18,13 +19,34 @@ const max_readings = 10
 const max_steps = 1_000_000
 
 // One feature for each clue, and the area that they have in common.
-pub data Reading { guides: List<Guide>, area: Area }
+pub type Reading { pub readonly guides: List<Guide>, pub readonly area: Area }
+  claim @is_searchable()
 
 // All of its area is near the spot that each distance and direction names. And each river cuts it
-// off, as that river passes the spot that the first of them names.
+// off, as that river passes the spot that the first of them names. If any clue is loose, each edge
+// has a spot that's close to every clue about landmarks.
 pub spec fn Reading.is_searchable(self) -> Bool {
-  is_near_all(@area, @guides) and any whole: Area {
-    is_near_all(whole, @guides.first_items(1)) and is_cut_by_all(@area, whole, @guides)
+  opaque
+  is_near_all(@area, @guides)
+    and (any whole: Area {
+      is_near_all(whole, @guides.first_items(1)) and is_cut_by_all(@area, whole, @guides)
+    })
+    and if has_loose_clue(@guides) { is_tight(@area, @guides) }
+}
+
+spec fn is_tight(area: Area, guides: [Guide]) -> Bool {
+  every edge: Edge {
+    any spot: Spot { area.has_on(edge, spot) and is_close_to_all(spot, guides) }
+  }
+}
+
+spec fn has_loose_clue(guides: [Guide]) -> Bool {
+  any guide in guides { guide.clue.relation is :estimate(_) | :between(:second) }
+}
+
+spec fn is_close_to_all(spot: Spot, guides: [Guide]) -> Bool {
+  every i, guide in guides {
+    guide.clue.relation.is_close(guide.feature, guides.get(i - 1)?.feature, spot)
   }
 }
 
@@ -42,45 +64,63 @@ spec fn is_near_all(area: Area, guides: [Guide]) -> Bool {
   }
 }
 
+spec fn are_all_true(guides: [Guide], truth: Truth) -> Bool {
+  every guide in guides { guide.clue.relation.is_true(guide.feature, truth) }
+}
+
 // Returns none if the guides disagree.
 fn Reading.of(guides: [Guide], edit steps_left: Int) -> Reading? {
-  claim if result is some(reading) {
-    identical(reading.guides[..], guides) and reading.is_searchable()
-  }
+  claim if result is some(reading) { identical(reading.guides[..], guides) }
 
-  claim every point: Point {
-    if guides.size > 0
-        and guides[0].clue.relation is :bearing(_)
-        and guides.all(guide => guide.is_true_of(point)) {
-      result is some(reading) and reading.area.contains(point)
+  spec description = guides.map(guide => guide.clue)
+  claim every truth: Truth {
+    if clues.is_in_order(description) and are_all_true(guides, truth) {
+      result is some(reading) and reading.area.contains(truth.point)
     }
   }
 
   var ground = Ground {}
   spec var first: Area? = none
   for at, guide in guides {
-    invariant (at == 0) == (ground.area is none)
+    invariant ground.is_sound() and ground.is_loose == has_loose_clue(guides[..at])
     invariant if ground.area is some(so_far) {
       first is some(whole)
         and is_near_all(whole, guides.first_items(1))
         and is_cut_by_all(so_far, whole, guides[..at])
+    } else {
+      every earlier in guides[..at] { earlier.clue.relation is :between(:first) }
     }
 
     invariant if ground.area is some(so_far) { is_near_all(so_far, guides[..at]) }
-    invariant every point: Point {
-      if ground.area is some(so_far)
-          and guides[0].clue.relation is :bearing(_)
-          and guides[..at].all(earlier => earlier.is_true_of(point)) {
-        so_far.contains(point)
-      }
+    invariant if at > 0 and guides[at - 1].clue.relation is :between(:first) {
+      identical(ground.first_end, some(guides[at - 1].feature))
+    } else {
+      ground.first_end is none
     }
 
+    invariant every spot: Spot {
+      if zones.are_all_close(ground.zones, spot) { is_close_to_all(spot, guides[..at]) }
+    }
+
+    invariant every truth: Truth {
+      if are_all_true(guides, truth) { ground.allows(truth) }
+    }
+
+    spec is_first = ground.area is none
     if guide.clue.relation is :side(_) { ground = try ground.tightened(edit steps_left) }
     ground = try ground.narrow(guide.clue.relation, guide.feature)
-    spec first = if at == 0 { ground.area } else { first }
+    spec first = if is_first { ground.area } else { first }
   }
 
-  Reading { guides, area: try ground.tightened(edit steps_left)?.area }
+  ground = try ground.tightened(edit steps_left)
+  area = try ground.area
+  prove if has_loose_clue(guides) { zones.hugs(area, ground.zones) }
+  prove every spot: Spot {
+    if zones.are_all_close(ground.zones, spot) { is_close_to_all(spot, guides) }
+  }
+
+  prove if has_loose_clue(guides) { is_tight(area, guides) }
+  Reading { guides, area }
 }
 
 // `is_complete` is false if the search stopped early, so that there may be other readings.
@@ -92,18 +132,31 @@ spec fn Readings.allow_for(self, point: Point) -> Bool {
 }
 
 // Whether a description is true of the point, for some choice of what its names mean.
-spec fn may_be_true(map: Atlas, description: [Clue], point: Point) -> Bool {
-  description.size > 0 and description[0].relation is :bearing(_) and every clue in description {
-    any feature: Feature {
-      map.may_mean(clue.mention, feature) and clue.relation.holds(feature.shape, point)
+spec fn may_be_true(map: Atlas, description: [Clue], truth: Truth) -> Bool {
+  clues.is_in_order(description) and every at, clue in description {
+    match clue.relation {
+      :between(:first) => is_truly_between(map, description, at, truth)
+      :between(:second) => true
+      else => any feature: Feature {
+        map.may_mean(clue.mention, feature) and clue.relation.holds(feature.shape, truth.point)
+      }
     }
   }
+}
+
+// Whether the only `between` starts at this clue, and is true for some way to split its names.
+spec fn is_truly_between(map: Atlas, description: [Clue], at: Int, truth: Truth) -> Bool {
+  description.get(at) is some(between)
+    and (every i, clue in description { (clue.relation is :between(:first)) == (i == at) })
+    and truth.ends is some((first, second))
+    and between.relation.is_true(first, truth)
+    and splits.may_mean(map, between.mention.name, first, second)
 }
 
 // Whether a description is true of the point, taking each name to mean the oldest that has it.
 spec fn is_true_of_oldest(map: Atlas, description: [Clue], point: Point) -> Bool {
   description.size > 0 and description[0].relation is :bearing(_) and every clue in description {
-    any feature: Feature {
+    not clue.relation.is_loose() and any feature: Feature {
       map.first_means(clue.mention, feature) and clue.relation.holds(feature.shape, point)
     }
   }
@@ -143,21 +196,24 @@ pub fn locate(map: Atlas, description: [Clue], steps: Int = max_steps) -> Readin
     }
   }
 
-  claim every point: Point {
-    if may_be_true(map, description, point) {
-      if fails { fails :ambiguous } else { result.allow_for(point) }
+  claim every truth: Truth {
+    if may_be_true(map, description, truth) {
+      if fails { fails :ambiguous } else { result.allow_for(truth.point) }
     }
   }
 
-  choices =
-    description.map(clue => if clue.relation is :between(_) { [] } else { choices_for(map, clue) })
+  choices = description.map(clue => choices_for(map, clue))
   var search = Search { map, description, choices, steps_left: steps }
+  prove every truth: Truth {
+    if may_be_true(map, description, truth) { search.has_true_choices(truth) }
+  }
+
   if description.find_where(clue => clue.relation is :between(:first)) is some(at) {
-    for split in splits.of_landmarks(map, description[at].mention.name) {
-      search.choices[at] = split.firsts
-      search.choices[at + 1] = split.seconds
-      search.continue_from([], Ground {})
+    prove every truth: Truth {
+      if may_be_true(map, description, truth) { is_truly_between(map, description, at, truth) }
     }
+
+    search.try_each_split(at)
   } else {
     search.continue_from([], Ground {})
   }
@@ -216,7 +272,7 @@ pub fn leads_back_as_heard(earlier: Atlas, later: Atlas, point: Point) -> Bool {
     )
   }
 
-  prove may_be_true(later, description, point)
+  prove may_be_true(later, description, Truth { point })
   located = locate(later, description) catch refusal { return refusal is :ambiguous }
   not located.is_complete or located.found.any(reading => reading.area.contains(point))
 }
@@ -234,9 +290,11 @@ spec fn stays_true(later: Atlas, guide: Guide, point: Point) -> Bool {
     and guide.clue.relation.holds(now.shape, point)
 }
 
+// The ends of a `between` get theirs later, from each split in turn.
 fn choices_for(map: Atlas, clue: Clue) -> List<Feature> fails Refusal {
   claim every feature: Feature {
     if map.first_means(clue.mention, feature)
+        and clue.relation is not :between(_)
         and (feature.shape is :river(_)) == (clue.relation is :side(_)) {
       succeeds and result.size > 0 and identical(result[0], feature)
     }
@@ -244,11 +302,15 @@ fn choices_for(map: Atlas, clue: Clue) -> List<Feature> fails Refusal {
 
   claim every feature: Feature {
     if map.may_mean(clue.mention, feature)
+        and clue.relation is not :between(_)
         and (feature.shape is :river(_)) == (clue.relation is :side(_)) {
       succeeds and any choice in result { identical(choice, feature) }
     }
   }
 
+  claim if clue.relation is :between(_) { succeeds }
+
+  if clue.relation is :between(_) { return [] }
   var choices = map.named(clue.mention)
   choices.retain(feature => (feature.shape is :river(_)) == (clue.relation is :side(_)))
   if choices.is_empty() { fail :wrong_kind }
@@ -263,9 +325,7 @@ type Search {
   do_landmarks_agree: Bool = false,  // whether any try has got as far as the sides, which come last
   readings: Readings = Readings {},
 }
-  claim every reading in @readings.found {
-    reading.repeats(@map, @description) and reading.is_searchable()
-  }
+  claim every reading in @readings.found { reading.repeats(@map, @description) }
 
 // Whether the search is still on its first try, and that will lead to the point.
 spec fn Search.is_bound_for(self, point: Point, picks: [Int]) -> Bool {
@@ -277,26 +337,33 @@ spec fn Search.is_bound_for(self, point: Point, picks: [Int]) -> Bool {
     and every i, clue in @description {
       @choices.get(i) is some(features)
         and features.size > 0
+        and not clue.relation.is_loose()
         and clue.relation.holds(features[0].shape, point)
     }
 }
 
 // Whether the picks so far are true of the point, and each later clue has a choice that is.
-spec fn Search.may_reach(self, point: Point, picks: [Int]) -> Bool {
-  @description.size > 0
-    and @description[0].relation is :bearing(_)
-    and every i, clue in @description {
-      @choices.get(i) is some(features)
-        and if i < picks.size {
-          features.get(picks[i]) is some(feature) and clue.relation.holds(feature.shape, point)
-        } else {
-          any feature in features { clue.relation.holds(feature.shape, point) }
-        }
-    }
+spec fn Search.may_reach(self, truth: Truth, picks: [Int]) -> Bool {
+  clues.is_in_order(@description) and every i, clue in @description {
+    @choices.get(i) is some(features)
+      and if i < picks.size {
+        features.get(picks[i]) is some(feature) and clue.relation.is_true(feature, truth)
+      } else {
+        any feature in features { clue.relation.is_true(feature, truth) }
+      }
+  }
 }
 
-spec fn leaves(ground: Ground, picks: [Int], point: Point) -> Bool {
-  ground.has(point) and (ground.area is not none or picks.is_empty())
+// Whether the ground that the picks so far leave has the driver, and can take the next clue.
+spec fn Search.leaves(self, ground: Ground, picks: [Int], truth: Truth) -> Bool {
+  ground.allows(truth)
+    and if @description.get(picks.size - 1) is some(last) {
+      if last.relation is :between(:first) {
+        ground.first_end is not none
+      } else {
+        ground.area is not none
+      }
+    }
 }
 
 spec fn Search.has_found(self, point: Point) -> Bool {
@@ -322,18 +389,81 @@ spec fn Search.continues(self, earlier: Search) -> Bool {
     }
 }
 
+// Whether each clue, apart from the ends of a `between`, has a choice that's true.
+spec fn Search.has_true_choices(self, truth: Truth) -> Bool {
+  clues.is_in_order(@description)
+    and @choices.size == @description.size
+    and every i, clue in @description {
+      if clue.relation is not :between(_) {
+        any feature in @choices[i] { clue.relation.holds(feature.shape, truth.point) }
+      }
+    }
+}
+
+// Searches once for each way to split the names of the `between` that starts at this clue.
+fn Search.try_each_split(edit self, at: Size) fails Refusal {
+  claim identical(@map, old @map) and identical(@description, old @description)
+  claim every truth: Truth {
+    if (old self).has_true_choices(truth) and is_truly_between(@map, @description, at, truth) {
+      succeeds and @readings.allow_for(truth.point)
+    }
+  }
+
+  ways = splits.of_landmarks(@map, @description[at].mention.name)
+  for done, split in ways {
+    invariant identical(@map, old @map) and identical(@description, old @description)
+    invariant every truth: Truth {
+      if (old self).has_true_choices(truth) and is_truly_between(@map, @description, at, truth) {
+        @has_true_choices(truth) and every i in 0..done {
+          if truth.ends is some((first, second)) and ways[i].has(first, second) {
+            @readings.allow_for(truth.point)
+          }
+        }
+      }
+    }
+
+    @choices[at] = split.firsts
+    @choices[at + 1] = split.seconds
+    prove every truth: Truth {
+      if (old self).has_true_choices(truth) and is_truly_between(@map, @description, at, truth) {
+        @has_true_choices(truth)
+          and if truth.ends is some((first, second)) and split.has(first, second) {
+            @may_reach(truth, [])
+          }
+      }
+    } by {
+      prove @description[at + 1].relation is :between(:second)
+      prove every i, clue in @description {
+        if clue.relation is :between(_) { i == at or i == at + 1 }
+      }
+
+      prove @has_true_choices(truth)
+    }
+
+    spec before = self
+    @continue_from([], Ground {})
+    prove every point: Point {
+      if before.readings.allow_for(point) { @readings.allow_for(point) }
+    }
+  }
+}
+
 // `picks` has a position in `choices` for each clue so far, and `ground` is what those leave.
 // allow(may-not-terminate): it goes one level deeper for each clue.
 fn Search.continue_from(edit self, picks: [Int], ground: Ground) {
   require picks.size <= @description.size
   claim @continues(old self)
   claim every point: Point {
-    if (old self).is_bound_for(point, picks) and leaves(ground, picks, point) { @has_found(point) }
+    if (old self).is_bound_for(point, picks)
+        and not ground.is_loose
+        and (old self).leaves(ground, picks, Truth { point }) {
+      @has_found(point)
+    }
   }
 
-  claim every point: Point {
-    if (old self).may_reach(point, picks) and leaves(ground, picks, point) {
-      @readings.allow_for(point)
+  claim every truth: Truth {
+    if (old self).may_reach(truth, picks) and (old self).leaves(ground, picks, truth) {
+      @readings.allow_for(truth.point)
     }
   }
 
@@ -343,19 +473,23 @@ fn Search.continue_from(edit self, picks: [Int], ground: Ground) {
   if at == @description.size { return @record(picks) }
 
   for pick in 0..@choices[at].size {
-    invariant if pick == 0 { identical(self, old self) }
+    invariant @continues(old self)
+    invariant if pick == 0 and not ground.is_loose { identical(self, old self) }
     invariant every point: Point {
-      if pick > 0 and (old self).is_bound_for(point, picks) and leaves(ground, picks, point) {
+      if pick > 0
+          and (old self).is_bound_for(point, picks)
+          and not ground.is_loose
+          and (old self).leaves(ground, picks, Truth { point }) {
         @has_found(point)
       }
     }
 
-    invariant every point: Point, tried: Int {
+    invariant every truth: Truth, tried: Int {
       if 0 <= tried < pick
-          and (old self).may_reach(point, picks)
-          and leaves(ground, picks, point)
-          and @description[at].relation.holds(@choices[at][tried].shape, point) {
-        @readings.allow_for(point)
+          and (old self).may_reach(truth, picks)
+          and (old self).leaves(ground, picks, truth)
+          and @description[at].relation.is_true(@choices[at][tried], truth) {
+        @readings.allow_for(truth.point)
       }
     }
 
@@ -384,8 +518,8 @@ fn Search.record(edit self, picks: [Int]) {
     if (old self).is_bound_for(point, picks) { @has_found(point) }
   }
 
-  claim every point: Point {
-    if (old self).may_reach(point, picks) { @readings.allow_for(point) }
+  claim every truth: Truth {
+    if (old self).may_reach(truth, picks) { @readings.allow_for(truth.point) }
   }
 
   var guides = List<Guide>()
@@ -398,6 +532,16 @@ fn Search.record(edit self, picks: [Int]) {
     }
 
     guides.push(Guide(@map, @choices[at][pick], @description[at].relation))
+  }
+
+  prove every truth: Truth {
+    if @may_reach(truth, picks) {
+      are_all_true(guides, truth) and clues.is_in_order(guides.map(guide => guide.clue))
+    }
+  }
+
+  prove every point: Point {
+    if @is_bound_for(point, picks) { @may_reach(Truth { point }, picks) }
   }
 
   reading = Reading.of(guides, edit @steps_left) else panic("the search found that these agree")

@@ -20,10 +20,44 @@ pub fn ands_in(text: Str) -> List<(Int, Int)> {
   ands
 }
 
+// Whether some split of the text could mean these two landmarks.
+pub spec fn may_mean(map: Atlas, text: Str, first: Feature, second: Feature) -> Bool {
+  any pair in mentions_in(map, text) { pair_may_mean(map, pair, first, second) }
+}
+
+spec fn pair_may_mean(
+  map: Atlas,
+  pair: (Mention, Mention),
+  first: Feature,
+  second: Feature,
+) -> Bool {
+  (first.shape, second.shape) is (:landmark(_), :landmark(_))
+    and map.may_mean(pair.0, first)
+    and map.may_mean(pair.1, second)
+}
+
+pub spec fn Split.has(self, first: Feature, second: Feature) -> Bool {
+  (any one in @firsts { identical(one, first) })
+    and (any other in @seconds { identical(other, second) })
+}
+
 // Returns each split that names two landmarks, earliest first.
 pub fn of_landmarks(map: Atlas, text: Str) -> List<Split> fails Refusal {
+  claim every first: Feature, second: Feature {
+    if may_mean(map, text, first, second) {
+      succeeds and any split in result { split.has(first, second) }
+    }
+  }
+
   var splits = List<Split>(), names_two_places = false
-  for (first, second) in mentions_in(map, text) {
+  pairs = mentions_in(map, text)
+  for at, (first, second) in pairs {
+    invariant every i: Int, one: Feature, other: Feature {
+      if 0 <= i < at and pair_may_mean(map, pairs[i], one, other) {
+        any split in splits { split.has(one, other) }
+      }
+    }
+
     var split = Split { firsts: map.named(first), seconds: map.named(second) } catch _ { continue }
     names_two_places = true
     split.firsts.retain(feature => feature.shape is :landmark(_))

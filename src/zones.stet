@@ -23,9 +23,22 @@ pub spec fn all_have(zones: [Zone], point: Point) -> Bool {
   every zone in zones { zone.fits(areas.offset_between(zone.center, point)) }
 }
 
+spec fn Zone.has_spot(self, spot: Spot) -> Bool {
+  any offset: Offset {
+    @fits(offset)
+      and offset.east == spot.east_of(@center)
+      and offset.north == spot.north_of(@center)
+  }
+}
+
 pub spec fn Zone.is_close(self, spot: Spot) -> Bool {
-  any ground: Offset {
-    @fits(ground) and ground.is_close_to(areas.offset_to(@center, spot))
+  any ground: Offset { @fits(ground) and spot.is_close_to(@center, ground) }
+}
+
+// Whether each edge has a spot that's close to every zone.
+pub spec fn hugs(area: Area, zones: [Zone]) -> Bool {
+  every edge: Edge {
+    any spot: Spot { area.has_on(edge, spot) and are_all_close(zones, spot) }
   }
 }
 
@@ -49,36 +62,68 @@ pub fn tighten(area: Area, zones: [Zone], edit steps_left: Int) -> Area? {
     if area.contains(point) and all_have(zones, point) {
       result is some(part) and part.contains(point)
     }
+  } by {
+    spec spot = area.spot_of(point)
+    prove area.has_spot(spot) and spot.is_at(point)
+    prove every zone in zones { zone.has_spot(spot) } by { spot.has_offsets_of(point, zone.center) }
+    prove result is some(part) and part.has_spot(spot)
   }
 
-  claim if result is some(part) {
-    part.is_inside(area) and part.has_on_each_edge(spot => are_all_close(zones, spot))
-  }
+  claim if result is some(part) { part.is_inside(area) and hugs(part, zones) }
 
   var hull: Area? = none
-  for edge in Edge.all {
+  for at, edge in Edge.all {
+    invariant is_hull_in(hull, area, zones)
+    invariant every done: Edge {
+      if Int(done) < at { reaches(hull, done, area, zones) }
+    }
+
     hull = try push_out(hull, edge, area, zones, edit steps_left)
   }
 
   hull
 }
 
+// Whether the hull has every point of the box that's in all the zones, as far as that edge goes.
+spec fn reaches(hull: Area?, edge: Edge, box: Area, zones: [Zone]) -> Bool {
+  every spot: Spot {
+    if box.has_spot(spot) and every zone in zones { zone.has_spot(spot) } {
+      hull is some(area) and spot.reach(edge) <= area.reach(edge)
+    }
+  }
+}
+
 // `hull` is the box around the cells that have been found to meet every zone. This adds any from
 // `box` that move one of its edges out. By looking outermost first, it can skip most of them.
+// allow(deep-input): each level halves the box, which takes under 50 levels.
 fn push_out(hull: Area?, edge: Edge, box: Area, zones: [Zone], edit steps_left: Int) -> Area? {
   decreases (box.north - box.south) + (box.east - box.west)
+  claim every whole: Area {
+    if box.is_inside(whole) and is_hull_in(hull, whole, zones) {
+      is_hull_in(result, whole, zones)
+        and reaches(result, edge, box, zones)
+        and if hull is some(before) { result is some(after) and before.is_inside(after) }
+    }
+  }
 
   if hull is some(so_far) and box.reach(edge) <= so_far.reach(edge) { return hull }
   steps_left -= 1
   if not zones.all(zone => zone.may_meet(box)) { return hull }
   if is_cell(box) {
     if not zones.all(zone => zone.meets(box)) { return hull }
+    prove are_all_close(zones, Spot { latitude: box.south, longitude: box.west })
+    prove are_all_close(zones, Spot { latitude: box.north, longitude: box.east })
+    prove hugs(box, zones)
     return if hull is some(so_far) { so_far.joined(box) } else { box }
   }
 
   (outer, inner) = halves(box, edge)
   pushed = push_out(hull, edge, outer, zones, edit steps_left)
   push_out(pushed, edge, inner, zones, edit steps_left)
+}
+
+spec fn is_hull_in(hull: Area?, whole: Area, zones: [Zone]) -> Bool {
+  if hull is some(area) { area.is_inside(whole) and hugs(area, zones) }
 }
 
 fn is_cell(box: Area) -> Bool {
@@ -89,6 +134,10 @@ fn is_cell(box: Area) -> Bool {
 // squares would have it creep out a cell at a time, in up to 15 times the steps.
 fn halves(box: Area, edge: Edge) -> (Area, Area) {
   require not is_cell(box)
+  claim result.0.is_inside(box) and result.1.is_inside(box)
+  claim every spot: Spot {
+    if box.has_spot(spot) { result.0.has_spot(spot) or result.1.has_spot(spot) }
+  }
 
   (height, width) = (box.north - box.south, box.east - box.west)
   is_tall = if edge is :south | :north { 8 * height > width } else { height > 8 * width }
@@ -105,22 +154,61 @@ fn halves(box: Area, edge: Edge) -> (Area, Area) {
 
 // Returns how far east, and how far north, of the center the box and its leeway reach.
 fn Zone.spans_of(self, box: Area) -> (Span, Span) {
+  claim every spot: Spot {
+    if box.has_spot(spot) and @has_spot(spot) {
+      result.0.has(spot.east_of(@center)) and result.1.has(spot.north_of(@center))
+    }
+  }
+
+  claim every spot: Spot, ground: Offset {
+    if is_cell(box)
+        and box.has_spot(spot)
+        and @fits(ground)
+        and result.0.has(ground.east)
+        and result.1.has(ground.north) {
+      spot.is_close_to(@center, ground)
+    }
+  } by {
+    prove (spot.east_of(@center) - ground.east).abs() <= 30
+    prove (spot.north_of(@center) - ground.north).abs() <= 30
+  }
+
   (east, north) = box.offsets_from(@center)
   (east.widened(leeway), north.widened(leeway))
 }
 
 fn Zone.may_meet(self, box: Area) -> Bool {
+  claim every spot: Spot {
+    if box.has_spot(spot) and @has_spot(spot) { result }
+  }
+
   (east, north) = @spans_of(box)
   @may_fit(east, north)
 }
 
 // A cell may pass each limit at a different place, so this looks for one place that passes all.
 fn Zone.meets(self, cell: Area) -> Bool {
+  claim every spot: Spot {
+    if cell.has_spot(spot) and @has_spot(spot) { result }
+  }
+
+  claim every spot: Spot {
+    if result and is_cell(cell) and cell.has_spot(spot) { @is_close(spot) }
+  }
+
   (east, north) = @spans_of(cell)
-  for x in east.low..=east.high {
+  for x in east.low..east.high + 1 {
+    invariant every offset: Offset {
+      if east.low <= offset.east < x and north.has(offset.north) { not @fits(offset) }
+    }
+
     column = Span { low: x, high: x }
     if not @may_fit(column, north) { continue }
-    for y in north.low..=north.high {
+    for y in north.low..north.high + 1 {
+      invariant every offset: Offset {
+        if offset.east == x and north.low <= offset.north < y { not @fits(offset) }
+      }
+
       if @may_fit(column, Span { low: y, high: y }) { return true }
     }
   }
@@ -130,6 +218,17 @@ fn Zone.meets(self, cell: Area) -> Bool {
 
 // Whether each of the zone's limits is met by some offset in these spans.
 fn Zone.may_fit(self, east: Span, north: Span) -> Bool {
+  claim every offset: Offset {
+    if east.has(offset.east) and north.has(offset.north) and @fits(offset) { result }
+  } by {
+    east.bounds_square(offset.east)
+    north.bounds_square(offset.north)
+  }
+
+  claim if result and east.low == east.high and north.low == north.high {
+    @fits(Offset { east: east.low, north: north.low })
+  }
+
   if east.nearest().pow(2) + north.nearest().pow(2) > @ring.high.pow(2) { return false }
   if east.furthest().pow(2) + north.furthest().pow(2) < @ring.low.pow(2) { return false }
   direction = @direction else return true

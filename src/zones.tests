@@ -1,5 +1,6 @@
 import random
 import ./globe { towns, travel }
+import ./points { wrapped }
 import ./sketches { Sketch }
 
 fn tight_box(zones: [Zone]) -> Area? {
@@ -42,8 +43,8 @@ fn Zone.plainly_has(self, offset: Offset) -> Bool {
     >= 26.57.to_radians().cos()
 }
 
-fn Zone.is_plainly_close(self, spot: Spot) -> Bool {
-  Offset { east, north } = areas.offset_to(@center, spot)
+fn Zone.is_plainly_close(self, spot: Point) -> Bool {
+  Offset { east, north } = areas.offset_between(@center, spot)
   for x in -35..=35 by 5 {
     for y in -35..=35 by 5 {
       if @plainly_has(Offset { east: east + x, north: north + y }) { return true }
@@ -79,14 +80,14 @@ test "a box has all that its zones share, and each edge has a spot that's close 
   box = found else return
   for latitude in [box.south, box.north] {
     expect any i in 0..=200 {
-      spot = Spot { latitude, longitude: box.west + (box.east - box.west) * i / 200 }
+      spot = Point { latitude, longitude: wrapped(box.west + (box.east - box.west) * i / 200) }
       zones.all(zone => zone.is_plainly_close(spot))
     }
   }
 
-  for longitude in [box.west, box.east] {
+  for longitude in [wrapped(box.west), wrapped(box.east)] {
     expect any i in 0..=200 {
-      spot = Spot { latitude: box.south + (box.north - box.south) * i / 200, longitude }
+      spot = Point { latitude: box.south + (box.north - box.south) * i / 200, longitude }
       zones.all(zone => zone.is_plainly_close(spot))
     }
   }
