@@ -229,14 +229,10 @@ pub fn Area.offsets_from(self, origin: Point) -> (Span, Span) {
       result.0.has(east) and result.1.has(north)
     }
   } by {
-    spec scale = meters_per_degree_east(origin.latitude)
     spec west = short_way(@west - origin.longitude)
     spec angle = short_way(spot.longitude - origin.longitude)
-    spec far = west + @east - @west
     if @has_spot(spot) and (spot.east_of(origin).abs() <= 100_000 or result.0.high <= 100_000) {
-      prove angle.abs() <= 12 * degree or far <= 12 * degree
       prove angle == west + spot.longitude - @west
-      prove west * scale <= angle * scale <= far * scale
     }
   }
 
@@ -322,9 +318,6 @@ pub proof fn Spot.has_offsets_of(self, point: Point, origin: Point) {
   claim if offset_between(origin, point) returns offset {
     @east_of(origin) == offset.east and @north_of(origin) == offset.north
   }
-
-  prove short_way(@longitude - origin.longitude)
-    == points.wrapped(point.longitude - origin.longitude)
 }
 
 // Whether the spot is within 50 m of the ground that's at this offset from `origin`.

@@ -242,10 +242,6 @@ pub fn leads_back(earlier: Atlas, later: Atlas, point: Point) -> Bool {
   prove is_true_of_oldest(later, description, point)
   located = locate(later, description)
   reading = located.found.first() else return false
-  prove reading.is_of_oldest(later, description)
-  prove every i, guide in given {
-    identical(reading.guides[i].feature, later.latest(guide.feature))
-  }
 
   reading.area.contains(point)
     and reading.guides.size == given.size
@@ -411,7 +407,6 @@ fn Search.try_each_split(edit self, at: Size) fails Refusal {
 
   ways = splits.of_landmarks(@map, @description[at].mention.name)
   for done, split in ways {
-    invariant identical(@map, old @map) and identical(@description, old @description)
     invariant every truth: Truth {
       if (old self).has_true_choices(truth) and is_truly_between(@map, @description, at, truth) {
         @has_true_choices(truth) and every i in 0..done {
@@ -473,7 +468,6 @@ fn Search.continue_from(edit self, picks: [Int], ground: Ground) {
   if at == @description.size { return @record(picks) }
 
   for pick in 0..@choices[at].size {
-    invariant @continues(old self)
     invariant if pick == 0 and not ground.is_loose { identical(self, old self) }
     invariant every point: Point {
       if pick > 0
