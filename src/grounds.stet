@@ -29,8 +29,9 @@ pub spec fn Ground.is_ready_for(self, relation: Relation) -> Bool {
     and (if relation is :between(:second) { @first_end is not none })
 }
 
+// Whether `is_tight` can be believed.
 pub spec fn Ground.is_sound(self) -> Bool {
-  (if @is_tight { @area is some(area) and zones.hugs(area, @zones) })
+  if @is_tight { @area is some(area) and zones.hugs(area, @zones) }
 }
 
 // Returns the part that agrees with one more clue, going only by the boxes around the clues.

@@ -2,6 +2,7 @@ import random
 import ./atlas { Landmark }
 import ./bearings { Bearing, Direction }
 import ./globe { towns, travel }
+import ./rivers { Side }
 import ./sketches { Sketch }
 
 fn Sketch.locate(self, text: Str) -> Readings { locate(@map, clues.parse_description(text)) }
@@ -125,7 +126,12 @@ test "it's a contradiction exactly when the landmarks disagree, whatever sides f
     sketch.river("Creek (Reach {i})", [start, end])
   }
 
-  landmarks = ["500 m N of School", "500 m N of School; 500 m N of Temple"][dice.below(2)]
+  landmarks = [
+    "500 m N of School",
+    "500 m N of School; 500 m N of Temple",
+    "near School; 900 m from Temple",
+    "between School and Temple",
+  ][dice.below(4)]
   do_agree = sketch.outcome(landmarks) == "ok"
   for side in ["north", "east", "south", "west"] {
     outcome = sketch.outcome("{side} side of Creek; {landmarks}")
@@ -171,4 +177,32 @@ test "a side that takes nothing off a loose area leaves it just as it was" {
     expect sketch.locate("{landmark}; north side of Bagmati").found[0].area
       == sketch.locate(landmark).found[0].area
   }
+}
+
+test "a side leaves no more of a loose area than its river does, and all the ground that's in that" (
+  seed: u64,
+) {
+  var sketch = Sketch {}, dice = random.new(seed)
+  sketch.landmark("Tower (A)", 0, 0)
+  corners = [-1, 0, 1].map(i => (2_000 * i + dice.between(-900, 900), dice.between(-900, 900)))
+  sketch.river("Creek (A)", corners)
+  side = Side.all[dice.below(4)]
+  text = "600 m from Tower; {side.name} side of Creek"
+  cut = sketch.course(corners).narrow(sketch.locate("600 m from Tower").found[0].area, side) else {
+    expect sketch.locate(text) fails :unfit_side
+    return
+  }
+
+  var ground = List<Point>()
+  for heading in 0..360 {
+    ground.extend([541.0, 600.0, 659.0].map(meters => travel(sketch.town, meters, F64(heading))))
+  }
+
+  ground.retain(point => cut.contains(point))
+  area = sketch.locate(text).found[0].area catch :unfit_side {
+    expect ground.is_empty()
+    return
+  }
+
+  expect cut.overlap(area) == area and ground.all(point => area.contains(point))
 }
