@@ -199,10 +199,16 @@ test "a side leaves no more of a loose area than its river does, and all the gro
   }
 
   ground.retain(point => cut.contains(point))
-  area = sketch.locate(text).found[0].area catch :unfit_side {
-    expect ground.is_empty()
-    return
-  }
+  area = some(sketch.locate(text).found[0].area) catch :unfit_side { none }
+  expect ground.all(point => area?.contains(point) == true)
+  if area is some(left) { expect cut.overlap(left) == left }
+}
 
-  expect cut.overlap(area) == area and ground.all(point => area.contains(point))
+test "a side doesn't fit if it leaves only a corner of a loose area, where there's no ground" {
+  var sketch = Sketch {}
+  sketch.landmark("Tower (A)", 0, 0)
+  sketch.river("Creek (A)", [(-1_000, 1_590), (1_590, -1_000)])
+  box = sketch.locate("near Tower").found[0].area
+  expect sketch.course([(-1_000, 1_590), (1_590, -1_000)]).narrow(box, :north) is not none
+  expect sketch.locate("near Tower; north side of Creek") fails :unfit_side
 }
