@@ -19,8 +19,7 @@ None.
 10. A report never marks a place if what I typed could also mean another.
 11. If every clue is true of where the driver is, one of the areas has that point, or I'm told that
     there may be others.
-12. A description with only the clues that `describe` gives, however they're spelled, gets the same
-    answer as it did before there were loose clues.
+12. A description that worked before there were loose clues gets just the same answer.
 
 ## Other rules
 - A mapper gives a qualifier with every name, such as a district.
@@ -40,16 +39,12 @@ None.
   25 m.
 - Distances are rounded to 10 m below 100 m, to 50 m below 1 km, and to 100 m beyond. There are eight
   directions.
-- When it's read back, a distance may be out by a tenth or by 25 m, whichever is more, and a direction
-  by 26.5 degrees. It may be up to 10,000 m.
 - An area is a box around all that the clues allow, so its corners may not fit them. If it crosses
   the 180th meridian, its west edge has the greater longitude.
-- The loose clues are `near`, a direction alone, a distance alone, `about` and `between`. With any of
-  them, each edge of an area has a spot that's within 50 m of what each landmark clue allows. That
-  holds before and after each side cuts it, and a reading with no such spot doesn't fit.
-- Such an area allows each loose clue 10 m more, for rounding and the curve of the earth. So clues that
-  just miss each other may still give a small area.
-- Ground is measured on a flat map around each landmark, or around the halfway point of a `between`.
+- With any loose clue, each edge of an area has a spot that's within 50 m of what each landmark clue
+  allows. That holds before and after each side cuts it, and a reading with no such spot doesn't fit.
+- Such an area allows each loose clue at least 10 m more, for rounding and the curve of the earth. So
+  clues that just miss each other may still give a small area.
 - Kilometers need a digit on each side of their point, so `.5 km` and `1. km` are `bad_clue`. Only `m`
   may run straight into a direction, as in `400mNE`, so `400 meters of` doesn't mean south.
 - A `between` is split at an "and" with a space on each side, and is `bad_clue` if it has none. A half

@@ -33,6 +33,10 @@ Once it says that it's listening:
     q1 ok
     450 m north-east of Clock Tower; 400 m west of Blue School (Riverside); north side of Bagmati
     area 27.702446,85.302529 to 27.704236,85.303760; center 27.703341,85.303144; 122 by 200 m
+    $ ask 'locate about 0.5 km from clock tower; near blue school'
+    q1 ok
+    about 500 m from Clock Tower; near Blue School (Riverside)
+    area 27.700211,85.303850 to 27.704707,85.306877; center 27.702459,85.305363; 299 by 500 m
     $ ask 'destroyed Clock Tower'
     q1 ok report 1
     $ ask 'describe 27.7030,85.3030'
@@ -64,9 +68,32 @@ as a new report, and marks the place again even if someone has just said that it
 | `destroyed NAME` | Stops offering a landmark or a river, and gives the report's number |
 | `standing NAME; REPORT` | Takes back the latest report, which it has to name |
 
-A clue is `400 m north-east of NAME` (or `400m NE of NAME`), `at NAME` or `north side of RIVER`. Any
-NAME may have its `(QUALIFIER)`, which should be read out with it. A reply gives it whenever the name
-alone would fit another place too.
+`describe` gives only the first three of these clues. The rest are loose ones, for what a lost driver
+can say. `locate` takes any mix of them, in any order and any case, but needs at least one landmark.
+
+| Clue | The ground that it allows |
+|-|-|
+| `400 m north-east of NAME` | That distance, give or take a tenth or 25 m, whichever is more, and that direction, give or take 26.5 degrees |
+| `at NAME` | Within 25 m |
+| `north side of RIVER` | Up to 5 km due north of the river |
+| `near NAME` | Within 300 m |
+| `north-east of NAME` | That direction, by the same margin, from the landmark out to 5 km |
+| `400 m from NAME` | That distance, by the same margin, in any direction |
+| `about 400 m from NAME`, `about 400 m north of NAME` | As without `about`, but give or take a third of the distance or 50 m, whichever is more |
+| `between NAME and NAME` | Within half their distance apart, plus 25 m, of the point halfway between them |
+
+A distance goes from 1 m to 10,000 m. It may be in `m`, `meters`, `metres`, `km`, `kilometers` or
+`kilometres`, or their singulars, with or without a space, and kilometers may have up to three decimals.
+`north-east` may be `northeast`, `north east` or `NE`. A reply repeats each clue as it's spelled above.
+
+`between` counts as two of the three clues. Its landmarks have to be different, and at most 10 km apart.
+If a name holds an "and", each way to split the two gives its own readings, earliest split first.
+
+With any loose clue, the area is drawn tightly around the ground that all the clues allow. That may be
+in separate patches, as where two distances cross, and then one area has them all.
+
+Any NAME may have its `(QUALIFIER)`, which should be read out with it. A reply gives it whenever the
+name alone would fit another place too, and always in a `between`.
 
 Nobody hears brackets. So in `locate`, `show`, `destroyed` and `standing`, a NAME without them also
 fits each place whose name followed by its qualifier sounds the same, however long the two are:
@@ -89,8 +116,8 @@ they agree, but that a side doesn't fit the river as it's drawn, so check it or 
 ## What's proved, and what's tested
 
 The proofs take the store's tables and the library's token lookup on trust, and measure on a flat map
-around each landmark. They cover the calls that return, so they don't rule out a panic, which would
-leave one request unanswered.
+around each landmark, or around the halfway point of a `between`. They cover the calls that return,
+so they don't rule out a panic, which would leave one request unanswered.
 
 Proved of the map:
 
@@ -106,7 +133,7 @@ Proved of the map:
 
 Proved of `describe`:
 
-- Each clue is about a place that's on the map and isn't marked destroyed.
+- Each clue is about a place that's on the map and isn't marked destroyed, and none is a loose one.
 - Each clue has that place's whole name, and has its qualifier exactly when the name alone would
   fit another place too. Both are whole in the reply's text.
 - Each distance and direction is right, within its margin. For a side, a walk back along that compass
@@ -120,11 +147,19 @@ Proved of `locate`:
   reading is of the same places, and its area has the point. The reply always has that reading whole.
 - Given those clues with a space in place of the brackets, it finds an area that has the point, or
   knows that there may be others. That the reply then has that area, or says `more`, is only tested.
-- All of an area is near the spot that each distance and direction names. On each axis that's within
-  half of the distance plus 27 m, or a fifth plus 27 m along a line due north, east, south or west.
-- A side never enlarges an area, and cuts it off where the river passes. That leaves out a river whose
-  drawing ends in line with the ground near the first landmark's spot, and counts any bend that's in
-  line with that ground, or up to 0.0023 degrees (260 m) to either side.
+- If every clue is true of a point, for some choice of what the names mean, it finds an area that has
+  the point, or knows that there may be others. Again, what the reply then says is only tested, and
+  so is finding the ways to split a `between`.
+- With any loose clue, each of an area's four edges has a spot that's within 50 m of what each landmark
+  clue allows, even after a side has cut it. A `between` is of two different landmarks at most 10 km
+  apart, and has both qualifiers.
+- All of an area is near the spot that each clue like `400 m north of NAME` names. On each axis
+  that's within half of the distance plus 27 m, or a fifth plus 27 m along a line due north, east,
+  south or west.
+- A side never enlarges an area. Unless the first landmark's clue is loose, it cuts the area off
+  where the river passes. That leaves out a river whose drawing ends in line with the ground near the
+  first landmark's spot, and counts any bend that's in line with that ground, or up to 0.0023 degrees
+  (260 m) to either side.
 
 Proved of every request:
 
@@ -141,13 +176,19 @@ Only tested:
 - Reading requests, accepting a good token, and handing each request to the right function.
 - That a description's text is read back as the same clues, and that an area is printed right.
 - Which names count as the same, what each direction is called, and whether a box has a point. The
-  claims share these with the code.
+  claims share these with the code, as they do where halfway is, and how far apart two landmarks are.
+- Finding the ways to split a `between`, and their order. That's compared with a plain version.
+- That a side cuts a loose area by the same rules as any other.
 - Which landmarks are preferred, and that `locate` lists every other reading or says `more`. Both are
   compared with plain versions.
 - When a side is given and for which river, that none is given within 10 m of it, and that it cuts an
   area within 25 m of the river.
 - That `locate` refuses a side where the river runs nearly along it, and which refusal it gives.
 - That bearings and river sides are true on a round earth, including across the 180th meridian.
+- That loose clues lead to the driver on a round earth too. That's tested out to 10 km in three towns
+  within 28 degrees of the equator, and to 1.5 km near the pole, where a flat map is less true.
 - Loading the tokens and an earlier release's map, and that confirmed changes survive crashes, power failures and races.
 - Speed. With 99,000 landmarks in a city 33 km wide, `describe` took about 8 ms. With the whole map
   packed into a few kilometers, as in test/full_map.stet, it took 0.4 s, while other requests waited.
+  That script fails if a loose description takes over a second. The slowest `locate` that was found
+  took 0.4 s, or 0.7 s on a full map whose every name was the same run of ﷺ.
