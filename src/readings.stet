@@ -112,13 +112,15 @@ fn Reading.of(guides: [Guide], edit steps_left: Int) -> Reading? {
     spec first = if is_first { ground.area } else { first }
   }
 
+  prove every spot: Spot {
+    if zones.are_all_close(ground.zones, spot) { is_close_to_all(spot, guides) }
+  } by {
+    prove identical(guides[..guides.size], guides)
+  }
+
   ground = try ground.tightened(edit steps_left)
   area = try ground.area
   prove if has_loose_clue(guides) { zones.hugs(area, ground.zones) }
-  prove every spot: Spot {
-    if zones.are_all_close(ground.zones, spot) { is_close_to_all(spot, guides) }
-  }
-
   prove if has_loose_clue(guides) { is_tight(area, guides) }
   Reading { guides, area }
 }
