@@ -1,7 +1,10 @@
 # Notes
 
 ## Open questions about the spec
-None.
+- What should `describe …; from NAME` do with a landmark that's marked destroyed? The ticket takes the
+  nearest that the name fits, and doesn't mention ruins, but rule 2 forbids guiding by one. So a ruin is
+  passed over for the nearest standing landmark that the name fits, and with none within 5 km the
+  reply is `unfit_landmark`. Would you rather be refused whenever the nearest one is a ruin?
 
 ## Rules that must always hold
 1. If I read back a description that the server gave me, the area has my original point in it, even
@@ -20,6 +23,9 @@ None.
 11. If every clue is true of where the driver is, one of the areas has that point, or I'm told that
     there may be others.
 12. A description that worked before there were loose clues gets just the same answer.
+13. If I name a landmark and get a description, its first clue is about a landmark that the name
+    fits. It never quietly starts from some other.
+14. `describe` without `from` gives just the same answer as before there was a `from`.
 
 ## Other rules
 - A mapper gives a qualifier with every name, such as a district.
@@ -34,6 +40,10 @@ None.
 - The best landmark has the lowest (distance + 100 m) / prominence. That's doubled if it has a
   namesake anywhere, or multiplied by 6 if the namesake, which may be a river, is within 5 km of the
   point. Only a place with that very name counts as a namesake here.
+- With `from NAME`, the first landmark is the nearest standing one that the name fits, in whole meters,
+  and the oldest in a tie. It's scored like any other, and the second may score better.
+- A name that fits a ruin and a river is `unfit_landmark`, and not `wrong_kind`. The parts of a
+  `describe` are checked first, then its point, and then its name. `from` needs a space after it.
 - A second landmark is added if it scores within 4 times the first, takes a quarter off the first's
   area, and keeps the description within 160 characters. None is added to "at", which means within
   25 m.
