@@ -3,7 +3,7 @@ import ./areas { Area }
 import ./atlas { Atlas, Feature, Landmark, Prominence }
 import ./bearings { Bearing, max_guide_distance }
 import ./clues { Clue, Relation }
-import ./names { LabelKey }
+import ./names { LabelKey, Mention }
 import ./points { Point }
 import ./refusal { Refusal }
 import ./rivers { Sighting }
@@ -66,8 +66,9 @@ spec fn is_in_reach(map: Atlas, feature: Feature, point: Point) -> Bool {
     and areas.offset_between(point, landmark.point).is_within(5_100)
 }
 
-// Returns the best landmark, then a second if that helps, and then a side if a river is near.
-pub fn describe(map: Atlas, point: Point) -> List<Guide> fails Refusal {
+// Returns the landmark that `from` names, or else the best one. A second follows if that helps, and
+// then a side if a river is near.
+pub fn describe(map: Atlas, point: Point, from: Mention? = none) -> List<Guide> fails Refusal {
   claim if succeeds {
     1 <= result.size <= 3 and result[0].clue.relation is :bearing(_)
   }
@@ -76,23 +77,52 @@ pub fn describe(map: Atlas, point: Point) -> List<Guide> fails Refusal {
     every guide in result { guide.is_fit(map, point) }
   }
 
-  claim if fails { fails :nothing_nearby }
+  claim if from is none and fails { fails :nothing_nearby }
   claim every feature: Feature {
-    if is_in_reach(map, feature, point) { succeeds }
+    if from is none and is_in_reach(map, feature, point) { succeeds }
   }
 
   candidates = candidates_near(map, point)
-  best = candidates.first() else fail :nothing_nearby
-  var guides: List<Guide> = [best.guide(map)]
+  first = if from is some(mention) {
+    named = nearest_named(map, mention, point)
+    candidates.first_where(candidate => candidate.feature == named)
+      else panic("each standing landmark within 5 km is a candidate")
+  } else {
+    candidates.first() else fail :nothing_nearby
+  }
+
+  var guides: List<Guide> = [first.guide(map)]
   prove guides[0].is_fit(map, point)
   if river_guide(map, point) is some(river) { guides.push(river) }
   prove every guide in guides { guide.is_fit(map, point) }
-  if second_guide(map, candidates, best, guides) is some(second) {
+  if second_guide(map, candidates, first, guides) is some(second) {
     prove second.is_fit(map, point)
     guides.insert(1, second)
   }
 
   guides
+}
+
+// Returns the nearest standing landmark that a mention could mean, and the oldest in a tie.
+fn nearest_named(map: Atlas, mention: Mention, point: Point) -> Feature fails Refusal {
+  named = map.named(mention)
+  if named.all(feature => feature.shape is :river(_)) { fail :wrong_kind }
+
+  var nearest: (Feature, Int)? = none
+  for feature in named {
+    if feature.is_destroyed { continue }
+    :landmark(landmark) = feature.shape else continue
+    meters = areas.offset_between(landmark.point, point).length()
+    if meters > max_guide_distance { continue }
+    if nearest is some((other, least)) and (least, other.serial) <= (meters, feature.serial) {
+      continue
+    }
+
+    nearest = (feature, meters)
+  }
+
+  (feature, _) = nearest else fail :unfit_landmark
+  feature
 }
 
 // Only a description that's being read back can name a ruin.
@@ -187,7 +217,7 @@ fn cost(meters: Int, prominence: Prominence, confusion: Confusion) -> Int {
 }
 
 // Returns the best other landmark that takes a quarter off the search area, and is quick to say.
-fn second_guide(map: Atlas, candidates: [Candidate], best: Candidate, chosen: [Guide]) -> Guide? {
+fn second_guide(map: Atlas, candidates: [Candidate], first: Candidate, chosen: [Guide]) -> Guide? {
   claim if result is some(guide) {
     map.identifies(guide.clue.mention, guide.feature.label) and any candidate in candidates {
       identical(guide.feature, candidate.feature)
@@ -195,11 +225,11 @@ fn second_guide(map: Atlas, candidates: [Candidate], best: Candidate, chosen: [G
     }
   }
 
-  if best.bearing is :at { return none }
-  area = best.area()
+  if first.bearing is :at { return none }
+  area = first.area()
   room = comfortable_length - text(chosen).char_count() - "; ".size
   for candidate in candidates {
-    if candidate.cost > max_cost_ratio * best.cost { break }
+    if candidate.cost > max_cost_ratio * first.cost { break }
     both = area.overlap(candidate.area()) else panic("each area has the point")
     if 4 * both.extent() > 3 * area.extent() { continue }
     guide = candidate.guide(map)

@@ -125,6 +125,45 @@ test "a river is found near its far end, however long it is" {
   expect sketch.describe(300, 0) == "at Tower; east side of Bagmati"
 }
 
+// ## Starting from a landmark that's named
+
+test "a named landmark comes first from any side, up to 5 km away, anywhere on the earth" {
+  var sketch = Sketch { town: towns[each(0..towns.size)] }
+  sketch.landmark("Kiosk (Market)", 0, 0, prominence: 1)
+  (east, north, word) = each((1, 0, "east"), (-1, 0, "west"), (0, 1, "north"), (0, -1, "south"))
+  sketch.landmark("Tower (Old Town)", 4_990 * east, 4_990 * north, prominence: 5)
+  expect sketch.describe_from("Kiosk", 4_990 * east, 4_990 * north)
+    == "5000 m {word} of Kiosk; at Tower"
+  expect sketch.describe_from("Kiosk", 5_010 * east, 5_010 * north) fails :unfit_landmark
+}
+
+test "a named landmark that's destroyed is passed over, even if it's the nearest" {
+  var sketch = Sketch {}
+  sketch.landmark("School (Near)", 0, 10)
+  sketch.landmark("School (Far)", 0, 3_000)
+  sketch.destroy("School (Near)")
+  expect sketch.describe_from("School", 0, 0) == "3000 m south of School (Far)"
+  expect sketch.describe_from("School (Near)", 0, 0) fails :unfit_landmark
+  sketch.destroy("School (Far)")
+  sketch.landmark("Tower (Old Town)", 0, 100)
+  sketch.river("School (Brook)", [(-2_000, 50), (2_000, 50)])
+  expect sketch.describe_from("School", 0, 0) fails :unfit_landmark
+  sketch.destroy("School (Brook)")
+  expect sketch.describe_from("School (Brook)", 0, 0) fails :wrong_kind
+}
+
+test "a tie in whole meters goes to the oldest, even if it only fits with its qualifier" {
+  var sketch = Sketch { town: Point { latitude: 0, longitude: 0 } }
+
+  // These are 1,000.9 m and 1,000.1 m south of the town.
+  for (label, latitude) in [("Blue (School)", -9_001), ("Blue School (A)", -8_994)] {
+    landmark = Landmark { point: Point { latitude, longitude: 0 }, prominence: 3 }
+    sketch.map.add(names.parse_label(label), :landmark(landmark))
+  }
+
+  expect sketch.describe_from("Blue School", 0, 0) == "1000 m north of Blue"
+}
+
 // ## A plain version of the rules in NOTES.md for choosing landmarks
 
 // A river runs due north and south, and its point is where it passes the town.

@@ -20,6 +20,7 @@ pub table Refusal | advice: Str {
   unknown_name    | "nothing on the map has that name"
   ambiguous       | "that name is shared, so add its qualifier"
   nothing_nearby  | "no standing landmark is within 5 km"
+  unfit_landmark  | "no standing landmark of that name is within 5 km, so name another landmark or leave it out"
   stale           | "that isn't the number of the latest report"
   taken           | "something else has that name and qualifier"
   full            | "the map is full"

@@ -29,3 +29,7 @@ pub fn Sketch.destroy(edit self, name: Str) { _ = @map.mark_destroyed(names.pars
 pub fn Sketch.describe(self, east: Int, north: Int) -> Text {
   guides.text(guides.describe(@map, @point(east, north)))
 }
+
+pub fn Sketch.describe_from(self, name: Str, east: Int, north: Int) -> Text {
+  guides.text(guides.describe(@map, @point(east, north), names.parse_mention(name)))
+}
