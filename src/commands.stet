@@ -59,13 +59,15 @@ fn answer_query(map: Atlas, query: Query) -> Text fails Refusal {
   claim if succeeds { replies.fits(result) }
 
   // So the claims of `describe` and `locate` are about what's sent.
-  claim if query is :describe(point) {
-    if guides.describe(map, point) returns given {
+  claim if query is :describe(point, from) {
+    if guides.describe(map, point, from) returns given {
       succeeds and result == "ok\n" + guides.text(given)
     }
   }
 
-  claim if query is :describe(point) and succeeds { guides.describe(map, point) succeeds }
+  claim if query is :describe(point, from) and succeeds {
+    guides.describe(map, point, from) succeeds
+  }
 
   claim if query is :locate(description) {
     if readings.locate(map, description) returns located {
@@ -74,7 +76,7 @@ fn answer_query(map: Atlas, query: Query) -> Text fails Refusal {
   }
 
   match query {
-    :describe(point) => "ok\n{guides.text(guides.describe(map, point))}"
+    :describe(point, from) => "ok\n{guides.text(guides.describe(map, point, from))}"
     :locate(description) => {
       located = readings.locate(map, description)
       replies.listing(located.found.map(reading => reading.text()), located.is_complete)

@@ -13,7 +13,7 @@ pub type Verb = describe | locate | show | landmark | river | destroyed | standi
 // `verb` is none if it isn't one of ours.
 pub data Request { tag: Str, token: Str, verb: Verb?, arguments: Str }
 
-pub type Query = describe(Point) | locate(Description) | show(Mention)
+pub type Query = describe(Point, from: Mention?) | locate(Description) | show(Mention)
 pub type Change = add(Label, Shape) | destroyed(Mention) | standing(Mention, report: Int)
 pub type Command = query(Query) | change(Change)
 
@@ -37,7 +37,12 @@ fn first_word(text: Str) -> (Str, Str) {
 pub fn Request.command(self) -> Command fails Refusal {
   verb = @verb else fail :bad_command
   match (verb, @arguments.split(';').list()[..]) {
-    (:describe, [point]) => :query(:describe(points.parse_point(point)))
+    (:describe, [point]) => :query(:describe(points.parse_point(point), none))
+    (:describe, [point, from]) => {
+      (word, name) = first_word(from)
+      if word.lower_ascii() != "from" or name.is_empty() { fail :bad_request }
+      :query(:describe(points.parse_point(point), names.parse_mention(name)))
+    }
     (:locate, _) => :query(:locate(clues.parse_description(@arguments)))
     (:show, [name]) => :query(:show(names.parse_mention(name)))
     (:landmark, [label, point, prominence]) => {
