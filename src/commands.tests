@@ -46,27 +46,45 @@ fn Disaster.destroy(edit self) {
   @known[at].is_destroyed = true
 }
 
-// The coordinate has more decimals than the server keeps.
-fn Disaster.describe(edit self) {
+// The coordinate has more decimals than the server keeps. `from` is a name without brackets.
+fn Disaster.describe(edit self, from: Str? = none) {
   spot = @spot()
   point = @sketch.point(spot.0, spot.1)
   latitude = (F64(point.latitude) + @dice.float() - 0.5) / 1e6
   longitude = (F64(point.longitude) + @dice.float() - 0.5) / 1e6
-  reply = @ask("describe {latitude.to_fixed(9)},{longitude.to_fixed(9)}") catch refusal {
-    expect refusal == :nothing_nearby
-    expect @known.all(feature => feature.is_destroyed or feature.corners.size > 1)
+  (ending, allowed) = if from is some(name) {
+    ("; from {name}", @fitting(name))
+  } else {
+    ("", @known)
+  }
+
+  reply = @ask("describe {latitude.to_fixed(9)},{longitude.to_fixed(9)}{ending}") catch refusal {
+    expect refusal == if from is none { :nothing_nearby } else { refusal_of(allowed) }
+    expect allowed.all(feature => feature.is_destroyed or feature.corners.size > 1)
     return
   }
 
   description = reply.lines()[1]
+  expect allowed.has(@subject_of(description.cut(';').0))
   for clue in description.split(';') { @check_clue(clue.trim(), spot) }
   @notes.push(Note { description, latitude, longitude })
 }
 
-fn Disaster.check_clue(self, clue: Str, spot: (Int, Int)) {
+// Why a name that fits these can't start a description.
+fn refusal_of(fitting: [Known]) -> Refusal {
+  if fitting.is_empty() { return :unknown_name }
+  if fitting.all(feature => feature.corners.size > 1) { :wrong_kind } else { :unfit_landmark }
+}
+
+fn Disaster.subject_of(self, clue: Str) -> Known {
   said = clue.strip_prefix("at ") else clue.cut_text(" of ").1 else panic("{clue} isn't a clue")
   meant = @fitting(said) + @known.filter(feature => feature.label() == said)
   [feature] = meant[..] else panic("\"{clue}\" names {meant.size} features")
+  feature
+}
+
+fn Disaster.check_clue(self, clue: Str, spot: (Int, Int)) {
+  feature = @subject_of(clue)
   expect not feature.is_destroyed
   if clue.words().list()[..] is [side, "side", ..] {
     expect any i in 1..feature.corners.size {
@@ -140,6 +158,8 @@ test "descriptions name standing places, unmistakably, and still lead back after
       5 | 6 => disaster.destroy()
       else => disaster.describe()
     }
+
+    if disaster.dice.below(3) == 0 { disaster.describe(from: "Place {disaster.dice.below(12)}") }
   }
 
   for note in copy disaster.notes { disaster.read_back(note) }
@@ -205,6 +225,7 @@ test "a name fits the places that a plain version finds, and what's heard leads 
   for _ in 0..20 {
     disaster.add_gate()
     disaster.describe()
+    disaster.describe(from: disaster.words(4))
     for _ in 0..3 { disaster.try_name(disaster.words(4)) }
   }
 

@@ -261,14 +261,16 @@ fn best_of(offers: [Offer]) -> List<Offer> {
 }
 
 fn fair_descriptions(offers: [Offer]) -> List<Text> {
-  best_of(offers).flat_map(first => {
-    seconds = best_of(offers.filter(offer => offer.may_follow(first)))
-    if seconds.is_empty() {
-      [first.text]
-    } else {
-      seconds.map(second => "{first.text}; {second.text}")
-    }
-  })
+  best_of(offers).flat_map(first => fair_descriptions_from(first, offers))
+}
+
+fn fair_descriptions_from(first: Offer, offers: [Offer]) -> List<Text> {
+  seconds = best_of(offers.filter(offer => offer.may_follow(first)))
+  if seconds.is_empty() {
+    [first.text]
+  } else {
+    seconds.map(second => "{first.text}; {second.text}")
+  }
 }
 
 test "the landmarks that are chosen are those that a plain version chooses" (seed: u64, town: u8) {
@@ -286,6 +288,49 @@ test "the landmarks that are chosen are those that a plain version chooses" (see
       expect sketch.describe(east, north) fails :nothing_nearby
     } else {
       expect fair_descriptions(offers).has(sketch.describe(east, north))
+    }
+  }
+}
+
+fn Site.is_called(self, typed: Str) -> Bool {
+  typed == @name or typed == "{@name} ({@qualifier})" or typed == "{@name} {@qualifier}"
+}
+
+// Returns the descriptions that would do, or the code of the refusal. The oldest site is first.
+fn fair_replies_from(typed: Str, sites: [Site], point: Point) -> List<Text> {
+  fitting = sites.filter(site => site.is_called(typed))
+  if fitting.is_empty() {
+    return [if typed.cut('(').0.trim().size > 160 { "name_too_long" } else { "unknown_name" }]
+  }
+
+  if fitting.all(site => site.is_river) { return ["wrong_kind"] }
+  nearest_first = fitting.sorted_by(site => areas.offset_between(site.point, point).length())
+  usable = nearest_first.filter_map(site => site.offer(sites, point))
+  first = usable.first() else return ["unfit_landmark"]
+  fair_descriptions_from(first, sites.filter_map(site => site.offer(sites, point)))
+}
+
+test "from a named landmark, the reply is one that a plain version gives" (seed: u64, town: u8) {
+  var sketch = Sketch { town: towns[town % 4] }, dice = random.new(seed)
+  sites = sketch.scatter(edit dice)
+  for _ in 0..20 {
+    (east, north) = (dice.between(-150, 150), dice.between(-150, 150))
+    point = sketch.point(east, north)
+
+    // As above, a namesake that's about 5 km away may count as nearby or not.
+    if sites.any(site => (site.meters_from(point) - 5_000).abs() <= 100) { continue }
+
+    // The qualifier may be another site's, so that some names fit nothing.
+    site = sites[dice.below(sites.size)]
+    qualifier = if dice.below(4) == 0 {
+      sites[dice.below(sites.size)].qualifier
+    } else {
+      site.qualifier
+    }
+
+    for typed in ["{site.name}", "{site.name} ({qualifier})", "{site.name} {qualifier}"] {
+      reply = sketch.describe_from(typed, east, north) catch e { "{e.name}" }
+      expect fair_replies_from(typed, sites, point).has(reply)
     }
   }
 }
