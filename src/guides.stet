@@ -54,7 +54,13 @@ table Confusion      | factor: Int {
 }
 
 // The lower its cost, the better a guide a landmark is.
-data Candidate { feature: Feature, landmark: Landmark, bearing: Bearing, cost: Int }
+data Candidate {
+  feature: Feature,
+  landmark: Landmark,
+  bearing: Bearing,
+  confusion: Confusion,
+  cost: Int,
+}
 
 // A standing landmark within 5 km. A degree is a little wider at one end than at the other, so the
 // distance back is allowed 100 m more. areas.tests shows that it never needs that much.
@@ -191,6 +197,7 @@ fn candidates_near(map: Atlas, point: Point) -> List<Candidate> {
       feature,
       landmark,
       bearing,
+      confusion,
       cost: cost(meters, landmark.prominence, confusion),
     })
   }
@@ -232,6 +239,7 @@ fn second_guide(map: Atlas, candidates: [Candidate], first: Candidate, chosen: [
     if candidate.cost > max_cost_ratio * first.cost { break }
     both = area.overlap(candidate.area()) else panic("each area has the point")
     if 4 * both.extent() > 3 * area.extent() { continue }
+    if candidate.least_length() > room { continue }
     guide = candidate.guide(map)
     if guide.clue.text().char_count() <= room { return guide }
   }
@@ -240,6 +248,19 @@ fn second_guide(map: Atlas, candidates: [Candidate], first: Candidate, chosen: [
 }
 
 fn Candidate.area(self) -> Area { @bearing.area(@landmark.point) }
+
+// Its clue takes at least this many characters. Looking up what to call it is much slower, and a
+// far landmark that was named may leave the whole map to be tried as the second.
+fn Candidate.least_length(self) -> Int {
+  label = @feature.label
+  mention = if @confusion is :unique_name {
+    Mention { name: label.name, qualifier: none }
+  } else {
+    label.in_full()
+  }
+
+  Clue { relation: :bearing(@bearing), mention }.text().char_count()
+}
 
 fn Candidate.guide(self, map: Atlas) -> Guide { Guide(map, @feature, :bearing(@bearing)) }
 

@@ -114,10 +114,18 @@ fn main() {
   )
   _ = client.check("show Temple", "several")
   for place in [point(15_050, 15_050), point(9_000, 15_050), point(60_000, 15_050)] {
-    description = client.check("describe {place}", "ok").lines()[1]
-    _ = client.check("locate {description}", "ok\n{description}\narea")
+    for ending in ["", "; from School", "; from Temple Ward 97999"] {
+      description = client.check("describe {place}{ending}", "ok").lines()[1]
+      _ = client.check("locate {description}", "ok\n{description}\narea")
+    }
   }
 
+  _ = client.check("describe {point(0, 0)}; from School (Ward 0)", "error unfit_landmark")
+  _ = client.check("describe {point(0, 0)}; from Creek", "error wrong_kind")
+  _ = client.check(
+    "describe {point(0, 0)}; from {"\u{fdfa}".repeat(21_000)}",
+    "error name_too_long",
+  )
   _ = client.check("locate at School; at Temple", "several")
   _ = client.check("locate at School; 10000 m N of Temple; at School", "error ambiguous")
   _ = client.check("locate at School; north side of Creek; west side of Creek", "error ambiguous")
