@@ -72,6 +72,44 @@ spec fn is_in_reach(map: Atlas, feature: Feature, point: Point) -> Bool {
     and areas.offset_between(point, landmark.point).is_within(5_100)
 }
 
+// How far the point is from a feature, in whole meters, if that's a standing landmark within 5 km.
+spec fn meters_from(feature: Feature, point: Point) -> Int? {
+  :landmark(landmark) = feature.shape else return none
+  meters = areas.offset_between(landmark.point, point).length()
+  if feature.is_destroyed or meters > 5_000 { none } else { meters }
+}
+
+// Whether it's a standing landmark within 5 km, and any other is further, or as far and no older.
+spec fn is_as_near(feature: Feature, other: Feature, point: Point) -> Bool {
+  meters_from(feature, point) is some(meters)
+    and if meters_from(other, point) is some(others) {
+      meters < others or (meters == others and feature.serial <= other.serial)
+    }
+}
+
+spec fn is_nearest_named(map: Atlas, mention: Mention, point: Point, feature: Feature) -> Bool {
+  map.may_mean(mention, feature) and every other: Feature {
+    if map.may_mean(mention, other) { is_as_near(feature, other, point) }
+  }
+}
+
+// Whether this is why no description of the point can start from that name.
+spec fn is_reason(refusal: Refusal, map: Atlas, mention: Mention, point: Point) -> Bool {
+  fits_place = any feature: Feature { map.may_mean(mention, feature) }
+  fits_landmark = any feature: Feature {
+    map.may_mean(mention, feature) and feature.shape is :landmark(_)
+  }
+
+  match refusal {
+    :unknown_name | :name_too_long => not fits_place
+    :wrong_kind => fits_place and not fits_landmark
+    :unfit_landmark => fits_landmark and every feature: Feature {
+      if map.may_mean(mention, feature) { meters_from(feature, point) is none }
+    }
+    else => false
+  }
+}
+
 // Returns the landmark that `from` names, or else the best one. A second follows if that helps, and
 // then a side if a river is near.
 pub fn describe(map: Atlas, point: Point, from: Mention? = none) -> List<Guide> fails Refusal {
@@ -86,6 +124,16 @@ pub fn describe(map: Atlas, point: Point, from: Mention? = none) -> List<Guide> 
   claim if from is none and fails { fails :nothing_nearby }
   claim every feature: Feature {
     if from is none and is_in_reach(map, feature, point) { succeeds }
+  }
+
+  // It never starts from a landmark that the name doesn't fit.
+  claim if from is some(mention) and succeeds { map.may_mean(mention, result[0].feature) }
+  claim if from is some(mention) and succeeds {
+    is_nearest_named(map, mention, point, result[0].feature)
+  }
+
+  claim if from is some(mention) and fails Refusal(refusal) {
+    is_reason(refusal, map, mention, point)
   }
 
   candidates = candidates_near(map, point)
@@ -111,11 +159,25 @@ pub fn describe(map: Atlas, point: Point, from: Mention? = none) -> List<Guide> 
 
 // Returns the nearest standing landmark that a mention could mean, and the oldest in a tie.
 fn nearest_named(map: Atlas, mention: Mention, point: Point) -> Feature fails Refusal {
+  claim if succeeds {
+    result.shape is :landmark(_) and is_nearest_named(map, mention, point, result)
+  }
+
+  claim if fails Refusal(refusal) { is_reason(refusal, map, mention, point) }
+
   named = map.named(mention)
   if named.all(feature => feature.shape is :river(_)) { fail :wrong_kind }
 
   var nearest: (Feature, Int)? = none
-  for feature in named {
+  for at, feature in named {
+    invariant if nearest is some((best, least)) {
+      map.may_mean(mention, best)
+        and meters_from(best, point) == least
+        and every i in 0..at { is_as_near(best, named[i], point) }
+    } else {
+      every i in 0..at { meters_from(named[i], point) is none }
+    }
+
     if feature.is_destroyed { continue }
     :landmark(landmark) = feature.shape else continue
     meters = areas.offset_between(landmark.point, point).length()

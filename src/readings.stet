@@ -230,11 +230,11 @@ pub fn locate(map: Atlas, description: [Clue], steps: Int = max_steps) -> Readin
 
 // Rule 1, about the two functions that answer `describe` and `locate`. However the map has changed
 // since a point was described, the first reading is of the same places, and its area has the point.
-pub fn leads_back(earlier: Atlas, later: Atlas, point: Point) -> Bool {
+pub fn leads_back(earlier: Atlas, later: Atlas, point: Point, from: Mention?) -> Bool {
   proved require earlier.is_valid() and later.follows(earlier)
   claim succeeds and result
 
-  given = guides.describe(earlier, point) catch _ { return true }
+  given = guides.describe(earlier, point, from) catch _ { return true }
   prove every guide in given { stays_true(later, guide, point) } by {
     atlas.mention_keeps_its_meaning(earlier, later, guide.clue.mention, guide.feature)
   }
@@ -251,11 +251,11 @@ pub fn leads_back(earlier: Atlas, later: Atlas, point: Point) -> Bool {
 }
 
 // Rule 9, for a description that's typed with each qualifier straight after its name.
-pub fn leads_back_as_heard(earlier: Atlas, later: Atlas, point: Point) -> Bool {
+pub fn leads_back_as_heard(earlier: Atlas, later: Atlas, point: Point, from: Mention?) -> Bool {
   proved require earlier.is_valid() and later.follows(earlier)
   claim result
 
-  given = guides.describe(earlier, point) catch _ { return true }
+  given = guides.describe(earlier, point, from) catch _ { return true }
   description = given.map(as_heard)
   prove every i, guide in given {
     now = later.latest(guide.feature)
