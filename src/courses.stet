@@ -88,6 +88,8 @@ pub proof fn box_has_line(
 
     // The spot is between the two ends along each axis.
     shares_keep_order(first, share, line.east)
+
+    // The prover can do without it, but it's one of four.
     shares_keep_order(share, last, line.east)
     shares_keep_order(first, share, line.north)
     shares_keep_order(share, last, line.north)
