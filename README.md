@@ -29,6 +29,9 @@ Once it says that it's listening:
     $ ask 'describe 27.7030,85.3030'
     q1 ok
     450 m north-east of Clock Tower; 400 m west of Blue School (Riverside); north side of Bagmati
+    $ ask 'describe 27.7030,85.3030; from blue school'
+    q1 ok
+    400 m west of Blue School (Riverside); north side of Bagmati
     $ ask 'locate 450m NE of clock tower; 400m W of blue school; north side of bagmati'
     q1 ok
     450 m north-east of Clock Tower; 400 m west of Blue School (Riverside); north side of Bagmati
@@ -61,12 +64,18 @@ as a new report, and marks the place again even if someone has just said that it
 | Command | What it does |
 |-|-|
 | `describe LAT,LON` | Gives one or two landmarks within 5 km, and the side of a river within 1 km |
+| `describe LAT,LON; from NAME` | The same, but starts from a landmark that the driver knows |
 | `locate CLUE; CLUE; CLUE` | Repeats one to three clues as they were understood, and gives their area: its south-west and north-east corners, center, width and height |
 | `show NAME` | Lists what has that name |
 | `landmark NAME (QUALIFIER); LAT,LON; PROMINENCE` | Adds a landmark, or sets its prominence, from 1 (known to its neighbors) to 5 (known to all) |
 | `river NAME (QUALIFIER); LAT,LON LAT,LON …` | Adds a stretch of river, by its center line |
 | `destroyed NAME` | Stops offering a landmark or a river, and gives the report's number |
 | `standing NAME; REPORT` | Takes back the latest report, which it has to name |
+
+With `from`, which may be in any case, the first clue is about the nearest standing landmark that the
+name fits, whatever its prominence, and the oldest in a tie. If none is within 5 km, the reply is
+`unfit_landmark`, so name another or leave it out. A destroyed landmark is never used, even if it's
+named. A name that fits only rivers is `wrong_kind`.
 
 `describe` gives only the first three of these clues. The rest are loose ones, for what a lost driver
 can say. `locate` takes any mix of them, in any order and any case, but needs at least one landmark.
@@ -95,10 +104,10 @@ in separate patches, as where two distances cross, and then one area has them al
 Any NAME may have its `(QUALIFIER)`, which should be read out with it. A reply gives it whenever the
 name alone would fit another place too, and always in a `between`.
 
-Nobody hears brackets. So in `locate`, `show`, `destroyed` and `standing`, a NAME without them also
-fits each place whose name followed by its qualifier sounds the same, however long the two are:
-`Blue School Riverside` fits `Blue School (Riverside)`. If it fits more than one place, `destroyed`
-and `standing` refuse it as `ambiguous`.
+Nobody hears brackets. So in `describe`, `locate`, `show`, `destroyed` and `standing`, a NAME without
+them also fits each place whose name followed by its qualifier sounds the same, however long the two
+are: `Blue School Riverside` fits `Blue School (Riverside)`. If it fits more than one place,
+`destroyed` and `standing` refuse it as `ambiguous`.
 
 Case, accents, spaces and punctuation don't count in a name or a qualifier, except that any run of
 spaces, punctuation or symbols between two digits counts as one break. So `Km 1.5`, `Km 1,5` and
@@ -131,15 +140,20 @@ Proved of the map:
 - Adding a place changes no other, and never revives a destroyed one. A landmark with a new name or
   qualifier is only turned down if the map is full, or if it can't be saved.
 
-Proved of `describe`:
+Proved of `describe`, with or without `from`:
 
 - Each clue is about a place that's on the map and isn't marked destroyed, and none is a loose one.
 - Each clue has that place's whole name, and has its qualifier exactly when the name alone would
   fit another place too. Both are whole in the reply's text.
 - Each distance and direction is right, within its margin. For a side, a walk back along that compass
   line meets the river as it's drawn, where that doesn't run nearly along the line.
-- It gives a description whenever a standing landmark is within 5 km. That takes the distance back
-  from the point to be at most 100 m more, which is only tested.
+- Without `from`, it gives a description whenever a standing landmark is within 5 km. That takes the
+  distance back from the point to be at most 100 m more, which is only tested.
+- With `from`, the first clue is about a standing landmark within 5 km that the name fits. No other
+  such landmark is nearer in whole meters, or as near and older.
+- A name is refused only if there's no such landmark. It's `wrong_kind` if it fits only rivers,
+  `unfit_landmark` if it fits a landmark, and otherwise `unknown_name` or `name_too_long`. That the
+  chosen landmark is among those found around the point is checked on every call.
 
 Proved of `locate`:
 
@@ -179,8 +193,9 @@ Only tested:
   claims share these with the code, as they do where halfway is, and how far apart two landmarks are.
 - Finding the ways to split a `between`, and their order. That's compared with a plain version.
 - That a side cuts a loose area by the same rules as any other.
-- Which landmarks are preferred, and that `locate` lists every other reading or says `more`. Both are
-  compared with plain versions.
+- Which landmarks are preferred, apart from one that's named, and that `locate` lists every other
+  reading or says `more`. Both are compared with plain versions.
+- That the reason for refusing a name after `from` is the code in the reply.
 - When a side is given and for which river, that none is given within 10 m of it, and that it cuts an
   area within 25 m of the river.
 - That `locate` refuses a side where the river runs nearly along it, and which refusal it gives.
@@ -189,6 +204,7 @@ Only tested:
   within 28 degrees of the equator, and to 1.5 km near the pole, where a flat map is less true.
 - Loading the tokens and an earlier release's map, and that confirmed changes survive crashes, power failures and races.
 - Speed. With 99,000 landmarks in a city 33 km wide, `describe` took about 8 ms. With the whole map
-  packed into a few kilometers, as in test/full_map.stet, it took 0.4 s, while other requests waited.
-  That script fails if a loose description takes over a second. The slowest `locate` that was found
-  took 0.4 s, or 0.7 s on a full map whose every name was the same run of ﷺ.
+  packed into a few kilometers, as in test/full_map.stet, it took 0.4 s, with or without `from`,
+  while other requests waited. That script fails if a loose description takes over a second. The
+  slowest `locate` that was found took 0.4 s, or 0.7 s on a full map whose every name was the same
+  run of ﷺ.
