@@ -124,19 +124,25 @@ they agree, but that a side doesn't fit the river as it's drawn, so check it or 
 
 ## What's proved, and what's tested
 
-The proofs take the store's tables and the library's token lookup on trust, and measure on a flat map
-around each landmark, or around the halfway point of a `between`. They cover the calls that return,
-so they don't rule out a panic, which would leave one request unanswered.
+All of the proofs have these limits:
+
+- They measure as the server does, on a flat map and in whole meters. That those meters match the
+  ground is only tested. Rounding can put a distance out by about 2 m, and not equally in every
+  direction.
+- They use the server's own idea of which names are the same, which is only tested. It's wrong for
+  fractions: `Km 2½` is taken for `Km 21.2` (REVIEWS.md).
+- They take the store's tables and the library's token lookup on trust.
+- They don't rule out a panic, which would leave one request unanswered.
 
 Proved of the map:
 
 - No change moves, renames or removes a place, alters which is older, or lowers its count of reports.
   The store also checks this as it saves each change.
-- Once the store has loaded the map, the only change that starting up can make is to refile it. That
-  leaves just the places that were loaded, each unaltered, and under its name as that sounds to this
-  release. Any other change takes a datagram that the server received.
-- `destroyed` works exactly when the name fits just one place, and marks that place. `standing` also
-  needs the latest report's number, and clears the mark. Neither touches any other place.
+- Once the map is loaded, starting up adds, alters and removes no place. It may only refile places
+  under their names as this release hears them. Any other change takes a request.
+- Unless it can't be saved, `destroyed` works exactly when the name fits just one place, and marks that
+  place. `standing` also needs the latest report's number, and clears the mark. Neither touches any
+  other place.
 - Adding a place changes no other, and never revives a destroyed one. A landmark with a new name or
   qualifier is only turned down if the map is full, or if it can't be saved.
 
@@ -145,35 +151,35 @@ Proved of `describe`, with or without `from`:
 - Each clue is about a place that's on the map and isn't marked destroyed, and none is a loose one.
 - Each clue has that place's whole name, and has its qualifier exactly when the name alone would
   fit another place too. Both are whole in the reply's text.
-- Each distance and direction is right, within its margin. For a side, a walk back along that compass
-  line meets the river as it's drawn, where that doesn't run nearly along the line.
-- Without `from`, it gives a description whenever a standing landmark is within 5 km. That takes the
-  distance back from the point to be at most 100 m more, which is only tested.
-- With `from`, the first clue is about a standing landmark within 5 km that the name fits. No other
-  such landmark is nearer in whole meters, or as near and older.
+- Each distance and direction is right, within its margin.
+- Each side is right. For `north side`, the river as it's drawn is due south of the point, and doesn't
+  run nearly north and south there. The other sides are alike.
+- Without `from`, it gives a description whenever a standing landmark is within 5 km.
+- With `from`, the first clue is about a standing landmark within 5 km that the name fits. It's the
+  nearest one by the server's measure, and the oldest in a tie. On the ground, another may be slightly
+  nearer, or just as near and older (REVIEWS.md).
 - A name is refused only if there's no such landmark. It's `wrong_kind` if it fits only rivers,
-  `unfit_landmark` if it fits a landmark, and otherwise `unknown_name` or `name_too_long`. That the
-  chosen landmark is among those found around the point is checked on every call.
+  `unfit_landmark` if it fits a landmark, and otherwise `unknown_name` or `name_too_long`.
 
 Proved of `locate`:
 
-- Given the clues that `describe` chose, on that map or any that it has become since, the first
-  reading is of the same places, and its area has the point. The reply always has that reading whole.
+- Given the clues that `describe` chose, the first reading is of the same places, and its area has the
+  point, however the map has changed since. The reply always has that reading whole.
 - Given those clues with a space in place of the brackets, it finds an area that has the point, or
-  knows that there may be others. That the reply then has that area, or says `more`, is only tested.
-- If every clue is true of a point, for some choice of what the names mean, it finds an area that has
-  the point, or knows that there may be others. Again, what the reply then says is only tested, and
-  so is finding the ways to split a `between`.
+  gives up before it has tried every reading.
+- The same goes for any clues that are all true of a point, whichever namesakes are meant. But a side
+  counts as true only where the river is drawn, and doesn't run nearly along that compass line.
+  Anywhere else the driver's reading may be dropped, and a namesake's given as a plain `ok`. An east or
+  west side of a long river may also stop a little short of 5 km. REVIEWS.md shows both.
 - With any loose clue, each of an area's four edges has a spot that's within 50 m of what each landmark
-  clue allows, even after a side has cut it. A `between` is of two different landmarks at most 10 km
-  apart, and has both qualifiers.
-- All of an area is near the spot that each clue like `400 m north of NAME` names. On each axis
-  that's within half of the distance plus 27 m, or a fifth plus 27 m along a line due north, east,
-  south or west.
-- A side never enlarges an area. Unless the first landmark's clue is loose, it cuts the area off
-  where the river passes. That leaves out a river whose drawing ends in line with the ground near the
-  first landmark's spot, and counts any bend that's in line with that ground, or up to 0.0023 degrees
-  (260 m) to either side.
+  clue allows, even after a side has cut it.
+- A `between` is of two different landmarks at most 10 km apart, and has both qualifiers.
+- A clue like `400 m north of NAME` keeps the area small. No edge is further from the spot that it
+  names than half of the distance, plus 27 m.
+- A side never enlarges an area. Unless the first landmark's clue is loose, a side also cuts the area
+  off at the river. The cut may be as far back as any bend that's in line with the ground around that
+  clue's spot, or up to 260 m out of line. If the drawing ends in line with that ground, there may be
+  no cut.
 
 Proved of every request:
 
@@ -181,16 +187,20 @@ Proved of every request:
 - A change is saved only after the request's own token was found among the mappers'.
 - A stranger is told nothing but `denied`, and in no more bytes than they sent.
 
-The proofs about changes, and about reading back, start from an empty map and follow each change.
-They don't reach across an upgrade that changes which names sound the same, and only the filing of a
-saved map is checked as it's loaded.
+The proofs about changes, and about reading back, hold for a map that this release built from empty.
+They don't reach across an upgrade that changes which names sound the same. When a saved map is loaded,
+the server checks only that each place is filed under its name.
 
 Only tested:
 
 - Reading requests, accepting a good token, and handing each request to the right function.
-- That a description's text is read back as the same clues, and that an area is printed right.
-- Which names count as the same, what each direction is called, and whether a box has a point. The
-  claims share these with the code, as they do where halfway is, and how far apart two landmarks are.
+- That clues and areas are printed right, and that a description's text is read back as the same clues.
+- What each direction is called, whether a box has a point, and where halfway between two landmarks
+  is. The claims share these with the code.
+- That `describe` looks far enough around the point to find every landmark within 5 km. With `from`,
+  that's also checked on every call.
+- That `locate` gives up only when there are too many readings to try, and that its reply has the area
+  that it found, or else says `more` or `ambiguous`. Only the first reading is proved to be in the reply.
 - Finding the ways to split a `between`, and their order. That's compared with a plain version.
 - That a side cuts a loose area by the same rules as any other.
 - Which landmarks are preferred, apart from one that's named, and that `locate` lists every other
