@@ -87,3 +87,87 @@ driver who knows only the old one has just the qualifier to warn them.
   missing from the copy, before the store noticed and refused the next. So stop the server first.
 - 99,000 landmarks with about 3,300 namesakes for each of three names, and rings that nearly touch.
   Each reply took under 0.1 s.
+
+## 2027-01-09, of 813cb27
+
+A second look at the same code, where the review above didn't look. Its bugs and questions still
+stand, and the numbers and letters here go on from them. The cases are written in the same way.
+
+### Bugs, worst first
+
+**4. README.md's `ask` cuts a long river short. The server confirms it, and then gives the wrong
+side.** With README.md's own token and `ask`, in bash 5.2:
+
+    course=$(for i in {0..299}; do echo -n "27.$((600000 + 200 * i)),85.$((300000 + 500 * i)) "; done)
+    ask "river Kosi (City); $course"
+    ask 'show Kosi'
+    ask 'landmark Mill (A); 27.638,85.38; 3'
+    ask 'describe 27.638,85.38'
+
+- Right: `river of 300 points` and `at Mill; north side of Kosi`, or else a refusal. A river may have
+  1,000 points (NOTES.md), the mill is 667 m due north of this one, and rule 5 wants a true side.
+- Seen: `ok`, `river of 203 points`, and `at Mill; south side of Kosi`. Only the first 4,096 bytes were
+  taken. They end in `27.640400,85.`, so the river gained a 39 km line due west.
+- It can't be put right under that label, since the whole course is then `taken`.
+- Rivers of 250 and 1,000 points were also saved as 203. Depending on the name's length, the reply may
+  be `bad_point` or `bad_river` instead. Sent as one datagram from Python, the river is saved whole and
+  the side is right. So this takes `ask`, but that's the only client that a mapper is given.
+
+**5. An upgrade from the first release can refuse a map whose names are all different.** On a build of
+8ebdb95, add these, and then start today's build on its folder:
+
+    landmark Łąka 1.5 (A); 0,1; 3
+    landmark Laka 15 (A); 1,1; 3
+
+- Right: it starts, with both. README.md refuses an upgrade for places that now have the same name and
+  qualifier, and a break between digits makes these two names.
+- Seen: it exits with 2, saying that the upgrade "gave two rows the same key". Nothing is lost, and the
+  old build still starts. Such a pair will be rare.
+
+### For the owner to decide
+
+**D. Two distances and directions that no place fits can get a plain `ok`.**
+
+    landmark Tower (A); 27.7,85.3; 5
+    landmark Mill (A); 27.7,85.31; 5
+    locate 1400 m north-east of Mill; 3000 m north-east of Tower
+
+That's the description of 27.72,85.32, with 2400 misheard as 1400. No ground fits both clues, but the
+reply is `ok` and an area of 1075 by 628 m, which misses the point by 760 m. Adding `3000 m from Tower`,
+which says nothing new, makes it `contradiction`. Even `3000 m north-east of Tower; 1500 m north-east
+of Tower` is `ok`. Rule 12 keeps these answers as they were. Should they be `contradiction`?
+
+**E. Naming the right bank can take a far driver out of the area, with no warning.**
+
+    landmark Tower (A); 27.7,85.3; 5
+    river Bagmati (City); 27.702,85.2 27.702,85.4
+    locate about 7 km north of Tower; north side of Bagmati
+
+Without the side, the area has a driver who is just 7 km north. With it, the reply is `ok` and a strip
+that ends 1.8 km short of them. That follows README.md, since a side reaches only 5 km, but a distance
+may be 10 km, and a driver can't know of the limit. Should a side cut only at the river?
+
+**F. A map that an upgrade refuses can never be upgraded.** On a build of 8ebdb95, add `Łąka (A)` and
+`Laka (A)`. Today's build won't start on that, as README.md says, even with one of them destroyed. But
+no command renames or removes a place, and the log doesn't say which two clash. Making the names in B
+namesakes could strand more maps like this. Should there be a way out?
+
+**G. A point or a minus sign before a number doesn't count.** With only `Km 5 (Highway)` on the map,
+`destroyed Km .5` and `destroyed Km -5` each mark it, and `Km -5 (Highway)` is `taken`. That follows
+README.md, but it's the harm in bug 1. Should they be different names?
+
+### What else was tried
+
+- Rules 12 and 14, against builds of f427d7b and 3755e34. In six towns, out to 84.97 degrees and across
+  the 180th meridian, 12,000 `describe` and 23,000 `locate` requests got the same replies.
+- 12,000 random mixes of loose clues, exact ones and sides were all answered. Each `ok` reading with no
+  ruin gave the same reply when it was sent back. One with `[destroyed]` in it is `bad_name`.
+- Upgrades of maps that builds of 8ebdb95 and 19c3e44 saved, going back afterwards, and a kill at ten
+  moments while 60,000 places were upgraded. Nothing was lost.
+- Writes that fail and then work again, a start when nothing can be written, one flipped bit at a time
+  in the data files, each file removed, copies of the folder while it's in use, and a stop under load
+  with 98,000 confirmed changes. Each was refused, or lost nothing that was checked.
+- 2,000 rivers of 1,000 points among 98,000 landmarks, rings that nearly touch at up to 84.8 degrees,
+  and 64 KB names of combining marks. Each reply took under 0.4 s.
+- Each letter's other cases and accents, odd units and numbers in clues, malformed `MAPPERS`, and IPv6.
+  Й and И count as different letters, and a name that's pasted with a right-to-left mark is `bad_name`.
