@@ -1,0 +1,34 @@
+#!/usr/bin/env bash
+# Sends rivers to the built server by README.md's own `ask`, which is all that a mapper is given.
+set -eu
+
+readme=$(dirname "$0")/../README.md
+eval "$(sed -n '/^    ask() {$/,/^    }/p' "$readme" | sed "s|/7400|/$PORT|")"
+
+exec 4< <(MAPPERS=ann:change-me-0123456789 exec "$PROGRAM" --listen "127.0.0.1:$PORT")
+trap "kill $!" EXIT
+read -r -u 4 _listening
+
+# The reply to the first argument has to match the pattern in the second.
+expect() {
+  reply=$(ask "$1") || true
+  if [[ $reply != $2 ]]; then
+    echo "${1:0:60} (${#1} characters) gave: $reply"
+    exit 1
+  fi
+}
+
+course() {
+  for ((i = 0; i < $1; i++)); do
+    printf '27.%06d,85.%06d ' $((600000 + 200 * i)) $((300000 + 500 * i))
+  done
+}
+
+expect "river Kosi (City); $(course 300)" 'q1 ok'
+expect 'landmark Mill (A); 27.638,85.38; 3' 'q1 ok'
+expect 'show Kosi' '*; river of 300 points; *'
+expect 'describe 27.638,85.38' $'q1 ok\nat Mill; north side of Kosi'
+expect "river Seti (City); $(course 1000)" 'q1 ok'
+expect 'show Seti' '*; river of 1000 points; *'
+expect "river Tama (City); $(course 1001)" 'q1 error bad_river: *'
+expect 'show Tama' 'q1 error unknown_name: *'
