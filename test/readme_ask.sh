@@ -32,3 +32,22 @@ expect "river Seti (City); $(course 1000)" 'q1 ok'
 expect 'show Seti' '*; river of 1000 points; *'
 expect "river Tama (City); $(course 1001)" 'q1 error bad_river: *'
 expect 'show Tama' 'q1 error unknown_name: *'
+
+# Spaces bring this request to any size, tag and token included. Any part of it that gets past the
+# second point is a good river too, so only the count of points shows whether it was whole.
+padded_river() {
+  local before="q1 change-me-0123456789 " start="river Long ($1); 1,1 1,1.1" end=' 1,1.2'
+  printf '%s%*s%s' "$start" $(($1 - ${#before} - ${#start} - ${#end})) '' "$end"
+}
+
+# A request of any size is saved whole if a datagram can hold it, and otherwise not at all.
+max_datagram_size=65507
+for size in $(seq 100 997 70000) {512,4096,8192,32768,65507,65508,65535,65536,65537,200000}; do
+  if ((size <= max_datagram_size)); then
+    expect "$(padded_river "$size")" 'q1 ok'
+    expect "show Long ($size)" '*; river of 3 points; *'
+  else
+    expect "$(padded_river "$size")" '' 2> /dev/null
+    expect "show Long ($size)" 'q1 error unknown_name: *'
+  fi
+done
