@@ -26,6 +26,7 @@
 13. If I name a landmark and get a description, its first clue is about a landmark that the name
     fits. It never quietly starts from some other.
 14. `describe` without `from` gives just the same answer as before there was a `from`.
+15. A river that I send as README.md shows is saved whole, or not at all.
 
 ## Other rules
 - A mapper gives a qualifier with every name, such as a district.

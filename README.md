@@ -11,12 +11,15 @@ Build it with `stet build`, and then, in bash:
     MAPPERS=ann:change-me-0123456789 tmp/main --listen 127.0.0.1:7400 --data data &
 
     ask() {
-      { printf 'q1 change-me-0123456789 %s' "$1" >&3
+      { printf 'q1 change-me-0123456789 %s' "$1" | dd obs=65536 status=none >&3 &&
         timeout 2 dd bs=1200 count=1 status=none <&3
       } 3<> /dev/udp/127.0.0.1/7400
     }
 
-Once it says that it's listening:
+The first `dd` gathers the request into one datagram, where bash alone would send a long one in pieces.
+A request that's too long for a datagram, which holds 65,507 bytes, isn't sent at all.
+
+Once the server says that it's listening:
 
     $ ask 'landmark Clock Tower (Old Town); 27.7000,85.3000; 5'
     q1 ok
@@ -212,6 +215,7 @@ Only tested:
 - That bearings and river sides are true on a round earth, including across the 180th meridian.
 - That loose clues lead to the driver on a round earth too. That's tested out to 10 km in three towns
   within 28 degrees of the equator, and to 1.5 km near the pole, where a flat map is less true.
+- That the `ask` above sends a request whole, or not at all.
 - Loading the tokens and an earlier release's map, and that confirmed changes survive crashes, power failures and races.
 - Speed. With 99,000 landmarks in a city 33 km wide, `describe` took about 8 ms. With the whole map
   packed into a few kilometers, as in test/full_map.stet, it took 0.4 s, with or without `from`,
