@@ -776,3 +776,20 @@ test "a destroyed landmark isn't offered even if it's asked for, until it's stan
     expect described("27.7030,85.3030; from Stadium").starts_with("2700 m west of Stadium; ")
   })
 }
+
+// ## Clues that are misheard, or that a side can't settle
+
+test "distances and directions that no place fits are a contradiction" {
+  with_server(() => {
+    expect ask("landmark Tower (A); 27.7,85.3; 5") == "ok"
+    expect ask("landmark Mill (A); 27.7,85.31; 5") == "ok"
+    expect outcome("locate 1400 m north-east of Mill; 3000 m north-east of Tower")
+      == "contradiction"
+    expect outcome("locate 3000 m north-east of Tower; 1500 m north-east of Tower")
+      == "contradiction"
+
+    said = "2400 m north-east of Mill; 3000 m north-east of Tower"
+    expect ask("locate {said}")
+      .starts_with("ok\n{said}\narea 27.707526,85.316794 to 27.722564,85.331854;")
+  })
+}
