@@ -24,6 +24,17 @@ pub fn route(start: Point, end: Point) -> (F64, F64) {
   (arc * earth_radius, east.atan2(north).to_degrees())
 }
 
+// The ground that a clue allows, in meters and degrees.
+pub data Allowed { center: Point, least: F64, most: F64, heading: F64? = none }
+
+pub fn Allowed.meters_from(self, point: Point) -> F64 {
+  (meters, heading) = route(@center, point)
+  turn = ((heading - (@heading else heading)).to_radians().cos()).acos()
+  beyond = max(turn - 26.5.to_radians(), 0.0)
+  (ahead, sideways) = (meters * beyond.cos(), meters * beyond.sin())
+  sideways.hypot(ahead - ahead.clamp(@least, @most))
+}
+
 fn radians(angle: Int) -> F64 { (F64(angle) / 1e6).to_radians() }
 
 fn millionths(radians: F64) -> Int {

@@ -3,21 +3,10 @@
 import random
 import ./atlas { Landmark }
 import ./bearings { Direction }
-import ./globe { route, towns, travel }
+import ./globe { Allowed, route, towns, travel }
 import ./names
 import ./readings
 import ./sketches { Sketch }
-
-// The ground that a clue allows, in meters and degrees.
-data Allowed { center: Point, least: F64, most: F64, heading: F64? = none }
-
-fn Allowed.meters_from(self, point: Point) -> F64 {
-  (meters, heading) = route(@center, point)
-  turn = ((heading - (@heading else heading)).to_radians().cos()).acos()
-  beyond = max(turn - 26.5.to_radians(), 0.0)
-  (ahead, sideways) = (meters * beyond.cos(), meters * beyond.sin())
-  sideways.hypot(ahead - ahead.clamp(@least, @most))
-}
 
 // `said` has each clue with its qualifiers, and `allowed` has what each one about landmarks allows.
 type Driver {

@@ -23,14 +23,15 @@ pub type Reading { pub readonly guides: List<Guide>, pub readonly area: Area }
   claim @is_searchable()
 
 // All of its area is near the spot that each distance and direction names. And each river cuts it
-// off, as that river passes the spot that the first of them names. If any clue is loose, each edge
-// has a spot that's close to every clue about landmarks.
+// off, as that river passes the spot that the first of them names. Some spot is close to every clue
+// about landmarks, and if any clue is loose, each edge has such a spot.
 pub spec fn Reading.is_searchable(self) -> Bool {
   opaque
   is_near_all(@area, @guides)
     and (any whole: Area {
       is_near_all(whole, @guides.first_items(1)) and is_cut_by_all(@area, whole, @guides)
     })
+    and (any spot: Spot { is_close_to_all(spot, @guides) })
     and if has_loose_clue(@guides) { is_tight(@area, @guides) }
 }
 

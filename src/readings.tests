@@ -1,7 +1,7 @@
 import random
 import ./atlas { Landmark }
 import ./bearings { Bearing, Direction }
-import ./globe { towns, travel }
+import ./globe { Allowed, towns, travel }
 import ./rivers { Side }
 import ./sketches { Sketch }
 
@@ -73,42 +73,64 @@ test "a side of the river settles which namesake is meant, and narrows its area"
 }
 
 // One way to take the clues so far, as it would be repeated, and the area that it leaves.
-data Guess { clues: List<Text>, area: Area? }
+data Guess { clues: List<Text>, area: Area?, grounds: List<Allowed> }
+
+// Whether a spot is within some meters of every clue's ground. It tries spots about 10 m apart, out
+// to 60 m around the area.
+fn Guess.has_spot_within(self, meters: F64) -> Bool {
+  area = @area else panic("it has a clue")
+  for latitude in area.south - 600..area.north + 600 by 90 {
+    for longitude in area.west - 600..area.east + 600 by 100 {
+      spot = Point { latitude, longitude }
+      if @grounds.all(ground => ground.meters_from(spot) <= meters) { return true }
+    }
+  }
+
+  false
+}
 
 // A plain version, which tries every combination of namesakes, oldest first.
 test "a description has a reading for each combination of places that agrees" (seed: u64) {
   var sketch = Sketch {}, dice = random.new(seed), description = List<Text>()
-  var guesses: List<Guess> = [Guess { clues: [], area: none }]
+  var guesses: List<Guess> = [Guess { clues: [], area: none, grounds: [] }]
   for name in ["School", "Temple", "Well"][..dice.between(1, 3)] {
     (meters, direction) = (dice.between(400, 600), Direction.all[dice.below(3)])
     clue = "{meters} m {direction.word} of {name}"
     description.push(clue)
-    var options = List<(Text, Area)>()
+    var options = List<(Text, Area, Allowed)>()
     for age in 0..dice.between(2, 5) {
       (east, north) = (dice.between(-300, 300), dice.between(-300, 300))
       qualifier = "Ward {9 - age}"
       sketch.landmark("{name} ({qualifier})", east, north)
-      options.push(
-        ("{clue} ({qualifier})", Bearing.away(meters, direction).area(sketch.point(east, north)))
-      )
+      center = sketch.point(east, north)
+      ground = Allowed {
+        center,
+        least: 0.9 * F64(meters),
+        most: 1.1 * F64(meters),
+        heading: 45.0 * F64(Int(direction)),
+      }
+
+      options.push(("{clue} ({qualifier})", Bearing.away(meters, direction).area(center), ground))
     }
 
-    guesses = guesses.flat_map(guess => options.filter_map(((text, own)) => {
+    guesses = guesses.flat_map(guess => options.filter_map(((text, own, ground)) => {
       area = if guess.area is some(earlier) { try earlier.overlap(own) } else { own }
-      some(Guess { clues: guess.clues + [text], area })
+      some(Guess { clues: guess.clues + [text], area, grounds: guess.grounds + [ground] })
     }))
   }
 
-  if guesses.is_empty() {
-    expect sketch.locate(description.join("; ")) fails :contradiction
-    return
-  }
+  readings = sketch.locate(description.join("; ")) catch :contradiction { Readings {} }
+  listed =
+    readings.found.map(reading => (reading.guides.map(guide => guide.clue.text()), reading.area))
 
-  readings = sketch.locate(description.join("; "))
-  expect readings.found.map(reading => Guess {
-    clues: reading.guides.map(guide => guide.clue.text()),
-    area: reading.area,
-  }) == guesses.first_items(10)
+  // Clues that miss each other, but are all within 50 m of some spot, may go either way.
+  guesses.retain(guess => {
+    is_listed = listed.any(((said, _)) => said == guess.clues)
+    guess.has_spot_within(if is_listed { 50.0 } else { 0.0 })
+  })
+
+  expect listed.map(((said, area)) => (copy said, some(area)))
+    == guesses.first_items(10).map(guess => (copy guess.clues, guess.area))
 
   // With exactly ten, it may stop before it knows that there are no more.
   if guesses.size != 10 { expect readings.is_complete == (guesses.size < 10) }
