@@ -22,7 +22,8 @@
 10. A report never marks a place if what I typed could also mean another.
 11. If every clue is true of where the driver is, one of the areas has that point, or I'm told that
     there may be others.
-12. A description that worked before there were loose clues gets just the same answer.
+12. A description that worked before there were loose clues gets just the same answer, unless no
+    place fits its clues.
 13. If I name a landmark and get a description, its first clue is about a landmark that the name
     fits. It never quietly starts from some other.
 14. `describe` without `from` gives just the same answer as before there was a `from`.
@@ -52,10 +53,11 @@
   directions.
 - An area is a box around all that the clues allow, so its corners may not fit them. If it crosses
   the 180th meridian, its west edge has the greater longitude.
-- With any loose clue, each edge of an area has a spot that's within 50 m of what each landmark clue
-  allows. That holds before and after each side cuts it, and a reading with no such spot doesn't fit.
-- Such an area allows each loose clue at least 10 m more, for rounding and the curve of the earth. So
-  clues that just miss each other may still give a small area.
+- A reading doesn't fit unless some spot is within 50 m of what each landmark clue allows. With any
+  loose clue, each edge of its area has such a spot, before and after each side cuts it. With none, the
+  area is where the boxes around the clues overlap, and a side is judged by that box.
+- In looking for such a spot, each clue is allowed at least 10 m more, for rounding and the curve of the
+  earth. So clues that just miss each other may still give an area.
 - Kilometers need a digit on each side of their point, so `.5 km` and `1. km` are `bad_clue`. Only `m`
   may run straight into a direction, as in `400mNE`, so `400 meters of` doesn't mean south.
 - A `between` is split at an "and" with a space on each side, and is `bad_clue` if it has none. A half

@@ -122,8 +122,9 @@ src/refusal.stet. `several` lists the places with that very name, and then those
 qualifier, each group oldest first. It ends with the line `more` if any may be missing. NOTES.md has
 the finer rules.
 
-If `locate` finds no area, `contradiction` means that the landmarks disagree. `unfit_side` means that
-they agree, but that a side doesn't fit the river as it's drawn, so check it or leave it out.
+If `locate` finds no area, `contradiction` means that the landmarks disagree, so ask for the clues
+again. They always do if no spot is within 50 m of what each one allows. `unfit_side` means that they
+agree, but that a side doesn't fit the river as it's drawn, so check it or leave it out.
 
 ## What's proved, and what's tested
 
@@ -174,8 +175,8 @@ Proved of `locate`:
   counts as true only where the river is drawn, and doesn't run nearly along that compass line.
   Anywhere else the driver's reading may be dropped, and a namesake's given as a plain `ok`. An east or
   west side of a long river may also stop a little short of 5 km. REVIEWS.md shows both.
-- With any loose clue, each of an area's four edges has a spot that's within 50 m of what each landmark
-  clue allows, even after a side has cut it.
+- A reading is given only if some spot is within 50 m of what each landmark clue allows. With any loose
+  clue, each of its area's four edges has such a spot, even after a side has cut it.
 - A `between` is of two different landmarks at most 10 km apart, and has both qualifiers.
 - A clue like `400 m north of NAME` keeps the area small. No edge is further from the spot that it
   names than half of the distance, plus 27 m.

@@ -106,6 +106,19 @@ fn Ground.within(self, zone: Zone) -> Ground? {
   Ground { area: try @overlap(zone.area()), zones: copy @zones + [zone], is_loose: true }
 }
 
+// Whether any ground fits all the landmarks, whatever sides follow. Their boxes may overlap where
+// none does.
+pub fn Ground.is_possible(self, edit steps_left: Int) -> Bool {
+  claim every truth: Truth {
+    if @allows(truth) { result }
+  }
+
+  claim if result { zones.agree(@zones) }
+
+  first = @zones.first() else return true
+  zones.meet_in(first.area(), @zones, edit steps_left)
+}
+
 // If any clue is loose, this draws the area in to the ground that all the landmarks allow. That
 // takes far longer than narrowing does, so it's only done before a side, and at the end.
 pub fn Ground.tightened(take self, edit steps_left: Int) -> Ground? {

@@ -31,8 +31,12 @@ pub spec fn Reading.is_searchable(self) -> Bool {
     and (any whole: Area {
       is_near_all(whole, @guides.first_items(1)) and is_cut_by_all(@area, whole, @guides)
     })
-    and (any spot: Spot { is_close_to_all(spot, @guides) })
-    and if has_loose_clue(@guides) { is_tight(@area, @guides) }
+    and if has_loose_clue(@guides) { is_tight(@area, @guides) } else { do_agree(@guides) }
+}
+
+spec fn do_agree(guides: [Guide]) -> Bool {
+  opaque
+  any spot: Spot { is_close_to_all(spot, guides) }
 }
 
 spec fn is_tight(area: Area, guides: [Guide]) -> Bool {
@@ -70,7 +74,7 @@ spec fn are_all_true(guides: [Guide], truth: Truth) -> Bool {
 }
 
 // Returns none if the guides disagree.
-fn Reading.of(guides: [Guide], edit steps_left: Int) -> Reading? {
+fn Reading.of(guides: [Guide], edit steps_left: Int, edit checks_left: Int) -> Reading? {
   claim if result is some(reading) { identical(reading.guides[..], guides) }
 
   spec description = guides.map(guide => guide.clue)
@@ -119,6 +123,8 @@ fn Reading.of(guides: [Guide], edit steps_left: Int) -> Reading? {
     prove identical(guides[..guides.size], guides)
   }
 
+  if not ground.is_loose and not ground.is_possible(edit checks_left) { return none }
+  prove if not has_loose_clue(guides) { do_agree(guides) }
   ground = try ground.tightened(edit steps_left)
   area = try ground.area
   prove if has_loose_clue(guides) { zones.hugs(area, ground.zones) }
@@ -321,6 +327,7 @@ type Search {
   description: [Clue],
   choices: List<List<Feature>>,  // what each clue could be about
   steps_left: Int,
+  checks_left: Int = max_steps,  // as many again for checking tries, so that as many can be tried
   do_landmarks_agree: Bool = false,  // whether any try has got as far as the sides, which come last
   readings: Readings = Readings {},
 }
@@ -468,10 +475,17 @@ fn Search.continue_from(edit self, picks: [Int], ground: Ground) {
   at = picks.size
   are_landmarks_done = at == @description.size or @description[at].relation is :side(_)
   left = if are_landmarks_done { ground.tightened(edit @steps_left) else return } else { ground }
+
+  // Tightening has done this for loose clues, and one clue can't disagree with itself.
+  needs_check = are_landmarks_done and not left.is_loose and left.zones.size > 1
+  if needs_check and not left.is_possible(edit @checks_left) { return }
   if at == @description.size { return @record(picks) }
 
   for pick in 0..@choices[at].size {
-    invariant if pick == 0 and not ground.is_loose { identical(self, old self) }
+    invariant if pick == 0 and not ground.is_loose {
+      identical(self, Search { ..old self, checks_left: @checks_left })
+    }
+
     invariant every point: Point {
       if pick > 0
           and (old self).is_bound_for(point, picks)
@@ -490,7 +504,9 @@ fn Search.continue_from(edit self, picks: [Int], ground: Ground) {
       }
     }
 
-    if @steps_left <= 0 or @readings.found.size == max_readings {
+    // However long the oldest places take to check, they're still tried.
+    is_spent = @steps_left <= 0 or (@checks_left <= 0 and pick > 0)
+    if is_spent or @readings.found.size == max_readings {
       @readings.is_complete = false
       return
     }
@@ -541,7 +557,8 @@ fn Search.record(edit self, picks: [Int]) {
     if @is_bound_for(point, picks) { @may_reach(Truth { point }, picks) }
   }
 
-  reading = Reading.of(guides, edit @steps_left) else panic("the search found that these agree")
+  reading = Reading.of(guides, edit @steps_left, edit @checks_left)
+    else panic("the search found that these agree")
   @readings.found.push(reading)
 }
 

@@ -42,6 +42,11 @@ pub spec fn hugs(area: Area, zones: [Zone]) -> Bool {
   }
 }
 
+// Whether some spot is close to every zone.
+pub spec fn agree(zones: [Zone]) -> Bool {
+  any spot: Spot { are_all_close(zones, spot) }
+}
+
 pub spec fn are_all_close(zones: [Zone], spot: Spot) -> Bool {
   every zone in zones { zone.is_close(spot) }
 }
@@ -53,6 +58,42 @@ pub fn Zone.area(self) -> Area {
   }
 
   areas.square(@center, @ring.high + leeway)
+}
+
+// Whether some of the area is in every zone. It takes far fewer steps than `tighten` does.
+pub fn meet_in(area: Area, zones: [Zone], edit steps_left: Int) -> Bool {
+  claim every point: Point {
+    if area.contains(point) and all_have(zones, point) { result }
+  } by {
+    spec spot = area.spot_of(point)
+    prove area.has_spot(spot) and spot.is_at(point)
+    prove every zone in zones { zone.has_spot(spot) } by { spot.has_offsets_of(point, zone.center) }
+  }
+
+  claim if result { agree(zones) }
+
+  has_shared_cell(area, zones, edit steps_left)
+}
+
+// allow(deep-input): each level halves the box, which takes under 50 levels.
+fn has_shared_cell(box: Area, zones: [Zone], edit steps_left: Int) -> Bool {
+  decreases (box.north - box.south) + (box.east - box.west)
+  claim every spot: Spot {
+    if box.has_spot(spot) and every zone in zones { zone.has_spot(spot) } { result }
+  }
+
+  claim if result { agree(zones) }
+
+  steps_left -= 1
+  if not zones.all(zone => zone.may_meet(box)) { return false }
+  if is_cell(box) {
+    if not zones.all(zone => zone.meets(box)) { return false }
+    prove are_all_close(zones, Spot { latitude: box.south, longitude: box.west })
+    return true
+  }
+
+  (one, other) = halves(box, :south)
+  has_shared_cell(one, zones, edit steps_left) or has_shared_cell(other, zones, edit steps_left)
 }
 
 // Returns a tight box around the part of `area` that's in every zone, or none if no part is. It

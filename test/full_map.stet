@@ -133,6 +133,9 @@ fn main() {
   client.locate("near School; north of Temple; about 1 km from School", "several")
   client.locate("between School and Temple; south side of Creek", "several")
   client.locate("10 km from School (Ward 2); 8.1 km from Temple (Ward 1)", "error contradiction")
+  client.locate("10 km NE of School; 8.1 km NE of Temple", "several")
+  client.locate("10 km NE of School (Ward 2); 8.1 km NE of Temple (Ward 1)", "error contradiction")
+  client.locate("10 km NE of School; 3 km NE of Temple", "error ambiguous")
   client.locate("north of School; south of Temple; 10 km from School", "error ambiguous")
   client.locate("between School and Temple; 10 km from School", "error ambiguous")
   client.locate("near School; north side of Creek; west side of Creek", "error ambiguous")
