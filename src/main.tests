@@ -793,3 +793,20 @@ test "distances and directions that no place fits are a contradiction" {
       .starts_with("ok\n{said}\narea 27.707526,85.316794 to 27.722564,85.331854;")
   })
 }
+
+test "a side that fits takes off no ground for being far from the river" {
+  with_server(() => {
+    expect ask("landmark Tower (A); 27.7,85.3; 5") == "ok"
+    expect ask("river Bagmati (City); 27.702,85.2 27.702,85.4") == "ok"
+    for (clue, area) in [
+      ("about 7000 m north of Tower", "27.737424,85.257511 to 27.784033,85.342502"),
+      ("5200 m north of Tower", "27.737455,85.273854 to 27.751451,85.326156"),
+    ] {
+      for said in ["{clue}", "{clue}; north side of Bagmati"] {
+        expect ask("locate {said}").starts_with("ok\n{said}\narea {area};")
+      }
+    }
+
+    expect ask("locate 7 km north of Tower; north side of Bagmati") == unfit_side
+  })
+}
