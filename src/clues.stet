@@ -72,6 +72,14 @@ pub spec fn Relation.is_true(self, feature: Feature, truth: Truth) -> Bool {
     )
 }
 
+// The same, but a driver can't know how far a side reaches, or where it's too steep to count.
+pub spec fn Relation.is_honest(self, feature: Feature, truth: Truth) -> Bool {
+  @is_true(feature, truth)
+    or (self is :side(side)
+      and feature.shape is :river(river)
+      and river.has_on_side(side, truth.point))
+}
+
 // Whether the spot is within 50 m of ground that a clue about landmarks allows. The second end of a
 // `between` answers for both.
 pub spec fn Relation.is_close(self, feature: Feature, previous: Feature?, spot: Spot) -> Bool {

@@ -43,6 +43,12 @@ pub fn Ground.narrow(self, relation: Relation, feature: Feature) -> Ground? {
     }
   }
 
+  claim every truth: Truth {
+    if result is some(part) and @allows(truth) and relation.is_honest(feature, truth) {
+      part.allows(truth)
+    }
+  }
+
   claim if result is some(part) {
     @is_ready_for(relation)
       and (if @is_sound() { part.is_sound() })

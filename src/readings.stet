@@ -21,6 +21,19 @@ const max_steps = 1_000_000
 // One feature for each clue, and the area that they have in common.
 pub type Reading { pub readonly guides: List<Guide>, pub readonly area: Area }
   claim @is_searchable()
+  claim leaves_nobody_out(@area, @guides)
+
+// The area has any driver who could honestly have given these clues about these places.
+spec fn leaves_nobody_out(area: Area, guides: [Guide]) -> Bool {
+  opaque
+  every truth: Truth {
+    if are_all_honest(guides, truth) { area.contains(truth.point) }
+  }
+}
+
+spec fn are_all_honest(guides: [Guide], truth: Truth) -> Bool {
+  every guide in guides { guide.clue.relation.is_honest(guide.feature, truth) }
+}
 
 // All of its area is near the spot that each distance and direction names. And each river cuts it
 // off, as that river passes the spot that the first of them names. Some spot is close to every clue
@@ -108,7 +121,7 @@ fn Reading.of(guides: [Guide], edit steps_left: Int, edit checks_left: Int) -> R
     }
 
     invariant every truth: Truth {
-      if are_all_true(guides, truth) { ground.allows(truth) }
+      if are_all_honest(guides, truth) { ground.allows(truth) }
     }
 
     spec is_first = ground.area is none

@@ -172,14 +172,16 @@ fn Piece.strip(self, side: Side, depth: Depth) -> Area {
 }
 
 // Whether a straight walk from the point, back along that side's compass line, meets the river as
-// it's drawn within `side_depth`.
-spec fn River.has_on_side(self, side: Side, point: Point) -> Bool {
-  @vicinity.contains(point) and any spot: Point {
-    courses.is_on(@course, spot) and side.leads(spot, point, @depth())
+// it's drawn. It may go an eighth of the way around the earth.
+pub spec fn River.has_on_side(self, side: Side, point: Point) -> Bool {
+  any spot: Point {
+    courses.is_on(@course, spot)
+      and side.leads(spot, point, Depth { latitude: 45_000_000, longitude: 45_000_000 })
   }
 }
 
-// The same, but it has to meet a line of the drawing that isn't nearly along the walk.
+// The same, but within `side_depth`, and it has to meet a line of the drawing that isn't nearly
+// along the walk.
 pub spec fn River.has_clearly_on_side(self, side: Side, point: Point) -> Bool {
   @vicinity.contains(point) and any spot: Point {
     is_on_crossing(@course, side, spot) and side.leads(spot, point, @depth())

@@ -71,6 +71,30 @@ test "when it's read back, a side reaches 5 km from the river" {
   expect river.narrow(areas.square(sketch.point(5_050 * east, 5_050 * north), 20), side) is none
 }
 
+test "a side that fits keeps all of an area that's on that side, however the river winds" (
+  seed: u64,
+  town: u8,
+) {
+  sketch = Sketch { town: towns[town % 4] }
+  var dice = random.new(seed)
+  corners = List.filled_by(4, _ => (dice.between(-9_000, 9_000), dice.between(-9_000, 9_000)))
+  river = sketch.course(corners)
+  area = areas.square(sketch.town, dice.between(100, 9_000))
+  for side in Side.all {
+    part = river.narrow(area, side) else continue
+    for spot in river.course {
+      for far in 0..2_000_000 by 1_000 {
+        point = Point {
+          latitude: spot.latitude + far / 8 * side.northward,
+          longitude: points.wrapped(spot.longitude + far * side.eastward),
+        }
+
+        expect part.contains(point) == area.contains(point)
+      }
+    }
+  }
+}
+
 test "no side is given within 10 m of the river, on either bank" {
   sketch = Sketch {}
   river = sketch.course([(-500, 0), (500, 0)])
