@@ -23,7 +23,7 @@
 11. If every clue is true of where the driver is, one of the areas has that point, or I'm told that
     there may be others.
 12. A description that worked before there were loose clues gets just the same answer, unless no
-    place fits its clues.
+    place fits its clues, or a side took ground off its area for being far from the river.
 13. If I name a landmark and get a description, its first clue is about a landmark that the name
     fits. It never quietly starts from some other.
 14. `describe` without `from` gives just the same answer as before there was a `from`.
@@ -69,11 +69,13 @@
   can be the north side here and the east side past a bend.
 - A side is given only for the nearest river along a compass line, and not within 10 m of its center
   line or where it runs nearly along that line, which means within 26.5 degrees.
-- When it's read back, a side reaches 5 km from the river as drawn. Where the drawing stops in line
-  with an area, the side takes nothing off it, whichever way the river runs.
-- Otherwise a side doesn't fit if none of the area is on it, as past the end of the drawing, or if
-  all of the river that puts the area there runs nearly along that compass line. A second side is
-  judged by the area that the first leaves.
+- When it's read back, a side fits an area if some of that is on it within 5 km of the river as drawn,
+  measured along the compass line. So it doesn't fit past the end of the drawing. Nor does it if all of
+  the river that puts the area there runs nearly along that line, unless the drawing stops there.
+- A side that fits keeps all of the area that's on that side of any part of the drawing, however far.
+  So a distant bend may keep ground that's across a nearer one. If the area is in line with an end of
+  the drawing, on that side of it, the side takes nothing off it.
+- A second side is judged by the area that the first leaves.
 - A reverse request needs a landmark. If its names have too many combinations to search, it's refused
   as ambiguous, or its list ends with `more`.
 - If a name has gained namesakes since a description was given, it may have several readings. The one

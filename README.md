@@ -87,7 +87,7 @@ can say. `locate` takes any mix of them, in any order and any case, but needs at
 |-|-|
 | `400 m north-east of NAME` | That distance, give or take a tenth or 25 m, whichever is more, and that direction, give or take 26.5 degrees |
 | `at NAME` | Within 25 m |
-| `north side of RIVER` | Up to 5 km due north of the river |
+| `north side of RIVER` | Due north of the river, however far. It only fits an area that has some of that within 5 km |
 | `near NAME` | Within 300 m |
 | `north-east of NAME` | That direction, by the same margin, from the landmark out to 5 km |
 | `400 m from NAME` | That distance, by the same margin, in any direction |

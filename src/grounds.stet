@@ -4,6 +4,7 @@ import ./atlas { Feature }
 import ./clues { Relation, Truth }
 import ./estimates
 import ./points { Point }
+import ./rivers { River, Side }
 import ./zones { Zone }
 
 // What the clues so far leave. A description begins with a landmark, and before that there's no
@@ -35,6 +36,7 @@ pub spec fn Ground.is_sound(self) -> Bool {
 }
 
 // Returns the part that agrees with one more clue, going only by the boxes around the clues.
+// A side should first be checked by `fits_side`.
 pub fn Ground.narrow(self, relation: Relation, feature: Feature) -> Ground? {
   spec shape = feature.shape
   claim every truth: Truth {
@@ -102,6 +104,20 @@ pub fn Ground.narrow(self, relation: Relation, feature: Feature) -> Ground? {
     }
     else => none
   }
+}
+
+// Whether some of the area is on that side of the river, and near enough to tell. With any loose
+// clue, that part has to have ground that all the landmarks allow.
+pub fn Ground.fits_side(self, river: River, side: Side, edit steps_left: Int) -> Bool {
+  claim every truth: Truth {
+    if @allows(truth) and @area is not none and river.has_clearly_on_side(side, truth.point) {
+      result
+    }
+  }
+
+  area = @area else return false
+  part = river.fit(area, side) else return false
+  not @is_loose or part == area or zones.meet_in(part, @zones, edit steps_left)
 }
 
 fn Ground.overlap(self, box: Area) -> Area? {

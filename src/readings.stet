@@ -524,8 +524,12 @@ fn Search.continue_from(edit self, picks: [Int], ground: Ground) {
       return
     }
 
-    if @description[at].relation is :side(_) { @do_landmarks_agree = true }
     @steps_left -= steps_to_try(@choices[at][pick].shape, left.area)
+    if @description[at].relation is :side(side) and @choices[at][pick].shape is :river(river) {
+      @do_landmarks_agree = true
+      if not left.fits_side(river, side, edit @checks_left) { continue }
+    }
+
     if left.narrow(@description[at].relation, @choices[at][pick]) is some(smaller) {
       @continue_from(picks + [pick], smaller)
     }

@@ -13,7 +13,7 @@ const max_points = 1_000
 // These are in meters.
 const max_length = 100_000
 const max_piece_length = 20
-const side_depth = 5_000         // how far a side extends from its river
+const side_depth = 5_000         // a side only fits an area that's this near its river
 const max_side_distance = 1_000  // a river that's further away isn't mentioned
 const min_side_distance = 10     // a nearer point may be on a bridge, or on either side
 
@@ -144,6 +144,9 @@ fn River.depth(self) -> Depth {
 }
 
 data Depth { latitude: Int, longitude: Int }
+
+// No part of a river is this far from an area that's near it, even by a pole.
+const any_depth = Depth { latitude: 45 * points.degree, longitude: 45 * points.degree }
 
 // Returns the narrow strip of ground that's on one side of a box.
 fn strip(box: Area, side: Side, depth: Depth) -> Area {
@@ -317,8 +320,19 @@ pub spec fn River.cuts_off(self, part: Area, area: Area, side: Side) -> Bool {
     or @is_behind(part, area, side)
 }
 
-// Returns a box around the part of `area` that's on one side of the river. Returns none if no part
-// is, or if all of the river that puts it there runs nearly along that compass line.
+// Returns the part of `area` that a side fits, which is only out to `side_depth`.
+pub fn River.fit(self, area: Area, side: Side) -> Area? {
+  claim every point: Point {
+    if area.contains(point) and @has_clearly_on_side(side, point) {
+      result is some(part) and part.contains(point)
+    }
+  }
+
+  if area.overlap(@vicinity) is none { return none }
+  @part_on(area, side, @depth())
+}
+
+// Returns the part of `area` that a side leaves, once it's known to fit. That's at any distance.
 pub fn River.narrow(self, area: Area, side: Side) -> Area? {
   claim every point: Point {
     if area.contains(point) and @has_clearly_on_side(side, point) {
@@ -334,8 +348,32 @@ pub fn River.narrow(self, area: Area, side: Side) -> Area? {
 
   claim if result is some(part) { part.is_inside(area) and @cuts_off(part, area, side) }
 
-  if area.overlap(@vicinity) is none { return none }
-  depth = @depth()
+  @part_on(area, side, any_depth)
+}
+
+// Returns a box around the part of `area` that's on one side of the river, out to some depth.
+// Returns none if no part is, or if all of the river that puts it there runs nearly along that
+// compass line.
+fn River.part_on(self, area: Area, side: Side, depth: Depth) -> Area? {
+  claim every spot: Point, point: Point {
+    if is_on_crossing(@course, side, spot)
+        and side.leads(spot, point, depth)
+        and area.contains(point) {
+      result is some(part) and part.contains(point)
+    }
+  }
+
+  claim every spot: Point, point: Point {
+    if result is some(part)
+        and courses.is_on(@course, spot)
+        and side.leads(spot, point, depth)
+        and area.contains(point) {
+      part.contains(point)
+    }
+  }
+
+  claim if result is some(part) { part.is_inside(area) and @cuts_off(part, area, side) }
+
   if @stops_in_line_with(area, side, depth) { return area }
   var hull: Area? = none, runs_across = false
   pieces = @pieces()

@@ -35,13 +35,20 @@ test "a side cuts off the part of an area that's across the river" {
     expect not north.contains(sketch.point(east, -20))
   }
 
-  expect river.narrow(areas.square(sketch.point(0, -500), 200), :north) is none
+  expect river.fit(areas.square(sketch.point(0, -500), 200), :north) is none
 }
 
 test "where the drawing of a river stops, it doesn't cut an area short" {
   sketch = Sketch {}
   area = areas.square(sketch.point(0, 300), 200)
   expect sketch.course([(-2_000, 0), (0, 0)]).narrow(area, :north) == area
+}
+
+test "nor does it if it stops over 5 km away" {
+  sketch = Sketch {}
+  area = areas.square(sketch.town, 2_000)
+  river = sketch.course([(-3_000, -5_000), (0, -9_000)])
+  expect river.fit(area, :north) is not none and river.narrow(area, :north) == area
 }
 
 test "a river's course has limits" {
@@ -62,13 +69,13 @@ test "a side is given up to 1 km away, even at the far end of a long river near 
   expect sketch.side(river, 1_010, north) is none
 }
 
-test "when it's read back, a side reaches 5 km from the river" {
+test "when it's read back, a side fits up to 5 km from the river" {
   sketch = Sketch {}
   side = each(Side.all)
   (east, north) = (side.eastward, side.northward)
   river = sketch.course([(-2_000 * north, -2_000 * east), (2_000 * north, 2_000 * east)])
-  expect river.narrow(areas.square(sketch.point(4_950 * east, 4_950 * north), 20), side) is not none
-  expect river.narrow(areas.square(sketch.point(5_050 * east, 5_050 * north), 20), side) is none
+  expect river.fit(areas.square(sketch.point(4_950 * east, 4_950 * north), 20), side) is not none
+  expect river.fit(areas.square(sketch.point(5_050 * east, 5_050 * north), 20), side) is none
 }
 
 test "a side that fits keeps all of an area that's on that side, however the river winds" (
@@ -174,7 +181,7 @@ test "a side fits a straight river exactly when it doesn't run nearly along that
     river = River([travel(town, 6_500.0, F64(degrees)), travel(town, -6_500.0, F64(degrees))])
     for (side, heading) in [(Side.north, 0), (Side.east, 90), (Side.south, 180), (Side.west, 270)] {
       is_across = 27 <= (degrees - heading).floor_mod(180) <= 153
-      expect (degrees, side, river.narrow(areas.square(town, 200), side) is not none)
+      expect (degrees, side, river.fit(areas.square(town, 200), side) is not none)
         == (degrees, side, is_across)
     }
   }
@@ -184,18 +191,19 @@ test "a side fits if any of the river that puts the area on that side runs acros
   sketch = Sketch {}
   area = areas.square(sketch.town, 200)
   river = sketch.course([(0, -9_000), (0, 100), (0, 100), (9_000, 100)])
-  north = river.narrow(area, :north) else panic("the reach that runs east has a north side")
+  north = river.fit(area, :north) else panic("the reach that runs east has a north side")
   expect north.contains(sketch.point(100, 150)) and north.contains(sketch.point(0, -100))
 
   // This one only turns once it has passed the area.
   bend = sketch.course([(0, -9_000), (0, 0), (0, 0), (0, 300), (9_000, 300)])
-  expect bend.narrow(area, :north) is none and bend.narrow(area, :south) is not none
+  expect bend.fit(area, :north) is none and bend.fit(area, :south) is not none
 }
 
 test "where a drawing stops in line with an area, it takes nothing off it, however it runs" {
   sketch = Sketch {}
   area = areas.square(sketch.town, 200)
-  expect sketch.course([(0, -9_000), (0, -1_000)]).narrow(area, :north) == area
+  river = sketch.course([(0, -9_000), (0, -1_000)])
+  expect river.fit(area, :north) == area and river.narrow(area, :north) == area
 }
 
 // The claim of `narrow` only knows a piece's length in degrees, as it would be near a pole.
