@@ -810,3 +810,34 @@ test "a side that fits takes off no ground for being far from the river" {
     expect ask("locate 7 km north of Tower; north side of Bagmati") == unfit_side
   })
 }
+
+const kosi = "river Kosi (City); 27.66,85.282 27.72,85.306 27.72,85.36"
+
+test "a side that drops a namesake by a steep stretch of river says that there may be more" {
+  with_server(() => {
+    expect ask(kosi) == "ok"
+    expect ask("landmark School (East); 27.724,85.34; 3") == "ok"
+    expect ask("landmark School (South); 27.715,85.34; 3") == "ok"
+    expect ask("landmark School (Far); 28.2,85.34; 3") == "ok"
+    request = "locate near School; north side of Kosi"
+    before = ask(request).lines()
+    expect before.size == 3 and before[..2] == ["ok", "near School (East); north side of Kosi"]
+
+    expect ask("landmark School (West); 27.7,85.292; 3") == "ok"
+    expect ask(request).lines() == ["several", before[1], before[2], "more"]
+    expect ask("locate near School West; north side of Kosi") == unfit_side
+    expect ask("locate near School").contains("\nnear School (West)\n")
+  })
+}
+
+test "a side that drops a namesake past the end of the drawing says that there may be more" {
+  with_server(() => {
+    expect ask(kosi) == "ok"
+    expect ask("landmark Mill (East); 27.724,85.34; 3") == "ok"
+    expect ask("landmark Mill (Beyond); 27.724,85.38; 3") == "ok"
+    expect ask("locate near Mill; north side of Kosi")
+        .lines()
+        .filter(line => not line.starts_with("area "))
+      == ["several", "near Mill (East); north side of Kosi", "more"]
+  })
+}
