@@ -1,7 +1,7 @@
 import random
 import ./atlas { Landmark }
 import ./bearings { Bearing, Direction }
-import ./globe { Allowed, towns, travel }
+import ./globe { Allowed, route, towns, travel }
 import ./rivers { Side }
 import ./sketches { Sketch }
 
@@ -243,4 +243,96 @@ test "a side doesn't fit if only such a corner is within 5 km, though all the gr
   box = sketch.locate("near Tower").found[0].area
   expect sketch.course(corners).fit(box, :north) is not none
   expect sketch.locate("near Tower; north side of Creek") fails :unfit_side
+}
+
+// ## A plain version of when a side leaves room for doubt
+
+// How far it is from an area to a river on a round earth, trying spots up to 50 m apart.
+fn meters_between(area: Area, course: [Point]) -> F64 {
+  var least = F64.infinity()
+  for i in 1..course.size {
+    for step in 0..=500 {
+      spot = course[i - 1].toward(course[i], step, 500)
+      east = points.wrapped(spot.longitude - area.west).clamp(0, area.east - area.west)
+      nearest = Point {
+        latitude: spot.latitude.clamp(area.south, area.north),
+        longitude: points.wrapped(area.west + east),
+      }
+
+      least = min(least, route(spot, nearest).0)
+    }
+  }
+
+  least
+}
+
+// Each reading is judged alone, by asking about it with its qualifiers.
+test "a list is complete unless a side drops a reading near its river, and the opposite would too" (
+  seed: u64,
+  town: u8,
+) {
+  var sketch = Sketch { town: towns[town % 3] }, dice = random.new(seed)
+  for i in 0..3 {
+    sketch.landmark("School ({i})", dice.between(-9_000, 9_000), dice.between(-9_000, 9_000))
+  }
+
+  var courses = List<List<Point>>()
+  for i in 0..dice.between(1, 2) {
+    corners = List.filled_by(3, _ => (dice.between(-8_000, 8_000), dice.between(-8_000, 8_000)))
+    sketch.river("Creek ({i})", corners)
+    courses.push(sketch.course(corners).course)
+  }
+
+  words = ["near", "at", "2000 m north-east of", "about 3 km from"][dice.below(4)]
+  for at, side in Side.all {
+    opposite = Side.all[(at + 2) % 4]
+    var kept = List<Area>(), least = F64.infinity()
+    for school in 0..3 {
+      clue = "{words} School ({school})"
+      for creek, course in courses {
+        said = "{clue}; {side.name} side of Creek ({creek})"
+        if sketch.outcome(said) == "ok" {
+          kept.push(sketch.locate(said).found[0].area)
+        } else if sketch.outcome("{clue}; {opposite.name} side of Creek ({creek})") != "ok" {
+          least = min(least, meters_between(sketch.locate(clue).found[0].area, course))
+        }
+      }
+    }
+
+    text = "{words} School; {side.name} side of Creek"
+    if kept.is_empty() {
+      expect sketch.locate(text) fails :unfit_side
+      continue
+    }
+
+    readings = sketch.locate(text)
+    expect readings.found.map(reading => reading.area) == kept
+    if (least - 5_000.0).abs() > 10.0 { expect readings.is_complete == (least > 5_000.0) }
+  }
+}
+
+// The river is straight and goes on past its drawing, so that the driver is on just one side of it.
+test "a driver who names the right bank is in an area, or the reply says that they may not be" (
+  seed: u64,
+) {
+  var sketch = Sketch {}, dice = random.new(seed)
+  (east, north) = (dice.between(-3_000, 3_000), dice.between(-3_000, 3_000))
+  (run_east, run_north) = (dice.between(1, 4_000), dice.between(-8_000, 8_000))
+  sketch.river("Creek (A)", [(0, 0), (run_east, run_north)])
+  sketch.landmark("School (Meant)", east, north)
+  for i in 0..4 {
+    sketch.landmark("School ({i})", dice.between(-3_000, 6_000), dice.between(-6_000, 6_000))
+  }
+
+  // It's how far they are to the left of the river, times its length.
+  left = north * run_east - east * run_north
+  if left.abs() < 50 * (run_east + run_north.abs()) { return }
+  for side in [
+    if left > 0 { "north" } else { "south" },
+    if (left > 0) == (run_north > 0) { "west" } else { "east" },
+  ] {
+    readings = sketch.locate("at School; {side} side of Creek") catch :unfit_side { continue }
+    expect not readings.is_complete
+      or readings.found.any(reading => reading.area.contains(sketch.point(east, north)))
+  }
 }
