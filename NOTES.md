@@ -23,11 +23,14 @@
 11. If every clue is true of where the driver is, one of the areas has that point, or I'm told that
     there may be others.
 12. A description that worked before there were loose clues gets just the same answer, unless no
-    place fits its clues, or a side took ground off its area for being far from the river.
+    place fits its clues, a side took ground off its area for being far from the river, or a side
+    dropped a reading that it couldn't judge.
 13. If I name a landmark and get a description, its first clue is about a landmark that the name
     fits. It never quietly starts from some other.
 14. `describe` without `from` gives just the same answer as before there was a `from`.
 15. A river that I send as README.md shows is saved whole, or not at all.
+16. Adding a true side to true clues never leaves me a plain `ok` without the driver's point, within
+    the limits that README.md gives.
 
 ## Other rules
 - A mapper gives a qualifier with every name, such as a district.
@@ -75,7 +78,9 @@
 - A side that fits keeps all of the area that's on that side of any part of the drawing, however far.
   So a distant bend may keep ground that's across a nearer one. If the area is in line with an end of
   the drawing, on that side of it, the side takes nothing off it.
-- A second side is judged by the area that the first leaves.
+- A second side is judged by the area that the first leaves, and so is whether it leaves room for `more`.
+- Each stretch of a river gives a reading of its own. So if its name comes without a qualifier, a nearby
+  stretch that neither side fits adds `more`, even though another stretch fits the same landmarks.
 - A reverse request needs a landmark. If its names have too many combinations to search, it's refused
   as ambiguous, or its list ends with `more`.
 - If a name has gained namesakes since a description was given, it may have several readings. The one

@@ -126,6 +126,19 @@ If `locate` finds no area, `contradiction` means that the landmarks disagree, so
 again. They always do if no spot is within 50 m of what each one allows. `unfit_side` means that they
 agree, but that a side doesn't fit the river as it's drawn, so check it or leave it out.
 
+A true side may not fit, as by a steep stretch of river, or past the end of its drawing. So if a side
+drops a reading whose area is at least partly within 5 km of that river, in any direction, and the
+opposite side wouldn't fit it either, the reply is `several` and ends with `more`, even if it lists
+just one. **Leave the side out to see the rest.** If no reading is left, it's `unfit_side`.
+
+That rule can miss the driver's reading, and give a namesake's as a plain `ok`, in two ways:
+
+- The driver's whole area is over 5 km from the river as it's drawn.
+- The opposite side does fit their area, as it may inside a bend, or where the area is large.
+
+And a side goes only by the drawing. If it fits, it can still cut off a driver whose own part of the
+river isn't drawn, or is drawn in the wrong place.
+
 ## What's proved, and what's tested
 
 All of the proofs have these limits:

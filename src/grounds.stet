@@ -120,6 +120,14 @@ pub fn Ground.fits_side(self, river: River, side: Side, edit steps_left: Int) ->
   not @is_loose or part == area or zones.meet_in(part, @zones, edit steps_left)
 }
 
+// Whether a side that doesn't fit may still be true. The river is near, but the opposite side
+// doesn't fit either, as by a steep stretch or past the end of the drawing.
+pub fn Ground.leaves_doubt(self, river: River, side: Side, edit steps_left: Int) -> Bool {
+  @area is some(area)
+    and not @fits_side(river, side.opposite(), edit steps_left)
+    and river.is_near(area)
+}
+
 fn Ground.overlap(self, box: Area) -> Area? {
   if @area is some(earlier) { earlier.overlap(box) } else { box }
 }

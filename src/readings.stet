@@ -145,7 +145,8 @@ fn Reading.of(guides: [Guide], edit steps_left: Int, edit checks_left: Int) -> R
   Reading { guides, area }
 }
 
-// `is_complete` is false if the search stopped early, so that there may be other readings.
+// `is_complete` is false if there may be other readings, since the search stopped early, or a side
+// dropped one that it couldn't judge.
 pub data Readings { found: List<Reading> = [], is_complete: Bool = true }
 
 // Whether one of the areas has the point, or the caller is told that there may be others.
@@ -245,6 +246,7 @@ pub fn locate(map: Atlas, description: [Clue], steps: Int = max_steps) -> Readin
     fail if search.do_landmarks_agree { :unfit_side } else { :contradiction }
   }
 
+  if search.is_in_doubt { search.readings.is_complete = false }
   search.readings
 }
 
@@ -342,6 +344,7 @@ type Search {
   steps_left: Int,
   checks_left: Int = max_steps,  // as many again for checking tries, so that as many can be tried
   do_landmarks_agree: Bool = false,  // whether any try has got as far as the sides, which come last
+  is_in_doubt: Bool = false,  // whether a side has dropped a reading that may be the driver's
   readings: Readings = Readings {},
 }
   claim every reading in @readings.found { reading.repeats(@map, @description) }
@@ -527,7 +530,10 @@ fn Search.continue_from(edit self, picks: [Int], ground: Ground) {
     @steps_left -= steps_to_try(@choices[at][pick].shape, left.area)
     if @description[at].relation is :side(side) and @choices[at][pick].shape is :river(river) {
       @do_landmarks_agree = true
-      if not left.fits_side(river, side, edit @checks_left) { continue }
+      if not left.fits_side(river, side, edit @checks_left) {
+        @is_in_doubt = @is_in_doubt or left.leaves_doubt(river, side, edit @checks_left)
+        continue
+      }
     }
 
     if left.narrow(@description[at].relation, @choices[at][pick]) is some(smaller) {

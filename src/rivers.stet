@@ -24,6 +24,13 @@ pub table Side | eastward: Int | northward: Int {
   west         | -1            | 0
 }
 
+pub table Side.opposite(self) -> Side {
+  :north => :south
+  :east  => :west
+  :south => :north
+  :west  => :east
+}
+
 // `vicinity` has the river and all of its sides, so that a far one costs nothing to rule out.
 pub data River { course: List<Point>, vicinity: Area } where course.size >= 2
 
@@ -419,4 +426,20 @@ fn River.stops_in_line_with(self, area: Area, side: Side, depth: Depth) -> Bool 
   [@course[0], @course[@course.size - 1]].any(end => {
     area.overlap(strip(areas.between(end, end), side, depth)) is not none
   })
+}
+
+// Whether any of the area is within `side_depth` of the river, in any direction. It tries spots up
+// to 200 m apart, which from so far away adds about a meter.
+pub fn River.is_near(self, area: Area) -> Bool {
+  if area.overlap(@vicinity) is none { return false }
+  for i in 1..@course.size {
+    (from, to) = (@course[i - 1], @course[i])
+    count = areas.offset_between(from, to).length() / 200 + 1
+    for step in 0..=count {
+      (east, north) = area.offsets_from(from.toward(to, step, count))
+      if east.nearest().pow(2) + north.nearest().pow(2) <= side_depth.pow(2) { return true }
+    }
+  }
+
+  false
 }

@@ -139,6 +139,8 @@ fn main() {
   client.locate("north of School; south of Temple; 10 km from School", "error ambiguous")
   client.locate("between School and Temple; 10 km from School", "error ambiguous")
   client.locate("near School; north side of Creek; west side of Creek", "error ambiguous")
+  client.locate("near School; south side of Creek; north side of Creek", "error ambiguous")
+  client.locate("6 km east of School; north side of Creek", "error ambiguous")
   client.locate("between {"and ".repeat(16_000)}School", "error unknown_name")
   client.locate("between {"\u{fdfa}".repeat(10_000)}{" and".repeat(8_000)} x", "error unknown_name")
   if exec.stop(server, :term, 10s) is not :exited(0) { panic("the server didn't stop cleanly") }
