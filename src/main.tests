@@ -413,6 +413,19 @@ test "a report doesn't mark a kilometer post whose digits are broken differently
   })
 }
 
+test "a report doesn't mark the kilometer post that a fraction would run into" {
+  with_server(() => {
+    expect ask("landmark Km 21.2 (Highway); 28.7,85.3; 3") == "ok"
+    expect outcome("destroyed Km 2½") == "unknown_name"
+    expect ask("show Km 21.2").ends_with("; standing")
+    expect ask("landmark Km 2½ (Highway); 28.53,85.3; 3") == "ok"
+    expect ask("locate near Km 2 1/2")
+      .starts_with("ok\nnear Km 2½\narea 28.527211,85.296825 to 28.532797,85.303184;")
+    expect ask("landmark Km 2 1/2 (East Road); 10,10; 3") == "ok"
+    expect ask("describe 10,10") == "ok\nat Km 2 1/2 (East Road)"
+  })
+}
+
 test "a thousands comma doesn't make a name another" {
   with_server(() => {
     expect ask("landmark 1,000 Steps (Hill); 28.5,85.3; 3") == "ok"
