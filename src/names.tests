@@ -104,6 +104,50 @@ test "names sound the same exactly when they have the same numbers" (seed: u64) 
   }
 }
 
+// Each of Unicode's fraction signs that stands for two numbers.
+const fractions: List<(Text, Text)> = [
+  ("¼", "1/4"),
+  ("½", "1/2"),
+  ("¾", "3/4"),
+  ("⅐", "1/7"),
+  ("⅑", "1/9"),
+  ("⅒", "1/10"),
+  ("⅓", "1/3"),
+  ("⅔", "2/3"),
+  ("⅕", "1/5"),
+  ("⅖", "2/5"),
+  ("⅗", "3/5"),
+  ("⅘", "4/5"),
+  ("⅙", "1/6"),
+  ("⅚", "5/6"),
+  ("⅛", "1/8"),
+  ("⅜", "3/8"),
+  ("⅝", "5/8"),
+  ("⅞", "7/8"),
+  ("↉", "0/3"),
+  ("⅟", "1/"),
+]
+
+test "a fraction sign sounds like its numbers written out, whatever is beside it" {
+  neighbors = ["", "2", "२", "２", "2 ", "2,", "2\u{200b}", "1,000", "A", "-", "¾"]
+  for (sign, numbers) in fractions {
+    for before in neighbors {
+      for after in neighbors {
+        written = "Km {before}{sign}{after}"
+        expect (written, sound_of(written))
+          == (written, sound_of("Km {before} {numbers} {after}".replace("¾", " 3/4 ")))
+      }
+    }
+  }
+}
+
+test "that list has every fraction sign" {
+  for c in chars_with("Number") {
+    if not unicode.nfkd("{c}").contains("\u{2044}") { continue }
+    expect fractions.any(((sign, _)) => sign == "{c}")
+  }
+}
+
 expect sound_of("1,000th Step") == sound_of("1000th Step")
 expect sound_of("かき") != sound_of("かぎ")
 expect sound_of("ビル") != sound_of("ビール")
