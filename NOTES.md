@@ -41,6 +41,8 @@
   alike, such as Wright and Right, count as different.
 - A break between digits does count (README.md). A digit is 0 to 9 in any script, and an accent or an
   invisible character is no break. Only `,` and its wide and small forms can mark the thousands.
+- A fraction sign is one that Unicode spells out as digits and a slash, such as ½. Raised and lowered
+  digits are just digits, so `Km 2²` is `Km 22`, even where they're arranged as a fraction.
 - Landmarks and rivers share one set of names, and a destroyed one keeps its name and qualifier.
 - The best landmark has the lowest (distance + 100 m) / prominence. That's doubled if it has a
   namesake anywhere, or multiplied by 6 if the namesake, which may be a river, is within 5 km of the

@@ -54,9 +54,9 @@ can't change the map. Use random tokens of at least 16 bytes, with no spaces. Th
 and guesses aren't slowed, so keep the server on a private network or a VPN.
 
 Back up the data folder before an upgrade. A release that hears more names as the same won't start if
-two places now have the same name and qualifier, or if a name or qualifier is now blank. It leaves
-the map as it was. Once it has started, an earlier release won't. Its first start may have to refile
-every place, which took under 5 s and 850 MB for a full map with the longest names in Latin letters.
+two places now have the same name and qualifier, as `Km 2½ (A)` and `Km 2 1/2 (A)` do, or if a name or
+qualifier is now blank. It leaves the map as it was. Once it has started, an earlier release won't. Its first start may have to refile
+every place, which took about 6 s and 1.1 GB for a full map with the longest names in Latin letters.
 
 ## The protocol
 
@@ -115,7 +115,9 @@ are: `Blue School Riverside` fits `Blue School (Riverside)`. If it fits more tha
 Case, accents, spaces and punctuation don't count in a name or a qualifier, except that any run of
 spaces, punctuation or symbols between two digits counts as one break. So `Km 1.5`, `Km 1,5` and
 `km 1-5` are one name, and `Km 15` is another. A lone comma before exactly three digits is no break,
-so `1,000` is `1000`.
+so `1,000` is `1000`. A fraction sign counts as its two numbers with a break between them, and has a
+break from any digit beside it. So `Km 2½`, `Km 2 ½` and `Km 2 1/2` are one name, and `Km 21.2` is
+another.
 
 A reply takes at most 1,200 bytes, and is `ok`, `several` or `error CODE: advice`. The codes are in
 src/refusal.stet. `several` lists the places with that very name, and then those that fit with their
@@ -146,8 +148,7 @@ All of the proofs have these limits:
 - They measure as the server does, on a flat map and in whole meters. That those meters match the
   ground is only tested. Rounding can put a distance out by about 2 m, and not equally in every
   direction.
-- They use the server's own idea of which names are the same, which is only tested. It's wrong for
-  fractions: `Km 2½` is taken for `Km 21.2` (REVIEWS.md).
+- They use the server's own idea of which names are the same, which is only tested.
 - They take the store's tables and the library's token lookup on trust.
 - They don't rule out a panic, which would leave one request unanswered.
 

@@ -32,7 +32,8 @@ const band_height = 10_000
 data FeatureIndexes {
   landmarks: store.Index<(Int, Int)>,
   rivers: store.Index<Int>,
-  spoken: store.Index<Text>,  // the sound of a name followed by its qualifier
+  spoken: store.Index<Text>,      // the sound of a name followed by its qualifier
+  labels: store.Index<LabelKey>,  // what the key should be, which a saved one may not be
 }
 
 FeatureIndexes is store.Indexes<LabelKey, Feature> {
@@ -40,6 +41,11 @@ FeatureIndexes is store.Indexes<LabelKey, Feature> {
     // The key already finds it by its name, and it mustn't be found twice.
     spoken = names.sound_of(feature.label.spoken())
     if spoken != key.0 { @spoken.add(spoken) }
+
+    // So the store refuses saved twins before it gives their keys a new version. After that, the
+    // release that saved them wouldn't start either. Only labels with a break between digits can
+    // have become twins without the keys' upgrade seeing it, and all labels would slow each start.
+    if spoken.has('.') { @labels.add_unique(feature.label.key()) }
 
     match feature.shape {
       :landmark(Landmark { point, .. }) =>
@@ -57,9 +63,12 @@ pub type Atlas {
 }
 
 // Give the keys a new version whenever `sound_of` changes, so that no earlier release starts on
-// them.
+// them, and see that the index `labels` has any that could become twins.
 pub Atlas is store.Tables {
-  features as store.key_version(2, by: sounded_again).key_version(3, by: left_to_refile)
+  features as store
+    .key_version(2, by: sounded_again)
+    .key_version(3, by: left_to_refile)
+    .key_version(4, by: left_to_refile)
 }
 
 // Returns none for a label that has no sound left, since nobody could name its place. What the old

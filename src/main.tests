@@ -280,6 +280,23 @@ test "a ruin whose name has come to sound different is still a ruin, and is foun
   })
 }
 
+// The same at their third version. It has Km 2½, which is destroyed, and is filed as "km21.2". It
+// also has a river whose points are all the same.
+const third_map = embed "samples/third_map/"
+
+test "a saved fraction is found by its numbers, and a saved river with no length is still there" {
+  with_server_on(third_map, () => {
+    for _ in 0..2 {
+      expect ask("show Km 2 1/2")
+        == "ok\nKm 2½ (Highway); 28.530000,85.300000; prominence 3; destroyed by report 1"
+      expect ask("show Dot") == "ok\nDot (A); 1.000000,1.000000; river of 2 points; standing"
+      expect outcome("show Km 21.2") == "unknown_name"
+      if each(false, true) { power_loss() } else { send_sigterm() }
+      start([])
+    }
+  })
+}
+
 test "starting with nothing to refile changes nothing that was entered or reported" {
   with_server(() => {
     for command in [

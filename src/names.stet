@@ -41,7 +41,7 @@ pub fn Mention.text(self) -> Text {
 // "St. Mary's" and "st marys" are the same name. A break between two digits can be heard, and is
 // kept as a dot.
 pub fn sound_of(name: Str) -> Text {
-  chars = text_search.fold(unicode.nfkd(unicode.fold_full(unicode.nfkd(name))))
+  chars = text_search.fold(unicode.nfkd(unicode.fold_full(unicode.nfkd(fractions_apart(name)))))
     .char_list()
     .filter(c => is_heard(c) or takes_room(c))
   var sound = "", last_digit: Int? = none
@@ -57,6 +57,16 @@ pub fn sound_of(name: Str) -> Text {
   }
 
   sound
+}
+
+// A sign such as ½ is about to be spelled out, and its digits mustn't run into those beside it.
+fn fractions_apart(name: Str) -> Text {
+  var spaced = ""
+  for c in name.chars {
+    if c is '¼'..='¾' | '⅐'..='⅟' | '↉' { spaced.add(" {c} ") } else { spaced.push_char(c) }
+  }
+
+  spaced
 }
 
 // `gap` is what stands between two digits. A comma that only marks the thousands is no break.

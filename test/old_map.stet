@@ -1,5 +1,6 @@
 // Saves a full map as the keys' second version had it, with every place misfiled, and checks that
-// the built server starts on it. Refiling it writes more than the store allows by default.
+// the built server starts on it. Refiling it writes more than the store allows by default. It also
+// checks that a map that's refused can still be opened as it was.
 //
 // Don't `stet accept` this script, as check suggests. The server would then take its data for a
 // later release's, and refuse it.
@@ -47,19 +48,48 @@ fn save_old_map() {
   }
 }
 
-fn main() {
-  save_old_map()
-  port = settings.port("PORT") else panic("PORT isn't set")
+// Returns none if it didn't get as far as listening.
+fn start_server(port: net.Port, folder: Str) -> exec.Child? {
   program = Env.get("PROGRAM") else panic("PROGRAM isn't set")
   command = exec.any_program("env", [
     "MAPPERS=ann:{token}",
     copy Str(program),
     "--listen",
     "127.0.0.1:{port}",
+    "--data",
+    copy folder,
   ])
   :started(server) = exec.start(command, exec.Start { output: :pipe, error: :inherit })
-    else panic("the server didn't start")
-  if Exec.stream(server, :output)?.next() is none { panic("the server didn't start") }
+    else panic("the server couldn't be run")
+  if Exec.stream(server, :output)?.next() is none { none } else { server }
+}
+
+// If the refusal came after the keys had their new version, no release could start on this map.
+fn check_twins_are_left_alone(port: net.Port) {
+  twins = [("Km 2½", "km212"), ("Km 2 1/2", "km2.1.2")]
+  with saved_state.Store = database.open_in("twins") {
+    database.change(rules.no_caller(), (map, _) => {
+      for serial, (name, sound) in twins {
+        label = Label { name, qualifier: "A" }
+        map.features.insert((copy sound, "a"), Feature { ..post(serial), label })
+      }
+    })
+
+    database.close()
+  }
+
+  if start_server(port, "twins") is not none { panic("the server started on twins") }
+  with saved_state.Store = database.open_in("twins") {
+    if database.state().features.size() != 2 { panic("a twin was lost") }
+    database.close()
+  }
+}
+
+fn main() {
+  port = settings.port("PORT") else panic("PORT isn't set")
+  check_twins_are_left_alone(port)
+  save_old_map()
+  server = start_server(port, "data") else panic("the server didn't start")
 
   :ok(socket) = Udp.connect("127.0.0.1", port) else panic("no socket")
   name = post(99_999).label.name

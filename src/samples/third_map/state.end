@@ -1,0 +1,2 @@
+
+2404054806 2019 7 2 1611
