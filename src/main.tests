@@ -221,6 +221,14 @@ test "a river is saved, can't be redrawn, and gives a description its side" {
   })
 }
 
+test "a river whose points are all the same is refused" {
+  with_server(() => {
+    expect outcome("river Dot (A); 1,1 1,1 1,1") == "bad_river"
+    expect outcome("show Dot") == "unknown_name"
+    expect ask("river Dash (A); 1,1 1,1 1,1.01") == "ok"
+  })
+}
+
 const unfit_side = "error unfit_side: the landmarks agree, but that side doesn't fit the river as it's drawn, so check it or leave it out"
 
 test "a river that runs due north has no north or south side" {
