@@ -50,6 +50,12 @@ spec fn is_near_a_corner(course: [Point], point: Point) -> Bool {
 
 pub fn River.new(course: [Point]) -> River fails Refusal {
   claim if succeeds { result.course == course }
+
+  // It goes somewhere. That's no rule of the type, since a saved river may not.
+  claim if succeeds {
+    any i in 1..course.size { course[i - 1] != course[i] }
+  }
+
   claim every point: Point {
     if succeeds and is_near_a_corner(course, point) { result.vicinity.contains(point) }
   }
