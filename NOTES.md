@@ -99,3 +99,4 @@
   longer name without brackets is still looked up, and is `name_too_long` only if it fits nothing.
 - The map holds 100,000 places, of which 2,000 may be rivers. A river has up to 1,000 points and is up
   to 100 km long, so enter a longer one in stretches, each with its own qualifier.
+- A river's points can't all be the same, once they're rounded. One that an earlier release saved stays.

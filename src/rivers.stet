@@ -61,6 +61,7 @@ pub fn River.new(course: [Point]) -> River fails Refusal {
   }
 
   if not (2 <= course.size <= max_points) { fail :bad_river }
+  if (every i in 1..course.size { course[i - 1] == course[i] }) { fail :bad_river }
   var vicinity = areas.square(course[0], side_depth), length = 0
   for i in 1..course.size {
     invariant every point: Point {

@@ -55,7 +55,8 @@ test "a river's course has limits" {
   sketch = Sketch {}
   expect sketch.course([(0, 0)]) fails :bad_river
   expect sketch.course([(0, 0), (0, 50_000), (0, -100)]) fails :bad_river
-  expect sketch.course(List.filled(1_001, (0, 0))) fails :bad_river
+  expect sketch.course(List.filled(each(2, 1_000), (0, 0))) fails :bad_river
+  expect sketch.course(List.filled_by(1_001, i => (i, 0))) fails :bad_river
   expect River(towns) fails :bad_river
 }
 
@@ -144,6 +145,11 @@ test "however a river winds, no side is given within 10 m of it" (seed: u64, tow
   for i in 0..dice.between(1, 12) {
     (east, north) = corners[i]
     corners.push((east + dice.between(-stride, stride), north + dice.between(-stride, stride)))
+  }
+
+  if corners.all(corner => corner == (0, 0)) {
+    expect sketch.course(corners) fails :bad_river
+    return
   }
 
   river = sketch.course(corners)
