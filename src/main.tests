@@ -786,6 +786,19 @@ test "what follows the point has to be from and the name of a landmark" {
   })
 }
 
+test "the advice for a river after from, or for a between and two more clues, says what's wrong" {
+  with_server(() => {
+    expect ask("river Dash (A); 1,1 1,1 1,1.01") == "ok"
+    expect ask("landmark Hut (A); 1,1; 1") == "ok"
+    expect ask("landmark Well (A); 1,1.001; 1") == "ok"
+    expect ask(
+      each("describe 1,1; from Dash", "locate near Dash", "locate at Hut; east side of Well")
+    ) == "error wrong_kind: name a landmark after from or in a clue, and a river only for its side"
+    expect ask("locate between Hut and Well; near Hut; north side of Dash")
+      == "error too_many_clues: a description may have three clues, and between counts as two"
+  })
+}
+
 test "a shared name means the nearest landmark that it fits" {
   with_visitors_town(() => {
     expect ask("landmark Blue School (Airport Road); 27.6900,85.3400; 3") == "ok"

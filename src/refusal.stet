@@ -11,9 +11,9 @@ pub table Refusal | advice: Str {
   bad_prominence  | "prominence goes from 1 to 5"
   bad_river       | "a river needs 2 to 1000 points, and may be 100 km long"
   bad_clue        | "write a clue as 400 m north-east of NAME, 400 m from NAME, either of those after about, north-east of NAME, at NAME, near NAME, between NAME and NAME, or north side of RIVER, up to 10000 m"
-  too_many_clues  | "a description may have three clues"
+  too_many_clues  | "a description may have three clues, and between counts as two"
   needs_landmark  | "a river alone can't place a point, so add a landmark"
-  wrong_kind      | "give a distance from a landmark, and a side of a river"
+  wrong_kind      | "name a landmark after from or in a clue, and a river only for its side"
   contradiction   | "no place fits all of those clues, so ask for them again"
   unfit_side      | "the landmarks agree, but that side doesn't fit the river as it's drawn, so check it or leave it out"
   needs_qualifier | "add a qualifier, as in Clock Tower (Old Town)"
