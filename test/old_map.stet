@@ -78,7 +78,11 @@ fn check_twins_are_left_alone(port: net.Port) {
     database.close()
   }
 
-  if start_server(port, "twins") is not none { panic("the server started on twins") }
+  if start_server(port, "twins") is some(server) {
+    _ = exec.stop(server, :kill, 10s)
+    panic("the server started on twins")
+  }
+
   with saved_state.Store = database.open_in("twins") {
     if database.state().features.size() != 2 { panic("a twin was lost") }
     database.close()
