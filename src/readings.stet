@@ -40,11 +40,15 @@ spec fn are_all_honest(guides: [Guide], truth: Truth) -> Bool {
 // about landmarks, and if any clue is loose, each edge has such a spot.
 pub spec fn Reading.is_searchable(self) -> Bool {
   opaque
-  is_near_all(@area, @guides)
-    and (any whole: Area {
-      is_near_all(whole, @guides.first_items(1)) and is_cut_by_all(@area, whole, @guides)
-    })
+  is_narrowed(@area, @guides)
     and if has_loose_clue(@guides) { is_tight(@area, @guides) } else { do_agree(@guides) }
+}
+
+spec fn is_narrowed(area: Area, guides: [Guide]) -> Bool {
+  opaque
+  is_near_all(area, guides) and any whole: Area {
+    is_near_all(whole, guides.first_items(1)) and is_cut_by_all(area, whole, guides)
+  }
 }
 
 spec fn do_agree(guides: [Guide]) -> Bool {
@@ -136,12 +140,14 @@ fn Reading.of(guides: [Guide], edit steps_left: Int, edit checks_left: Int) -> R
     prove identical(guides[..guides.size], guides)
   }
 
-  if not ground.is_loose and not ground.is_possible(edit checks_left) { return none }
-  prove if not has_loose_clue(guides) { do_agree(guides) }
   ground = try ground.tightened(edit steps_left)
   area = try ground.area
   prove if has_loose_clue(guides) { zones.hugs(area, ground.zones) }
   prove if has_loose_clue(guides) { is_tight(area, guides) }
+  prove is_narrowed(area, guides)
+  prove leaves_nobody_out(area, guides)
+  if not ground.is_loose and not ground.is_possible(edit checks_left) { return none }
+  prove if not has_loose_clue(guides) { do_agree(guides) }
   Reading { guides, area }
 }
 

@@ -198,10 +198,12 @@ pub spec fn River.has_on_side(self, side: Side, point: Point) -> Bool {
 }
 
 // The same, but within `side_depth`, and it has to meet a line of the drawing that isn't nearly
-// along the walk.
+// along the walk. That's never over 0.6 degrees, which is said for code that doesn't call `depth`.
 pub spec fn River.has_clearly_on_side(self, side: Side, point: Point) -> Bool {
   @vicinity.contains(point) and any spot: Point {
-    is_on_crossing(@course, side, spot) and side.leads(spot, point, @depth())
+    is_on_crossing(@course, side, spot)
+      and side.leads(spot, point, @depth())
+      and side.gap(spot, point) <= 600_000
   }
 }
 
