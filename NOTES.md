@@ -1,10 +1,9 @@
 # Notes
 
 ## Open questions about the spec
-- What should `describe …; from NAME` do with a landmark that's marked destroyed? The ticket takes the
-  nearest that the name fits, and doesn't mention ruins, but rule 2 forbids guiding by one. So a ruin is
-  passed over for the nearest standing landmark that the name fits, and with none within 5 km the
-  reply is `unfit_landmark`. Would you rather be refused whenever the nearest one is a ruin?
+- Should a fraction that's built from raised and lowered digits count as a fraction sign? Only single
+  signs such as ½ do. So a raised 1, a slash and a lowered 2 still run into the number before them, and
+  `Km 2¹/₂` is `Km 21.2`. Changing that could make twins of names on a saved map.
 
 ## Rules that must always hold
 1. If I read back a description that the server gave me, the area has my original point in it, even
@@ -22,12 +21,12 @@
 10. A report never marks a place if what I typed could also mean another.
 11. If every clue is true of where the driver is, one of the areas has that point, or I'm told that
     there may be others.
-12. A description that worked before there were loose clues gets just the same answer, unless no
-    place fits its clues, a side took ground off its area for being far from the river, or a side
-    dropped a reading that it couldn't judge.
+12. A description that worked before there were loose clues gets just the same answer, apart from
+    README.md's rules for fractions, for clues that no place fits, and for sides that are far or in doubt.
 13. If I name a landmark and get a description, its first clue is about a landmark that the name
     fits. It never quietly starts from some other.
-14. `describe` without `from` gives just the same answer as before there was a `from`.
+14. `describe` without `from` gives just the same answer as before there was a `from`, except that a
+    name with a fraction sign may have other namesakes.
 15. A river that I send as README.md shows is saved whole, or not at all.
 16. Adding a true side to true clues never leaves me a plain `ok` without the driver's point, within
     the limits that README.md gives.
@@ -41,8 +40,8 @@
   alike, such as Wright and Right, count as different.
 - A break between digits does count (README.md). A digit is 0 to 9 in any script, and an accent or an
   invisible character is no break. Only `,` and its wide and small forms can mark the thousands.
-- A fraction sign is one that Unicode spells out as digits and a slash, such as ½. Raised and lowered
-  digits are just digits, so `Km 2²` is `Km 22`, even where they're arranged as a fraction.
+- A fraction sign is one that Unicode spells out as digits and a slash, such as ½. A comma beside one
+  never marks the thousands.
 - Landmarks and rivers share one set of names, and a destroyed one keeps its name and qualifier.
 - The best landmark has the lowest (distance + 100 m) / prominence. That's doubled if it has a
   namesake anywhere, or multiplied by 6 if the namesake, which may be a river, is within 5 km of the

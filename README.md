@@ -55,8 +55,11 @@ and guesses aren't slowed, so keep the server on a private network or a VPN.
 
 Back up the data folder before an upgrade. A release that hears more names as the same won't start if
 two places now have the same name and qualifier, as `Km 2½ (A)` and `Km 2 1/2 (A)` do, or if a name or
-qualifier is now blank. It leaves the map as it was. Once it has started, an earlier release won't. Its first start may have to refile
-every place, which took about 6 s and 1.1 GB for a full map with the longest names in Latin letters.
+qualifier is now blank. Coming from the very first release, it may also refuse two names that are
+different today, such as `Łąka 1.5 (A)` and `Laka 15 (A)`. Either way it leaves the map as it was, and
+the earlier release still starts. Once the new one has started, an earlier one won't. Its first start
+may have to refile every place, which took about 6 s and 1.1 GB for a full map with the longest names
+in Latin letters.
 
 ## The protocol
 
@@ -78,7 +81,8 @@ as a new report, and marks the place again even if someone has just said that it
 With `from`, which may be in any case, the first clue is about the nearest standing landmark that the
 name fits, whatever its prominence, and the oldest in a tie. If none is within 5 km, the reply is
 `unfit_landmark`, so name another or leave it out. A destroyed landmark is never used, even if it's
-named. A name that fits only rivers is `wrong_kind`.
+named: it's passed over for the nearest standing one that the name fits, so listen for the qualifier.
+A name that fits only rivers is `wrong_kind`.
 
 `describe` gives only the first three of these clues. The rest are loose ones, for what a lost driver
 can say. `locate` takes any mix of them, in any order and any case, but needs at least one landmark.
@@ -118,6 +122,13 @@ spaces, punctuation or symbols between two digits counts as one break. So `Km 1.
 so `1,000` is `1000`. A fraction sign counts as its two numbers with a break between them, and has a
 break from any digit beside it. So `Km 2½`, `Km 2 ½` and `Km 2 1/2` are one name, and `Km 21.2` is
 another.
+
+Some names don't go quite as they're said:
+
+- `№` is taken for the letters "No", so `School № 5` is `School No 5`, and isn't `School 5`.
+- A leading zero counts, so `Gate 07` and `Gate 7` are different names.
+- A point or a minus sign before a number is ignored, so `destroyed Km .5` and `destroyed Km -5` each
+  mark `Km 5`. Write `Km 0.5` or `Km minus 5`.
 
 A reply takes at most 1,200 bytes, and is `ok`, `several` or `error CODE: advice`. The codes are in
 src/refusal.stet. `several` lists the places with that very name, and then those that fit with their
@@ -163,6 +174,7 @@ Proved of the map:
   other place.
 - Adding a place changes no other, and never revives a destroyed one. A landmark with a new name or
   qualifier is only turned down if the map is full, or if it can't be saved.
+- A new river's points aren't all the same.
 
 Proved of `describe`, with or without `from`:
 
@@ -184,11 +196,14 @@ Proved of `locate`:
 - Given the clues that `describe` chose, the first reading is of the same places, and its area has the
   point, however the map has changed since. The reply always has that reading whole.
 - Given those clues with a space in place of the brackets, it finds an area that has the point, or
-  gives up before it has tried every reading.
+  finds that there may be other readings.
 - The same goes for any clues that are all true of a point, whichever namesakes are meant. But a side
-  counts as true only where the river is drawn, and doesn't run nearly along that compass line.
-  Anywhere else the driver's reading may be dropped, and a namesake's given as a plain `ok`. An east or
-  west side of a long river may also stop a little short of 5 km. REVIEWS.md shows both.
+  counts as true only within 5 km of where the river is drawn, and doesn't run nearly along that
+  compass line. For an east or west side of a long river, that may be a little under 5 km (REVIEWS.md).
+  Anywhere else the driver's reading may be dropped. That the reply then says `more` is only tested,
+  and has the limits above.
+- A reading that's given has every point that its clues are true of. Here a side counts as true however
+  far the drawn river is, up to 45 degrees, and however it runs. So a side that fits cuts no such driver off.
 - A reading is given only if some spot is within 50 m of what each landmark clue allows. With any loose
   clue, each of its area's four edges has such a spot, even after a side has cut it.
 - A `between` is of two different landmarks at most 10 km apart, and has both qualifiers.
@@ -226,7 +241,10 @@ Only tested:
 - That the reason for refusing a name after `from` is the code in the reply.
 - When a side is given and for which river, that none is given within 10 m of it, and that it cuts an
   area within 25 m of the river.
-- That `locate` refuses a side where the river runs nearly along it, and which refusal it gives.
+- That `locate` refuses a side where the river runs nearly along it or is over 5 km away, and which
+  refusal it gives.
+- When a side that drops a reading adds `more`. That's compared with a plain version.
+- That exact clues which share ground get the box where their own boxes overlap.
 - That bearings and river sides are true on a round earth, including across the 180th meridian.
 - That loose clues lead to the driver on a round earth too. That's tested out to 10 km in three towns
   within 28 degrees of the equator, and to 1.5 km near the pole, where a flat map is less true.
@@ -235,5 +253,5 @@ Only tested:
 - Speed. With 99,000 landmarks in a city 33 km wide, `describe` took about 8 ms. With the whole map
   packed into a few kilometers, as in test/full_map.stet, it took 0.4 s, with or without `from`,
   while other requests waited. That script fails if a loose description takes over a second. The
-  slowest `locate` that was found took 0.4 s, or 0.7 s on a full map whose every name was the same
+  slowest `locate` that was found took 0.5 s, or 0.7 s on a full map whose every name was the same
   run of ﷺ.
