@@ -348,7 +348,7 @@ type Search {
   description: [Clue],
   choices: List<List<Feature>>,  // what each clue could be about
   steps_left: Int,
-  checks_left: Int = max_steps,  // as many again for checking tries, so that as many can be tried
+  checks_left: Int = max_steps,  // steps for checking a try, which don't cut the search shorter
   do_landmarks_agree: Bool = false,  // whether any try has got as far as the sides, which come last
   is_in_doubt: Bool = false,  // whether a side has dropped a reading that may be the driver's
   readings: Readings = Readings {},

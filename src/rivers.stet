@@ -31,7 +31,7 @@ pub table Side.opposite(self) -> Side {
   :west  => :east
 }
 
-// `vicinity` has the river and all of its sides, so that a far one costs nothing to rule out.
+// `vicinity` has all that's within `side_depth`, so that a far river costs nothing to rule out.
 pub data River { course: List<Point>, vicinity: Area } where course.size >= 2
 
 // Where a straight walk along a compass line would meet a river. `is_clear` is false if the side
