@@ -129,6 +129,8 @@ Some names don't go quite as they're said:
 - A leading zero counts, so `Gate 07` and `Gate 7` are different names.
 - A point or a minus sign before a number is ignored, so `destroyed Km .5` and `destroyed Km -5` each
   mark `Km 5`. Write `Km 0.5` or `Km minus 5`.
+- Raised and lowered digits aren't a fraction sign, so `Km 2¹/₂` is `Km 21.2`. Write `Km 2½` or
+  `Km 2 1/2`.
 
 A reply takes at most 1,200 bytes, and is `ok`, `several` or `error CODE: advice`. The codes are in
 src/refusal.stet. `several` lists the places with that very name, and then those that fit with their
@@ -186,8 +188,8 @@ Proved of `describe`, with or without `from`:
   run nearly north and south there. The other sides are alike.
 - Without `from`, it gives a description whenever a standing landmark is within 5 km.
 - With `from`, the first clue is about a standing landmark within 5 km that the name fits. It's the
-  nearest one by the server's measure, and the oldest in a tie. On the ground, another may be slightly
-  nearer, or just as near and older (REVIEWS.md).
+  nearest one by the server's measure, and the oldest in a tie. On the ground, rounding can let it win
+  over an older one that's just as near, or about a meter nearer.
 - A name is refused only if there's no such landmark. It's `wrong_kind` if it fits only rivers,
   `unfit_landmark` if it fits a landmark, and otherwise `unknown_name` or `name_too_long`.
 
@@ -199,7 +201,7 @@ Proved of `locate`:
   finds that there may be other readings.
 - The same goes for any clues that are all true of a point, whichever namesakes are meant. But a side
   counts as true only within 5 km of where the river is drawn, and doesn't run nearly along that
-  compass line. For an east or west side of a long river, that may be a little under 5 km (REVIEWS.md).
+  compass line. An east or west side of a long river may stop fitting a little short of 5 km.
   Anywhere else the driver's reading may be dropped. That the reply then says `more` is only tested,
   and has the limits above.
 - A reading that's given has every point that its clues are true of. Here a side counts as true however
