@@ -1,6 +1,7 @@
 // Plays out random disasters, and checks the rules in NOTES.md against the text of the replies.
 import random
 import ./globe { towns }
+import ./printed { Printed }
 import ./sketches { Sketch }
 
 // What the test knows of a feature. A landmark has one corner, in meters east and north of the
@@ -125,24 +126,12 @@ fn Disaster.read_back(edit self, note: Note) {
     or heard.lines().any(line => line.starts_with("area ") and note.is_in(line))
 }
 
-fn Note.is_in(self, area: Str) -> Bool {
-  ["area", low, "to", high, ..] = area.words().list()[..] else panic("{area}")
-  (south, west) = degrees(low)
-  (north, east) = degrees(high.trim_suffix(";"))
+fn Note.is_in(self, line: Str) -> Bool {
+  area = Printed(line)
 
   // No landmark is over 2.6 km away, so an area is never this large.
-  expect north - south < 0.025
-  south <= @latitude <= north
-    and if west < east {
-      west <= @longitude <= east
-    } else {
-      west <= @longitude or @longitude <= east
-    }
-}
-
-fn degrees(text: Str) -> (F64, F64) {
-  [north, east] = text.split(',').filter_map(part => part.to_float())[..] else panic("{text}")
-  (north, east)
+  expect area.north - area.south < 0.025
+  area.has(@latitude, @longitude)
 }
 
 test "descriptions name standing places, unmistakably, and still lead back after the map changes" (

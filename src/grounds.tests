@@ -1,10 +1,8 @@
 // Has a lost driver say true things, and checks the areas against a plain version of what the words
 // mean. That's on a round earth, and shares no arithmetic with the server.
 import random
-import ./atlas { Landmark }
 import ./bearings { Direction }
 import ./globe { Allowed, route, towns, travel }
-import ./names
 import ./readings
 import ./sketches { Sketch }
 
@@ -22,17 +20,16 @@ fn Driver.number(edit self, low: F64, high: F64) -> F64 {
   low + (high - low) * (2.0 * @dice.float() - 0.5).clamp(0.0, 1.0)
 }
 
-fn Driver.put(edit self, label: Str, point: Point) {
-  @sketch.map.add(names.parse_label(label), :landmark(Landmark { point, prominence: 3 }))
-}
-
 // It may have an older namesake.
 fn Driver.add_landmark(edit self, name: Str, point: Point) {
   if @dice.below(2) == 0 {
-    @put("{name} (Other)", travel(point, @number(100.0, 900.0), F64(@dice.below(360))))
+    @sketch.landmark_at(
+      "{name} (Other)",
+      travel(point, @number(100.0, 900.0), F64(@dice.below(360))),
+    )
   }
 
-  @put("{name} (Meant)", point)
+  @sketch.landmark_at("{name} (Meant)", point)
 }
 
 // Puts the landmark where the driver, who's at the town's center, is within the clue's margins.

@@ -156,11 +156,8 @@ test "a tie in whole meters goes to the oldest, even if it only fits with its qu
   var sketch = Sketch { town: Point { latitude: 0, longitude: 0 } }
 
   // These are 1,000.9 m and 1,000.1 m south of the town.
-  for (label, latitude) in [("Blue (School)", -9_001), ("Blue School (A)", -8_994)] {
-    landmark = Landmark { point: Point { latitude, longitude: 0 }, prominence: 3 }
-    sketch.map.add(names.parse_label(label), :landmark(landmark))
-  }
-
+  sketch.landmark_at("Blue (School)", Point { latitude: -9_001, longitude: 0 })
+  sketch.landmark_at("Blue School (A)", Point { latitude: -8_994, longitude: 0 })
   expect sketch.describe_from("Blue School", 0, 0) == "1000 m north of Blue"
 }
 

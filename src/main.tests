@@ -3,6 +3,7 @@ import tasks
 import server/scenarios {
   checkpoint, power_loss, send_sigterm, set_disk_fault, start, udp_connect_to, write_bytes,
 }
+import ./printed { Printed }
 
 with scenarios
 
@@ -28,13 +29,13 @@ fn send(datagram: [u8], client: Str = "client") -> Text {
 }
 
 // Returns the reply without its tag.
-fn ask(command: Str, client: Str = "client") -> Text {
-  send("t1 {mapper} {command}", client).trim_prefix("t1 ").trim_end()
+fn ask(command: Str, client: Str = "client", token: Str = mapper) -> Text {
+  send("t1 {token} {command}", client).trim_prefix("t1 ").trim_end()
 }
 
-// Returns "ok", or the code of a refusal.
-fn outcome(command: Str, client: Str = "client") -> Text {
-  ask(command, client).trim_prefix("error ").cut(':').0
+// The same, but a refusal is cut down to "error" and its code.
+fn outcome(command: Str, client: Str = "client", token: Str = mapper) -> Text {
+  ask(command, client, token).cut(':').0
 }
 
 test "a reply carries its request's tag" {
@@ -42,8 +43,8 @@ test "a reply carries its request's tag" {
     expect send("A7 {mapper} LANDMARK Clock Tower (Old Town); 27.7,85.3; 5\n") == "A7 ok\n"
     expect send("A8 {mapper} landmark Clock Tower (Old Town); 27.7,85.3; 6")
       == "A8 error bad_prominence: prominence goes from 1 to 5\n"
-    expect outcome("landmark Clock Tower (Old Town); 27.7,85.3") == "bad_request"
-    expect outcome("descibe 27.7,85.3") == "bad_command"
+    expect outcome("landmark Clock Tower (Old Town); 27.7,85.3") == "error bad_request"
+    expect outcome("descibe 27.7,85.3") == "error bad_command"
   })
 }
 
@@ -81,7 +82,8 @@ test "a dispatcher can make no kind of change" {
     }
 
     expect ask("show Well").ends_with("; prominence 3; destroyed by report 1")
-    expect outcome("show Pump") == "unknown_name" and outcome("show Creek") == "unknown_name"
+    expect outcome("show Pump") == "error unknown_name"
+      and outcome("show Creek") == "error unknown_name"
   })
 }
 
@@ -128,7 +130,7 @@ test "a landmark can be sent again but can't be moved, even after a power failur
     expect ask("landmark Clock Tower (Old Town); 27.7,85.3; 5") == "ok"
     power_loss()
     start([])
-    expect outcome("landmark clock-tower (OLD TOWN); 27.8,85.3; 5") == "taken"
+    expect outcome("landmark clock-tower (OLD TOWN); 27.8,85.3; 5") == "error taken"
     expect ask("landmark Clock Tower (Old Town); 27.7,85.3; 5") == "ok"
   })
 }
@@ -139,7 +141,7 @@ test "when mappers give one label to different places at once, only one of them 
       tasks.map_index(3, i => outcome("landmark Well (East); 1,{i}; 1", "client-{i}"))
     })
 
-    expect outcomes.sorted() == ["ok", "taken", "taken"]
+    expect outcomes.sorted() == ["error taken", "error taken", "ok"]
   })
 }
 
@@ -153,7 +155,7 @@ test "a destroyed landmark stays so until its latest report is taken back" {
     expect ask("destroyed well") == "ok report 2"
 
     // Late copies of the earlier datagrams arrive.
-    expect outcome("standing well; 1") == "stale"
+    expect outcome("standing well; 1") == "error stale"
     expect ask(add) == "ok"
     expect ask("show well").ends_with("; destroyed by report 2")
   })
@@ -165,10 +167,10 @@ test "a landmark is no longer offered once its destruction is confirmed" {
     expect send("t1 {dispatcher} describe 27.703,85.303")
       == "t1 ok\n450 m north-east of Clock Tower\n"
     expect ask("destroyed Clock Tower") == "ok report 1"
-    expect outcome("describe 27.703,85.303") == "nothing_nearby"
+    expect outcome("describe 27.703,85.303") == "error nothing_nearby"
     power_loss()
     start([])
-    expect outcome("describe 27.703,85.303") == "nothing_nearby"
+    expect outcome("describe 27.703,85.303") == "error nothing_nearby"
     expect ask("standing Clock Tower; 1") == "ok"
     expect ask("describe 27.703,85.303") == "ok\n450 m north-east of Clock Tower"
   })
@@ -213,7 +215,7 @@ test "a river is saved, can't be redrawn, and gives a description its side" {
 
     power_loss()
     start([])
-    expect outcome("river Bagmati (City); 27.8,85.28 27.8,85.32") == "taken"
+    expect outcome("river Bagmati (City); 27.8,85.28 27.8,85.32") == "error taken"
     expect ask("show Bagmati")
       == "ok\nBagmati (City); 27.702000,85.280000; river of 2 points; standing"
     expect ask("describe 27.703,85.303")
@@ -223,8 +225,8 @@ test "a river is saved, can't be redrawn, and gives a description its side" {
 
 test "a river whose points are all the same is refused" {
   with_server(() => {
-    expect outcome("river Dot (A); 1,1 1,1 1,1") == "bad_river"
-    expect outcome("show Dot") == "unknown_name"
+    expect outcome("river Dot (A); 1,1 1,1 1,1") == "error bad_river"
+    expect outcome("show Dot") == "error unknown_name"
     expect ask("river Dash (A); 1,1 1,1 1,1.01") == "ok"
   })
 }
@@ -250,7 +252,8 @@ test "a side past the end of a river's drawing isn't blamed on the landmarks" {
     expect ask("landmark Mill (A); 30.0,85.3; 5") == "ok"
     expect ask("river Seti (A); 30.002,85.25 30.002,85.29") == "ok"
     expect ask("locate 400 m north of Mill; north side of Seti") == unfit_side
-    expect outcome("locate 400 m north of Mill; at Tower; north side of Seti") == "contradiction"
+    expect outcome("locate 400 m north of Mill; at Tower; north side of Seti")
+      == "error contradiction"
   })
 }
 
@@ -280,8 +283,8 @@ test "a ruin whose name has come to sound different is still a ruin, and is foun
     for _ in 0..2 {
       expect ask("show Km 1.5")
         == "ok\nKm 1.5 (Ring Road); 28.000000,85.300000; prominence 3; destroyed by report 1"
-      expect outcome("show Km 15") == "unknown_name"
-      expect outcome("describe 28.0,85.3") == "nothing_nearby"
+      expect outcome("show Km 15") == "error unknown_name"
+      expect outcome("describe 28.0,85.3") == "error nothing_nearby"
       if each(false, true) { power_loss() } else { send_sigterm() }
       start([])
     }
@@ -298,7 +301,7 @@ test "a saved fraction is found by its numbers, and a saved river with no length
       expect ask("show Km 2 1/2")
         == "ok\nKm 2½ (Highway); 28.530000,85.300000; prominence 3; destroyed by report 1"
       expect ask("show Dot") == "ok\nDot (A); 1.000000,1.000000; river of 2 points; standing"
-      expect outcome("show Km 21.2") == "unknown_name"
+      expect outcome("show Km 21.2") == "error unknown_name"
       if each(false, true) { power_loss() } else { send_sigterm() }
       start([])
     }
@@ -349,8 +352,8 @@ test "a report has to say which of two namesakes fell" {
   with_server(() => {
     expect ask("landmark Well (West); 1,1; 3") == "ok"
     expect ask("landmark Well (East); 1,2; 3") == "ok"
-    expect outcome("destroyed Well") == "ambiguous"
-    expect outcome("destroyed Pump") == "unknown_name"
+    expect outcome("destroyed Well") == "error ambiguous"
+    expect outcome("destroyed Pump") == "error unknown_name"
     expect ask("destroyed Well (East)") == "ok report 1"
     expect send("t1 {dispatcher} show Well").lines() == [
       "t1 several",
@@ -388,8 +391,8 @@ test "a name that sounds like another with its qualifier could mean either" {
     })
 
     expect ask("locate 400 m west of Blue School Riverside") == "several\n{readings.join("\n")}"
-    expect outcome("destroyed Blue School Riverside") == "ambiguous"
-    expect outcome("standing Blue School Riverside; 0") == "ambiguous"
+    expect outcome("destroyed Blue School Riverside") == "error ambiguous"
+    expect outcome("standing Blue School Riverside; 0") == "error ambiguous"
     expect ask("show Blue School Riverside").lines() == [
       "several",
       "Blue School Riverside (East); 27.900000,85.300000; prominence 2; standing",
@@ -412,16 +415,16 @@ test "the longest name and qualifier can be typed without brackets" {
     expect ask("destroyed {heard}") == "ok report 1"
     expect ask("standing {heard}; 1") == "ok"
 
-    expect outcome("show {heard}s") == "name_too_long"
-    expect outcome("show {heard} ({qualifier})") == "name_too_long"
-    expect outcome("landmark {heard}; 1,3; 3") == "name_too_long"
+    expect outcome("show {heard}s") == "error name_too_long"
+    expect outcome("show {heard} ({qualifier})") == "error name_too_long"
+    expect outcome("landmark {heard}; 1,3; 3") == "error name_too_long"
   })
 }
 
 test "places that differ by an Ethiopic numeral aren't taken for each other" {
   with_server(() => {
     expect ask("landmark School (ቀበሌ ፩); 9,38; 3") == "ok"
-    expect outcome("destroyed School (ቀበሌ ፪)") == "unknown_name"
+    expect outcome("destroyed School (ቀበሌ ፪)") == "error unknown_name"
     expect ask("landmark School (ቀበሌ ፪); 9,39; 3") == "ok"
     expect ask("locate at School (ቀበሌ ፪)").starts_with("ok\nat School (ቀበሌ ፪)\n")
   })
@@ -430,7 +433,7 @@ test "places that differ by an Ethiopic numeral aren't taken for each other" {
 test "a report doesn't mark a kilometer post whose digits are broken differently" {
   with_server(() => {
     expect ask("landmark Km 1.5 (Ring Road); 28.0,85.3; 3") == "ok"
-    expect outcome("destroyed Km 15") == "unknown_name"
+    expect outcome("destroyed Km 15") == "error unknown_name"
     expect ask("landmark Km 15 (Ring Road); 28.1,85.3; 3") == "ok"
     expect ask("show km 1,5")
       == "ok\nKm 1.5 (Ring Road); 28.000000,85.300000; prominence 3; standing"
@@ -441,7 +444,7 @@ test "a report doesn't mark a kilometer post whose digits are broken differently
 test "a report doesn't mark the kilometer post that a fraction would run into" {
   with_server(() => {
     expect ask("landmark Km 21.2 (Highway); 28.7,85.3; 3") == "ok"
-    expect outcome("destroyed Km 2½") == "unknown_name"
+    expect outcome("destroyed Km 2½") == "error unknown_name"
     expect ask("show Km 21.2").ends_with("; standing")
     expect ask("landmark Km 2½ (Highway); 28.53,85.3; 3") == "ok"
     expect ask("locate near Km 2 1/2")
@@ -456,7 +459,7 @@ test "a thousands comma doesn't make a name another" {
     expect ask("landmark 1,000 Steps (Hill); 28.5,85.3; 3") == "ok"
     expect ask("show 1000 steps")
       == "ok\n1,000 Steps (Hill); 28.500000,85.300000; prominence 3; standing"
-    expect outcome("landmark 1000 Steps (Hill); 28.6,85.3; 3") == "taken"
+    expect outcome("landmark 1000 Steps (Hill); 28.6,85.3; 3") == "error taken"
   })
 }
 
@@ -509,8 +512,8 @@ test "a copy of a report that the network makes is a second report" {
 test "a change that can't be saved isn't confirmed, and works when it's sent again" {
   with_server(() => {
     set_disk_fault(:full)
-    expect outcome("landmark Well (East); 1,2; 3") == "not_saved"
-    expect outcome("show Well") == "unknown_name"
+    expect outcome("landmark Well (East); 1,2; 3") == "error not_saved"
+    expect outcome("show Well") == "error unknown_name"
     set_disk_fault(:ok)
     expect ask("landmark Well (East); 1,2; 3") == "ok"
   })
@@ -526,17 +529,20 @@ test "the server stops at once when it's told to" {
 
 // ## A driver's own words
 
-fn with_town(scenario: fn()) {
+// The town has a clock tower, whatever else is given, and a river that runs east just north of it.
+fn with_town(others: [Str], scenario: fn()) {
   with_server(() => {
     expect ask("landmark Clock Tower (Old Town); 27.7000,85.3000; 5") == "ok"
-    expect ask("landmark Stadium (East); 27.7000,85.3120; 5") == "ok"
+    for command in others { expect ask(command) == "ok" }
     expect ask("river Bagmati (City); 27.7020,85.2500 27.7020,85.3500") == "ok"
     scenario()
   })
 }
 
+const stadium = "landmark Stadium (East); 27.7000,85.3120; 5"
+
 test "a distance is repeated in meters, however it was spoken" {
-  with_town(() => {
+  with_town([stadium], () => {
     for spoken in ["1.5 km northeast", "1500metres NE"] {
       expect ask("locate {spoken} of Clock Tower").lines() == [
         "ok",
@@ -546,22 +552,9 @@ test "a distance is repeated in meters, however it was spoken" {
     }
 
     for distance in ["0 km", "10.001 km", "1.2345 km"] {
-      expect outcome("locate {distance} northeast of Clock Tower") == "bad_clue"
+      expect outcome("locate {distance} northeast of Clock Tower") == "error bad_clue"
     }
   })
-}
-
-// An area as it's printed, in degrees and meters.
-data Printed { south: F64, west: F64, north: F64, east: F64, width: F64, height: F64 }
-
-fn Printed.new(line: Str) -> Printed {
-  [south, west, north, east, _, _, width, height] =
-    line.split_in(ascii_set(" ,;")).filter_map(word => word.to_float())[..] else panic("{line}")
-  Printed { south, west, north, east, width, height }
-}
-
-fn Printed.has(self, latitude: F64, longitude: F64) -> Bool {
-  @south <= latitude <= @north and @west <= longitude <= @east
 }
 
 // Returns the area of a description that has just one reading, which is repeated as given.
@@ -572,7 +565,7 @@ fn only_area(description: Str, repeated: Str) -> Printed {
 }
 
 test "a driver may say only that a landmark is near, or which way they are from it" {
-  with_town(() => {
+  with_town([stadium], () => {
     near = only_area("Near clock tower", "near Clock Tower")
     expect near.has(27.7026, 85.3)
     expect 595.0 <= near.width <= 710.0 and 595.0 <= near.height <= 710.0
@@ -581,12 +574,12 @@ test "a driver may say only that a landmark is near, or which way they are from 
     expect north.has(27.744, 85.3)
     expect 4_440.0 <= north.width <= 4_580.0 and 4_990.0 <= north.height <= 5_110.0
 
-    expect outcome("locate near Bagmati") == "wrong_kind"
+    expect outcome("locate near Bagmati") == "error wrong_kind"
   })
 }
 
 test "a distance that's only about right may be out by a third" {
-  with_town(() => {
+  with_town([stadium], () => {
     area = only_area("about 0.9 km north of Clock Tower", "about 900 m north of Clock Tower")
     expect area.has(27.7056, 85.3) and area.has(27.7106, 85.3)
     expect 1_060.0 <= area.width <= 1_185.0 and 650.0 <= area.height <= 775.0
@@ -594,7 +587,7 @@ test "a distance that's only about right may be out by a third" {
 }
 
 test "two distances leave two patches in one area, and a side picks one of them" {
-  with_town(() => {
+  with_town([stadium], () => {
     said = "1 km from Clock Tower; 1 kilometer from Stadium"
     repeated = "1000 m from Clock Tower; 1000 m from Stadium"
     both = only_area(said, repeated)
@@ -608,16 +601,16 @@ test "two distances leave two patches in one area, and a side picks one of them"
 }
 
 test "loose clues disagree if they share no ground, even though their boxes overlap" {
-  with_town(() => {
-    expect outcome("locate near Clock Tower; 2 km from Stadium") == "contradiction"
+  with_town([stadium], () => {
+    expect outcome("locate near Clock Tower; 2 km from Stadium") == "error contradiction"
     expect outcome("locate near Clock Tower; 2 km from Stadium; north side of Bagmati")
-      == "contradiction"
+      == "error contradiction"
     expect ask("locate near Clock Tower; south of Clock Tower; north side of Bagmati") == unfit_side
   })
 }
 
 test "a loose clue may name a ruin or a namesake, and another clue settles which" {
-  with_town(() => {
+  with_town([stadium], () => {
     add_blue_schools()
     expect ask("destroyed Blue School Riverside") == "ok report 1"
     expect ask("locate near Blue School").lines().filter(line => not line.starts_with("area "))
@@ -632,7 +625,7 @@ test "a loose clue may name a ruin or a namesake, and another clue settles which
 }
 
 test "a driver may be between two landmarks, which counts as two clues" {
-  with_town(() => {
+  with_town([stadium], () => {
     area = only_area(
       "between clock tower and stadium",
       "between Clock Tower (Old Town) and Stadium (East)",
@@ -641,15 +634,15 @@ test "a driver may be between two landmarks, which counts as two clues" {
     expect 1_225.0 <= area.width <= 1_340.0 and 1_225.0 <= area.height <= 1_340.0
 
     expect outcome("locate between clock tower and stadium; near Stadium; north side of Bagmati")
-      == "too_many_clues"
-    expect outcome("locate between Stadium and Stadium") == "contradiction"
-    expect outcome("locate between Stadium and Nowhere") == "unknown_name"
-    expect outcome("locate between Stadium and Bagmati") == "wrong_kind"
+      == "error too_many_clues"
+    expect outcome("locate between Stadium and Stadium") == "error contradiction"
+    expect outcome("locate between Stadium and Nowhere") == "error unknown_name"
+    expect outcome("locate between Stadium and Bagmati") == "error wrong_kind"
   })
 }
 
 test "a between mixes with another clue, and marks each of its ruins" {
-  with_town(() => {
+  with_town([stadium], () => {
     expect ask("destroyed Stadium") == "ok report 1"
     north = only_area(
       "north side of Bagmati; BETWEEN Stadium AND Clock Tower Old Town",
@@ -685,7 +678,7 @@ test "the longest names can be typed without brackets in a between, and come bac
 }
 
 test "each way to split a between has its own readings, earliest first" {
-  with_town(() => {
+  with_town([stadium], () => {
     expect ask("landmark Salt and Pepper (A); 28.5,85.30; 3") == "ok"
     expect ask("landmark Mill (A); 28.5,85.31; 3") == "ok"
     expect ask("landmark Salt (A); 28.0,85.30; 3") == "ok"
@@ -697,33 +690,22 @@ test "each way to split a between has its own readings, earliest first" {
     expect second == "between Salt and Pepper (A) and Mill (A)"
     expect Printed(second_area).has(28.5, 85.305)
 
-    expect outcome("locate between Salt and Mill") == "contradiction"
+    expect outcome("locate between Salt and Mill") == "error contradiction"
   })
 }
 
 // ## Describing a point from a landmark that the driver knows
 
-fn with_visitors_town(scenario: fn()) {
-  with_server(() => {
-    expect ask("landmark Clock Tower (Old Town); 27.7000,85.3000; 5") == "ok"
-    expect ask("landmark Stadium (East); 27.7000,85.3305; 4") == "ok"
-    expect ask("landmark Tea Stall (Ward 3); 27.7040,85.3030; 1") == "ok"
-    expect ask("river Bagmati (City); 27.7020,85.2500 27.7020,85.3500") == "ok"
-    scenario()
-  })
-}
+const far_stadium = "landmark Stadium (East); 27.7000,85.3305; 4"
+const tea_stall = "landmark Tea Stall (Ward 3); 27.7040,85.3030; 1"
 
-// Returns the description that a dispatcher is given, or "error" and the code of a refusal.
+// Returns the description that a dispatcher is given, or the outcome if it's refused.
 fn described(arguments: Str) -> Text {
-  send("t1 {dispatcher} describe {arguments}")
-    .trim_prefix("t1 ")
-    .trim_prefix("ok\n")
-    .trim_end()
-    .cut(':').0
+  outcome("describe {arguments}", token: dispatcher).trim_prefix("ok\n")
 }
 
 test "a description starts from the landmark that's named, and leads back" {
-  with_visitors_town(() => {
+  with_town([far_stadium, tea_stall], () => {
     from_stadium = "2700 m west of Stadium; 450 m north-east of Clock Tower; north side of Bagmati"
     expect send("t1 {dispatcher} describe 27.7030,85.3030; from Stadium")
       == "t1 ok\n{from_stadium}\n"
@@ -738,7 +720,7 @@ test "a description starts from the landmark that's named, and leads back" {
 }
 
 test "the point may be at the landmark that's named, or at the second" {
-  with_visitors_town(() => {
+  with_town([far_stadium, tea_stall], () => {
     expect described("27.7001,85.3000; from Clock Tower") == "at Clock Tower; south side of Bagmati"
     expect described("27.7001,85.3000; from Stadium (East)")
       == "3000 m west of Stadium; at Clock Tower; south side of Bagmati"
@@ -746,7 +728,7 @@ test "the point may be at the landmark that's named, or at the second" {
 }
 
 test "a named landmark that's over 5 km away is refused, whether or not others are near" {
-  with_visitors_town(() => {
+  with_town([far_stadium, tea_stall], () => {
     expect described("27.7449,85.3000; from Clock Tower") == "5000 m north of Clock Tower"
     expect described("27.7451,85.3000; from Clock Tower") == "error unfit_landmark"
     expect described("27.7451,85.3000") == "4600 m north of Tea Stall"
@@ -757,7 +739,7 @@ test "a named landmark that's over 5 km away is refused, whether or not others a
 }
 
 test "what follows the point has to be from and the name of a landmark" {
-  with_visitors_town(() => {
+  with_town([far_stadium, tea_stall], () => {
     for (ending, code) in [
       ("from Nowhere", "unknown_name"),
       ("from Stadium (West)", "unknown_name"),
@@ -800,7 +782,7 @@ test "the advice for a river after from, or for a between and two more clues, sa
 }
 
 test "a shared name means the nearest landmark that it fits" {
-  with_visitors_town(() => {
+  with_town([far_stadium, tea_stall], () => {
     expect ask("landmark Blue School (Airport Road); 27.6900,85.3400; 3") == "ok"
     expect ask("landmark Blue School (Riverside); 27.7030,85.3070; 1") == "ok"
     expect described("27.7030,85.3030; from Blue School")
@@ -811,7 +793,7 @@ test "a shared name means the nearest landmark that it fits" {
 }
 
 test "of two namesakes that are as near, the oldest is meant, and never a river" {
-  with_visitors_town(() => {
+  with_town([far_stadium, tea_stall], () => {
     expect ask("river Tap (C); 28.0001,85.2900 28.0001,85.3100") == "ok"
     expect ask("landmark Tap (B); 28.0000,85.3000; 1") == "ok"
     expect ask("landmark Tap (A); 28.0000,85.3000; 5") == "ok"
@@ -820,7 +802,7 @@ test "of two namesakes that are as near, the oldest is meant, and never a river"
 }
 
 test "a destroyed landmark isn't offered even if it's asked for, until it's standing again" {
-  with_visitors_town(() => {
+  with_town([far_stadium, tea_stall], () => {
     expect ask("destroyed Stadium") == "ok report 1"
     expect described("27.7030,85.3030; from Stadium") == "error unfit_landmark"
     expect ask("standing Stadium; 1") == "ok"
@@ -835,9 +817,9 @@ test "distances and directions that no place fits are a contradiction" {
     expect ask("landmark Tower (A); 27.7,85.3; 5") == "ok"
     expect ask("landmark Mill (A); 27.7,85.31; 5") == "ok"
     expect outcome("locate 1400 m north-east of Mill; 3000 m north-east of Tower")
-      == "contradiction"
+      == "error contradiction"
     expect outcome("locate 3000 m north-east of Tower; 1500 m north-east of Tower")
-      == "contradiction"
+      == "error contradiction"
 
     said = "2400 m north-east of Mill; 3000 m north-east of Tower"
     expect ask("locate {said}")

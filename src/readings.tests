@@ -1,5 +1,4 @@
 import random
-import ./atlas { Landmark }
 import ./bearings { Bearing, Direction }
 import ./globe { Allowed, route, towns, travel }
 import ./rivers { Side }
@@ -165,8 +164,7 @@ test "a between takes two different landmarks that are at most 10 km apart, even
   var sketch = Sketch { town: towns[each(0..towns.size)] }
   heading = each(0.0, 45.0, 90.0)
   for (label, meters) in [("Well (A)", 0.0), ("Well (B)", 9_995.0), ("Well (C)", -10_005.0)] {
-    point = travel(sketch.town, meters, heading)
-    sketch.map.add(names.parse_label(label), :landmark(Landmark { point, prominence: 3 }))
+    sketch.landmark_at(label, travel(sketch.town, meters, heading))
   }
 
   expect sketch.understand("between Well and Well")

@@ -13,7 +13,11 @@ pub fn Sketch.point(self, east: Int, north: Int) -> Point {
 }
 
 pub fn Sketch.landmark(edit self, label: Str, east: Int, north: Int, prominence: Prominence = 3) {
-  @map.add(names.parse_label(label), :landmark(Landmark { point: @point(east, north), prominence }))
+  @landmark_at(label, @point(east, north), prominence)
+}
+
+pub fn Sketch.landmark_at(edit self, label: Str, point: Point, prominence: Prominence = 3) {
+  @map.add(names.parse_label(label), :landmark(Landmark { point, prominence }))
 }
 
 pub fn Sketch.course(self, corners: [(Int, Int)]) -> River {

@@ -4,25 +4,11 @@ import exec
 import net
 import settings
 import tasks
+import ./built_server { token }
 
-const token = "a-long-test-token"
 const landmarks = 98_000
 const rivers = 2_000
 const clients = 50
-
-fn start_server(port: net.Port) -> exec.Child {
-  program = Env.get("PROGRAM") else panic("PROGRAM isn't set")
-  command = exec.any_program("env", [
-    "MAPPERS=ann:{token}",
-    copy Str(program),
-    "--listen",
-    "127.0.0.1:{port}",
-  ])
-  :started(server) = exec.start(command, exec.Start { output: :pipe, error: :inherit })
-    else panic("the server didn't start")
-  if Exec.stream(server, :output)?.next() is none { panic("the server didn't start") }
-  server
-}
 
 type Client { socket: net.Socket, requests: Int = 0 }
 
@@ -98,7 +84,7 @@ fn add_all(port: net.Port, count: Int, at_once: Int, command: fn(Int) -> Text) {
 
 fn main() {
   port = settings.port("PORT") else panic("PORT isn't set")
-  first_server = start_server(port)
+  first_server = built_server.start(port) else panic("the server didn't start")
   var client = Client(port)
   add_all(port, rivers, 4, river)
   _ = client.check("river Creek (Extra); 1,1 1,1.1", "error full")
@@ -106,7 +92,7 @@ fn main() {
   _ = client.check("destroyed School (Ward 0)", "ok report 1")
   _ = exec.stop(first_server, :kill, 10s)
 
-  server = start_server(port)
+  server = built_server.start(port) else panic("the server didn't start")
   _ = client.check("landmark Well (Extra); 1,1; 1", "error full")
   _ = client.check(
     "show School (Ward 0)",
@@ -143,5 +129,5 @@ fn main() {
   client.locate("6 km east of School; north side of Creek", "error ambiguous")
   client.locate("between {"and ".repeat(16_000)}School", "error unknown_name")
   client.locate("between {"\u{fdfa}".repeat(10_000)}{" and".repeat(8_000)} x", "error unknown_name")
-  if exec.stop(server, :term, 10s) is not :exited(0) { panic("the server didn't stop cleanly") }
+  built_server.stop(server)
 }

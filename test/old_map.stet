@@ -13,6 +13,7 @@ import server/store
 import /src/atlas { Feature, Landmark }
 import /src/names { Label, LabelKey }
 import /src/points { Point }
+import ./built_server { token }
 
 type OldAtlas { features: store.Table<LabelKey, Feature> = store.Table() }
 
@@ -23,7 +24,6 @@ OldAtlas is saved_state.Stored {
 }
 
 const database = saved_state.Database<OldAtlas>.new()
-const token = "a-long-test-token"
 
 fn post(serial: Size) -> Feature {
   Feature {
@@ -48,22 +48,6 @@ fn save_old_map() {
   }
 }
 
-// Returns none if it didn't get as far as listening.
-fn start_server(port: net.Port, folder: Str) -> exec.Child? {
-  program = Env.get("PROGRAM") else panic("PROGRAM isn't set")
-  command = exec.any_program("env", [
-    "MAPPERS=ann:{token}",
-    copy Str(program),
-    "--listen",
-    "127.0.0.1:{port}",
-    "--data",
-    copy folder,
-  ])
-  :started(server) = exec.start(command, exec.Start { output: :pipe, error: :inherit })
-    else panic("the server couldn't be run")
-  if Exec.stream(server, :output)?.next() is none { none } else { server }
-}
-
 // If the refusal came after the keys had their new version, no release could start on this map.
 fn check_twins_are_left_alone(port: net.Port) {
   twins = [("Km 2½", "km212"), ("Km 2 1/2", "km2.1.2")]
@@ -78,7 +62,7 @@ fn check_twins_are_left_alone(port: net.Port) {
     database.close()
   }
 
-  if start_server(port, "twins") is some(server) {
+  if built_server.start(port, "twins") is some(server) {
     _ = exec.stop(server, :kill, 10s)
     panic("the server started on twins")
   }
@@ -93,7 +77,7 @@ fn main() {
   port = settings.port("PORT") else panic("PORT isn't set")
   check_twins_are_left_alone(port)
   save_old_map()
-  server = start_server(port, "data") else panic("the server didn't start")
+  server = built_server.start(port) else panic("the server didn't start")
 
   :ok(socket) = Udp.connect("127.0.0.1", port) else panic("no socket")
   name = post(99_999).label.name
@@ -101,5 +85,5 @@ fn main() {
   var reply = List<u8>()
   _ = Udp.receive(socket, edit reply, 1_200)
   if not reply.starts_with("t1 ok\n{name}") { panic("show gave {reply.utf8_lossy()}") }
-  if exec.stop(server, :term, 10s) is not :exited(0) { panic("the server didn't stop cleanly") }
+  built_server.stop(server)
 }
