@@ -217,6 +217,11 @@ fn Site.meters_from(self, point: Point) -> Int {
   if @is_river { offset.east } else { offset.length() }
 }
 
+// The rule is exactly 5 km, but `meters_from` doesn't measure quite as the server does. It goes
+// from the point where the server goes from the landmark, and only due east to a river. So near
+// that limit, the two may disagree on whether a namesake is nearby.
+fn Site.is_borderline(self, point: Point) -> Bool { (@meters_from(point) - 5_000).abs() <= 100 }
+
 // What a site would be worth as a guide to the point.
 data Offer { text: Text, score: Int, area: Area }
 
@@ -276,9 +281,7 @@ test "the landmarks that are chosen are those that a plain version chooses" (see
   for _ in 0..20 {
     (east, north) = (dice.between(-150, 150), dice.between(-150, 150))
     point = sketch.point(east, north)
-
-    // The rule says "about 5 km", so either answer would do here.
-    if sites.any(site => (site.meters_from(point) - 5_000).abs() <= 100) { continue }
+    if sites.any(site => site.is_borderline(point)) { continue }
 
     offers = sites.filter_map(site => site.offer(sites, point))
     if offers.is_empty() {
@@ -313,9 +316,7 @@ test "from a named landmark, the reply is one that a plain version gives" (seed:
   for _ in 0..20 {
     (east, north) = (dice.between(-150, 150), dice.between(-150, 150))
     point = sketch.point(east, north)
-
-    // As above, a namesake that's about 5 km away may count as nearby or not.
-    if sites.any(site => (site.meters_from(point) - 5_000).abs() <= 100) { continue }
+    if sites.any(site => site.is_borderline(point)) { continue }
 
     // The qualifier may be another site's, so that some names fit nothing.
     site = sites[dice.below(sites.size)]

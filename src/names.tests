@@ -57,7 +57,6 @@ test "every letter and numeral that can be seen counts in a name" {
   }
 }
 
-// What decomposes is heard by its parts, which may be letters, as in №.
 test "no character's sound takes over ten times its bytes" {
   for code in 0..=0x10_ffff {
     c = Char.of(u32(code)) else continue
@@ -65,6 +64,7 @@ test "no character's sound takes over ten times its bytes" {
   }
 }
 
+// What decomposes is heard by its parts, which may be letters, as in №.
 test "any space, punctuation or symbol between two digits is a break" {
   for c in chars_with(each("White_Space", "Punctuation", "Symbol")) {
     if unicode.nfkd("{c}") != "{c}" { continue }
@@ -141,7 +141,7 @@ test "a fraction sign sounds like its numbers written out, whatever is beside it
   }
 }
 
-test "that list has every fraction sign" {
+test "the list of fractions has every fraction sign" {
   for c in chars_with("Number") {
     if not unicode.nfkd("{c}").contains("\u{2044}") { continue }
     expect fractions.any(((sign, _)) => sign == "{c}")

@@ -44,7 +44,7 @@ test "where the drawing of a river stops, it doesn't cut an area short" {
   expect sketch.course([(-2_000, 0), (0, 0)]).narrow(area, :north) == area
 }
 
-test "nor does it if it stops over 5 km away" {
+test "a drawing that stops in line with an area doesn't cut it short, even from over 5 km away" {
   sketch = Sketch {}
   area = areas.square(sketch.town, 2_000)
   river = sketch.course([(-3_000, -5_000), (0, -9_000)])
