@@ -1,5 +1,6 @@
 #!/usr/bin/env bash
-# Sends rivers to the built server by README.md's own `ask`, which is all that a mapper is given.
+# Runs README.md's example on the built server by its own `ask`, which is all that a mapper is given.
+# Then it checks that `ask` sends a river of any size whole.
 set -eu
 
 readme=$(dirname "$0")/../README.md
@@ -8,6 +9,15 @@ eval "$(sed -n '/^    ask() {$/,/^    }/p' "$readme" | sed "s|/7400|/$PORT|")"
 exec 4< <(MAPPERS=ann:change-me-0123456789 exec "$PROGRAM" --listen "127.0.0.1:$PORT")
 trap "kill $!" EXIT
 read -r -u 4 _listening
+
+# Each request in the example is followed by its reply, up to the next request or a blank line.
+shown=$(sed -n '/^    \$ ask /,/^$/s/^    //p' "$readme")
+replayed=$(grep '^\$ ask ' <<< "$shown" | while read -r line; do
+  echo "$line"
+  eval "${line#$ }"
+done)
+[[ -n $shown ]]
+diff <(echo "$shown") <(echo "$replayed")
 
 # The reply to the first argument has to match the pattern in the second.
 expect() {

@@ -52,6 +52,24 @@ test "a river whose points are all the same is refused" {
   })
 }
 
+test "a river's points are rounded before they're compared" {
+  with_server(() => {
+    expect outcome("river Dot (A); 1,1 1.0000004,1") == "error bad_river"
+    expect ask("river Dot (A); 1,1 1.000001,1") == "ok"
+  })
+}
+
+test "a ruin that's sent again gets the new prominence, and keeps its spelling, mark and label" {
+  with_server(() => {
+    expect ask("landmark Well (East); 1,2; 3") == "ok"
+    expect ask("destroyed Well") == "ok report 1"
+    expect ask("landmark WELL (east); 1,2; 5") == "ok"
+    expect ask("show Well")
+      == "ok\nWell (East); 1.000000,2.000000; prominence 5; destroyed by report 1"
+    expect outcome("river Well (East); 1,2 1,2.1") == "error taken"
+  })
+}
+
 test "a change that can't be saved isn't confirmed, and works when it's sent again" {
   with_server(() => {
     set_disk_fault(:full)

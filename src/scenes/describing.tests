@@ -109,6 +109,16 @@ test "of two namesakes that are as near, the oldest is meant, and never a river"
   })
 }
 
+// Both are 111.2 m away. README.md gives this as a limit.
+test "rounding can let a namesake win over an older one that's just as near" {
+  with_server(() => {
+    expect ask("landmark Tap (North); 27.701,85.3; 3") == "ok"
+    expect ask("landmark Tap (South); 27.699,85.3; 3") == "ok"
+    expect described("27.7,85.3; from Tap")
+      == "100 m north of Tap (South); 100 m south of Tap (North)"
+  })
+}
+
 test "a destroyed landmark isn't offered even if it's asked for, until it's standing again" {
   with_town([far_stadium, tea_stall], () => {
     expect ask("destroyed Stadium") == "ok report 1"

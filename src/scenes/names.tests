@@ -85,6 +85,27 @@ test "a thousands comma doesn't make a name another" {
   })
 }
 
+test "some names don't go as they're said" {
+  with_server(() => {
+    for at, name in ["School № 5", "Gate 07", "Km 5", "Km 21.2"] {
+      expect ask("landmark {name} (A); 1,{at + 1}; 3") == "ok"
+    }
+
+    for (typed, listed) in [
+      ("School No 5", "School № 5 (A); 1.000000,1.000000"),
+      ("Km .5", "Km 5 (A); 1.000000,3.000000"),
+      ("Km -5", "Km 5 (A); 1.000000,3.000000"),
+      ("Km 2¹/₂", "Km 21.2 (A); 1.000000,4.000000"),
+    ] {
+      expect ask("show {typed}") == "ok\n{listed}; prominence 3; standing"
+    }
+
+    for typed in ["School 5", "Gate 7", "Km 0.5"] {
+      expect outcome("show {typed}") == "error unknown_name"
+    }
+  })
+}
+
 // ## The longest names
 
 test "the longest reading fits in a reply with every name whole" {

@@ -56,6 +56,41 @@ test "a side that fits takes off no ground for being far from the river" {
   })
 }
 
+test "a second side is judged by the area that the first leaves" {
+  with_server(() => {
+    expect ask("landmark Tower (A); 27.7,85.3; 5") == "ok"
+    expect ask("river Bagmati (City); 27.701,85.2 27.701,85.4") == "ok"
+    expect ask("river Kosi (City); 27.6,85.301 27.8,85.301") == "ok"
+    expect ask("river Seti (City); 27.699,85.2 27.699,85.4") == "ok"
+    said = "near Tower; north side of Bagmati; east side of Kosi"
+    expect ask("locate {said}")
+      .starts_with("ok\n{said}\narea 27.700999,85.300999 to 27.702685,85.303012;")
+    expect ask("locate near Tower; south side of Seti").starts_with("ok\n")
+    expect ask("locate near Tower; north side of Bagmati; south side of Seti") == unfit_side
+  })
+}
+
+test "a destroyed river still has sides when it's read back, but is never offered" {
+  with_server(() => {
+    expect ask("landmark Tower (A); 27.7,85.3; 5") == "ok"
+    expect ask("river Bagmati (City); 27.701,85.2 27.701,85.4") == "ok"
+    expect ask("destroyed Bagmati") == "ok report 1"
+    said = "near Tower; north side of Bagmati"
+    expect ask("locate {said}")
+      .starts_with("ok\n{said} [destroyed]\narea 27.700999,85.296999 to 27.702797,85.303012;")
+    expect ask("describe 27.7015,85.298") == "ok\n250 m north-west of Tower"
+  })
+}
+
+// The hut is 4,932 m east of the river. README.md gives this as a limit.
+test "an east side of a long river may stop fitting a little short of 5 km" {
+  with_server(() => {
+    expect ask("river Long (A); 60.6,-150 61.49,-150") == "ok"
+    expect ask("landmark Hut (A); 61.45,-149.9072; 3") == "ok"
+    expect ask("locate at Hut; east side of Long") == unfit_side
+  })
+}
+
 // ## A side that can't be judged
 
 const kosi = "river Kosi (City); 27.66,85.282 27.72,85.306 27.72,85.36"
@@ -86,5 +121,18 @@ test "a side that drops a namesake past the end of the drawing says that there m
         .lines()
         .filter(line => not line.starts_with("area "))
       == ["several", "near Mill (East); north side of Kosi", "more"]
+  })
+}
+
+test "a river in stretches says that there may be more, unless its stretch is named" {
+  with_server(() => {
+    expect ask("landmark Tower (A); 27.7,85.3; 5") == "ok"
+    expect ask("river Bagmati (West); 27.69,85.28 27.69,85.32") == "ok"
+    expect ask("river Bagmati (East); 27.69,85.32 27.69,85.36") == "ok"
+    reply = ask("locate near Tower; north side of Bagmati")
+    ["several", reading, area, "more"] = reply.lines()[..] else panic("{reply}")
+    expect reading == "near Tower; north side of Bagmati (West)"
+    expect area.starts_with("area 27.697211,85.296850 to 27.702797,85.303159;")
+    expect ask("locate near Tower; north side of Bagmati West") == "ok\n{reading}\n{area}"
   })
 }
