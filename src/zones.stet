@@ -60,40 +60,39 @@ pub fn Zone.area(self) -> Area {
   areas.square(@center, @ring.high + leeway)
 }
 
-// Whether some of the area is in every zone. It takes far fewer steps than `tighten` does.
-pub fn meet_in(area: Area, zones: [Zone], edit steps_left: Int) -> Bool {
+// Whether some of the area is in every zone. It takes a check for each box that it looks at, and
+// looks at far fewer than `tighten` does.
+pub fn meet_in(area: Area, zones: [Zone], edit checks_left: Int) -> Bool {
   claim every point: Point {
     if area.contains(point) and all_have(zones, point) { result }
   } by {
-    spec spot = area.spot_of(point)
-    prove area.has_spot(spot) and spot.is_at(point)
-    prove every zone in zones { zone.has_spot(spot) } by { spot.has_offsets_of(point, zone.center) }
+    point_is_a_spot(area, zones, point)
   }
 
   claim if result { agree(zones) }
 
-  has_shared_cell(area, zones, edit steps_left)
+  has_shared_cell(area, zones, edit checks_left)
 }
 
 // allow(deep-input): each level halves the box, which takes under 50 levels.
-fn has_shared_cell(box: Area, zones: [Zone], edit steps_left: Int) -> Bool {
+fn has_shared_cell(box: Area, zones: [Zone], edit checks_left: Int) -> Bool {
   decreases (box.north - box.south) + (box.east - box.west)
   claim every spot: Spot {
-    if box.has_spot(spot) and every zone in zones { zone.has_spot(spot) } { result }
+    if is_shared_spot(spot, box, zones) { result }
   }
 
   claim if result { agree(zones) }
 
-  steps_left -= 1
-  if not zones.all(zone => zone.may_meet(box)) { return false }
-  if is_cell(box) {
-    if not zones.all(zone => zone.meets(box)) { return false }
-    prove are_all_close(zones, Spot { latitude: box.south, longitude: box.west })
-    return true
+  checks_left -= 1
+  match look_at(box, zones) {
+    :nothing_shared => false
+    :shared_cell => true
+    :too_large_to_tell => {
+      (one, other) = halves(box, :south)
+      has_shared_cell(one, zones, edit checks_left)
+        or has_shared_cell(other, zones, edit checks_left)
+    }
   }
-
-  (one, other) = halves(box, :south)
-  has_shared_cell(one, zones, edit steps_left) or has_shared_cell(other, zones, edit steps_left)
 }
 
 // Returns a tight box around the part of `area` that's in every zone, or none if no part is. It
@@ -104,10 +103,8 @@ pub fn tighten(area: Area, zones: [Zone], edit steps_left: Int) -> Area? {
       result is some(part) and part.contains(point)
     }
   } by {
-    spec spot = area.spot_of(point)
-    prove area.has_spot(spot) and spot.is_at(point)
-    prove every zone in zones { zone.has_spot(spot) } by { spot.has_offsets_of(point, zone.center) }
-    prove result is some(part) and part.has_spot(spot)
+    point_is_a_spot(area, zones, point)
+    prove result is some(part) and part.has_spot(area.spot_of(point))
   }
 
   claim if result is some(part) { part.is_inside(area) and hugs(part, zones) }
@@ -128,7 +125,7 @@ pub fn tighten(area: Area, zones: [Zone], edit steps_left: Int) -> Area? {
 // Whether the hull has every point of the box that's in all the zones, as far as that edge goes.
 spec fn reaches(hull: Area?, edge: Edge, box: Area, zones: [Zone]) -> Bool {
   every spot: Spot {
-    if box.has_spot(spot) and every zone in zones { zone.has_spot(spot) } {
+    if is_shared_spot(spot, box, zones) {
       hull is some(area) and spot.reach(edge) <= area.reach(edge)
     }
   }
@@ -149,22 +146,56 @@ fn push_out(hull: Area?, edge: Edge, box: Area, zones: [Zone], edit steps_left: 
 
   if hull is some(so_far) and box.reach(edge) <= so_far.reach(edge) { return hull }
   steps_left -= 1
-  if not zones.all(zone => zone.may_meet(box)) { return hull }
-  if is_cell(box) {
-    if not zones.all(zone => zone.meets(box)) { return hull }
-    prove are_all_close(zones, Spot { latitude: box.south, longitude: box.west })
-    prove are_all_close(zones, Spot { latitude: box.north, longitude: box.east })
-    prove hugs(box, zones)
-    return if hull is some(so_far) { so_far.joined(box) } else { box }
+  match look_at(box, zones) {
+    :nothing_shared => hull
+    :shared_cell => if hull is some(so_far) { so_far.joined(box) } else { box }
+    :too_large_to_tell => {
+      (outer, inner) = halves(box, edge)
+      pushed = push_out(hull, edge, outer, zones, edit steps_left)
+      push_out(pushed, edge, inner, zones, edit steps_left)
+    }
   }
-
-  (outer, inner) = halves(box, edge)
-  pushed = push_out(hull, edge, outer, zones, edit steps_left)
-  push_out(pushed, edge, inner, zones, edit steps_left)
 }
 
 spec fn is_hull_in(hull: Area?, whole: Area, zones: [Zone]) -> Bool {
   if hull is some(area) { area.is_inside(whole) and hugs(area, zones) }
+}
+
+// ## Looking at one box, for both of those searches
+
+spec fn is_shared_spot(spot: Spot, box: Area, zones: [Zone]) -> Bool {
+  box.has_spot(spot) and every zone in zones { zone.has_spot(spot) }
+}
+
+// The searches' claims are about spots, and their callers' are about points.
+proof fn point_is_a_spot(area: Area, zones: [Zone], point: Point) {
+  spec spot = area.spot_of(point)
+  claim if area.contains(point) { area.has_spot(spot) and spot.is_at(point) }
+  claim every zone in zones {
+    if areas.offset_between(zone.center, point) returns offset {
+      if spot.is_at(point) and zone.fits(offset) { zone.has_spot(spot) }
+    }
+  } by {
+    if spot.is_at(point) { spot.has_offsets_of(point, zone.center) }
+  }
+}
+
+type Finding = nothing_shared | shared_cell | too_large_to_tell
+
+fn look_at(box: Area, zones: [Zone]) -> Finding {
+  claim every spot: Spot {
+    if is_shared_spot(spot, box, zones) { result is not :nothing_shared }
+  }
+
+  claim if result is :shared_cell { agree(zones) and hugs(box, zones) }
+  claim if result is :too_large_to_tell { not is_cell(box) }
+
+  if not zones.all(zone => zone.may_meet(box)) { return :nothing_shared }
+  if not is_cell(box) { return :too_large_to_tell }
+  if not zones.all(zone => zone.meets(box)) { return :nothing_shared }
+  prove are_all_close(zones, Spot { latitude: box.south, longitude: box.west })
+  prove are_all_close(zones, Spot { latitude: box.north, longitude: box.east })
+  :shared_cell
 }
 
 fn is_cell(box: Area) -> Bool {
