@@ -42,7 +42,8 @@ pub fn Clue.text(self) -> Text {
   }
 }
 
-// `describe` never gives one of these.
+// A loose clue is one that only a driver would give, and `describe` never does. The box around it
+// can be far larger than its ground, so an area with any such clue has to be tightened.
 pub spec fn Relation.is_loose(self) -> Bool { self is :estimate(_) | :between(_) }
 
 // It begins with a landmark, and any `between` has its two ends in a row.

@@ -9,13 +9,16 @@ import ./zones { Zone }
 
 // What the clues so far leave. A description begins with a landmark, and before that there's no
 // area.
-pub data Ground {
-  area: Area? = none,
-  zones: List<Zone> = [],
-  is_loose: Bool = false,      // whether any of the clues is
-  is_tight: Bool = false,      // whether the area has been tightened since it last changed
-  first_end: Feature? = none,  // of a `between` whose second comes next
+pub type Ground {
+  pub readonly area: Area? = none,
+  pub readonly zones: List<Zone> = [],
+  pub readonly has_loose_clue: Bool = false,
+  pub readonly area_hugs_zones: Bool = false,  // so it needn't be tightened until it next changes
+  pub readonly first_end: Feature? = none,     // of a `between` whose second comes next
 }
+  claim if @area_hugs_zones { @area is some(area) and zones.hugs(area, @zones) }
+
+pub fn Ground.new() -> Ground { Ground {} }
 
 // Whether it has the driver's point, and the first end of their `between` if it's waiting for the
 // second.
@@ -28,11 +31,6 @@ pub spec fn Ground.allows(self, truth: Truth) -> Bool {
 pub spec fn Ground.is_ready_for(self, relation: Relation) -> Bool {
   (if relation is :side(_) { @area is not none })
     and (if relation is :between(:second) { @first_end is not none })
-}
-
-// Whether `is_tight` can be believed.
-pub spec fn Ground.is_sound(self) -> Bool {
-  if @is_tight { @area is some(area) and zones.hugs(area, @zones) }
 }
 
 // Returns the part that agrees with one more clue, going only by the boxes around the clues.
@@ -53,8 +51,7 @@ pub fn Ground.narrow(self, relation: Relation, feature: Feature) -> Ground? {
 
   claim if result is some(part) {
     @is_ready_for(relation)
-      and (if @is_sound() { part.is_sound() })
-      and part.is_loose == (@is_loose or relation is :estimate(_) | :between(:second))
+      and part.has_loose_clue == (@has_loose_clue or relation.is_loose())
       and if relation is :between(:first) {
         part.area == @area and identical(part.first_end, some(feature))
       } else {
@@ -83,10 +80,18 @@ pub fn Ground.narrow(self, relation: Relation, feature: Feature) -> Ground? {
   match (relation, feature.shape) {
     (:bearing(bearing), :landmark(landmark)) => {
       area = try @overlap(bearing.area(landmark.point))
-      Ground { area, zones: copy @zones + [bearing.zone(landmark.point)], is_loose: @is_loose }
+      Ground {
+        area,
+        zones: copy @zones + [bearing.zone(landmark.point)],
+        has_loose_clue: @has_loose_clue,
+      }
     }
     (:estimate(estimate), :landmark(landmark)) => @within(estimate.zone(landmark.point))
-    (:between(:first), :landmark(_)) => Ground { ..copy self, first_end: feature }
+    (:between(:first), :landmark(_)) => Ground {
+      ..copy self,
+      has_loose_clue: true,
+      first_end: feature,
+    }
     (:between(:second), :landmark(second)) => {
       other = try @first_end
       :landmark(first) = other.shape else return none
@@ -98,8 +103,8 @@ pub fn Ground.narrow(self, relation: Relation, feature: Feature) -> Ground? {
       Ground {
         area,
         zones: copy @zones,
-        is_loose: @is_loose,
-        is_tight: @is_tight and @area == area,
+        has_loose_clue: @has_loose_clue,
+        area_hugs_zones: @area_hugs_zones and @area == area,
       }
     }
     else => none
@@ -117,7 +122,7 @@ pub fn Ground.fits_side(self, river: River, side: Side, edit steps_left: Int) ->
 
   area = @area else return false
   part = river.fit(area, side) else return false
-  not @is_loose or part == area or zones.meet_in(part, @zones, edit steps_left)
+  not @has_loose_clue or part == area or zones.meet_in(part, @zones, edit steps_left)
 }
 
 // Whether a side that doesn't fit may still be true. The river is near, but the opposite side
@@ -133,7 +138,7 @@ fn Ground.overlap(self, box: Area) -> Area? {
 }
 
 fn Ground.within(self, zone: Zone) -> Ground? {
-  Ground { area: try @overlap(zone.area()), zones: copy @zones + [zone], is_loose: true }
+  Ground { area: try @overlap(zone.area()), zones: copy @zones + [zone], has_loose_clue: true }
 }
 
 // Whether any ground fits all the landmarks, whatever sides follow. Their boxes may overlap where
@@ -152,7 +157,7 @@ pub fn Ground.is_possible(self, edit steps_left: Int) -> Bool {
 // If any clue is loose, this draws the area in to the ground that all the landmarks allow. That
 // takes far longer than narrowing does, so it's only done before a side, and at the end.
 pub fn Ground.tightened(take self, edit steps_left: Int) -> Ground? {
-  claim if not @is_loose {
+  claim if not @has_loose_clue {
     identical(result, some(self)) and steps_left == old steps_left
   }
 
@@ -161,8 +166,11 @@ pub fn Ground.tightened(take self, edit steps_left: Int) -> Ground? {
   }
 
   claim if result is some(part) {
-    identical(part, Ground { ..self, area: part.area, is_tight: @is_tight or @is_loose })
-      and (if @is_sound() { part.is_sound() })
+    identical(part, Ground {
+      ..self,
+      area: part.area,
+      area_hugs_zones: @area_hugs_zones or @has_loose_clue,
+    })
       and if @area is some(earlier) {
         part.area is some(area) and area.is_inside(earlier)
       } else {
@@ -170,6 +178,10 @@ pub fn Ground.tightened(take self, edit steps_left: Int) -> Ground? {
       }
   }
 
-  if @is_tight or not @is_loose { return self }
-  Ground { ..self, area: try zones.tighten(try @area, @zones, edit steps_left), is_tight: true }
+  if @area_hugs_zones or not @has_loose_clue { return self }
+  Ground {
+    ..self,
+    area: try zones.tighten(try @area, @zones, edit steps_left),
+    area_hugs_zones: true,
+  }
 }

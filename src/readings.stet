@@ -63,7 +63,7 @@ spec fn is_tight(area: Area, guides: [Guide]) -> Bool {
 }
 
 spec fn has_loose_clue(guides: [Guide]) -> Bool {
-  any guide in guides { guide.clue.relation is :estimate(_) | :between(:second) }
+  any guide in guides { guide.clue.relation.is_loose() }
 }
 
 spec fn is_close_to_all(spot: Spot, guides: [Guide]) -> Bool {
@@ -101,10 +101,10 @@ fn Reading.of(guides: [Guide], edit steps_left: Int, edit checks_left: Int) -> R
     }
   }
 
-  var ground = Ground {}
+  var ground = Ground()
   spec var first: Area? = none
   for at, guide in guides {
-    invariant ground.is_sound() and ground.is_loose == has_loose_clue(guides[..at])
+    invariant ground.has_loose_clue == has_loose_clue(guides[..at])
     invariant if ground.area is some(so_far) {
       first is some(whole)
         and is_near_all(whole, guides.first_items(1))
@@ -146,7 +146,7 @@ fn Reading.of(guides: [Guide], edit steps_left: Int, edit checks_left: Int) -> R
   prove if has_loose_clue(guides) { is_tight(area, guides) }
   prove is_narrowed(area, guides)
   prove leaves_nobody_out(area, guides)
-  if not ground.is_loose and not ground.is_possible(edit checks_left) { return none }
+  if not ground.has_loose_clue and not ground.is_possible(edit checks_left) { return none }
   prove if not has_loose_clue(guides) { do_agree(guides) }
   Reading { guides, area }
 }
@@ -244,7 +244,7 @@ pub fn locate(map: Atlas, description: [Clue], steps: Int = max_steps) -> Readin
 
     search.try_each_split(at)
   } else {
-    search.continue_from([], Ground {})
+    search.continue_from([], Ground())
   }
 
   if search.readings.found.is_empty() {
@@ -468,7 +468,7 @@ fn Search.try_each_split(edit self, at: Size) fails Refusal {
     }
 
     spec before = self
-    @continue_from([], Ground {})
+    @continue_from([], Ground())
     prove every point: Point {
       if before.readings.allow_for(point) { @readings.allow_for(point) }
     }
@@ -482,7 +482,7 @@ fn Search.continue_from(edit self, picks: [Int], ground: Ground) {
   claim @continues(old self)
   claim every point: Point {
     if (old self).is_bound_for(point, picks)
-        and not ground.is_loose
+        and not ground.has_loose_clue
         and (old self).leaves(ground, picks, Truth { point }) {
       @has_found(point)
     }
@@ -499,19 +499,19 @@ fn Search.continue_from(edit self, picks: [Int], ground: Ground) {
   left = if are_landmarks_done { ground.tightened(edit @steps_left) else return } else { ground }
 
   // Tightening has done this for loose clues, and one clue can't disagree with itself.
-  needs_check = are_landmarks_done and not left.is_loose and left.zones.size > 1
+  needs_check = are_landmarks_done and not left.has_loose_clue and left.zones.size > 1
   if needs_check and not left.is_possible(edit @checks_left) { return }
   if at == @description.size { return @record(picks) }
 
   for pick in 0..@choices[at].size {
-    invariant if pick == 0 and not ground.is_loose {
+    invariant if pick == 0 and not ground.has_loose_clue {
       identical(self, Search { ..old self, checks_left: @checks_left })
     }
 
     invariant every point: Point {
       if pick > 0
           and (old self).is_bound_for(point, picks)
-          and not ground.is_loose
+          and not ground.has_loose_clue
           and (old self).leaves(ground, picks, Truth { point }) {
         @has_found(point)
       }
