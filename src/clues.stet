@@ -57,11 +57,28 @@ pub spec fn is_in_order(description: [Clue]) -> Bool {
     }
 }
 
+// ## What it takes for a clue to be true
+// Each of these three allows all that the one before it does.
+
+// Whether a clue about one place is true of the point, so it's false for either end of a `between`.
+// A side is only clearly true within 5 km of its river, and where that isn't too steep to count.
+pub spec fn Relation.is_clearly_true_alone(self, shape: Shape, point: Point) -> Bool {
+  match (self, shape) {
+    (:bearing(bearing), :landmark(landmark)) =>
+      bearing.fits(areas.offset_between(landmark.point, point))
+    (:estimate(estimate), :landmark(landmark)) =>
+      estimate.fits(areas.offset_between(landmark.point, point))
+    (:side(side), :river(river)) => river.has_clearly_on_side(side, point)
+    else => false
+  }
+}
+
 // Where a driver is, and which two places they mean if they say that they're between any.
 pub spec data Truth { point: Point, ends: (Feature, Feature)? = none }
 
-pub spec fn Relation.is_true(self, feature: Feature, truth: Truth) -> Bool {
-  :between(end) = self else return @holds(feature.shape, truth.point)
+// This also covers a `between`. The search is sure to find a reading whose clues are clearly true.
+pub spec fn Relation.is_clearly_true(self, feature: Feature, truth: Truth) -> Bool {
+  :between(end) = self else return @is_clearly_true_alone(feature.shape, truth.point)
   truth.ends is some((first, second))
     and identical(feature, if end is :first { first } else { second })
     and first.label != second.label
@@ -73,13 +90,16 @@ pub spec fn Relation.is_true(self, feature: Feature, truth: Truth) -> Bool {
     )
 }
 
-// The same, but a driver can't know how far a side reaches, or where it's too steep to count.
-pub spec fn Relation.is_honest(self, feature: Feature, truth: Truth) -> Bool {
-  @is_true(feature, truth)
+// This also allows a side that's further away or steeper, since a driver can't know those limits.
+// The search may drop such a reading, but if it gives one, that has the driver.
+pub spec fn Relation.is_true_at_any_distance(self, feature: Feature, truth: Truth) -> Bool {
+  @is_clearly_true(feature, truth)
     or (self is :side(side)
       and feature.shape is :river(river)
-      and river.has_on_side(side, truth.point))
+      and river.has_on_side_at_any_distance(side, truth.point))
 }
+
+// ## What a clue says of its area
 
 // Whether the spot is within 50 m of ground that a clue about landmarks allows. The second end of a
 // `between` answers for both.
@@ -99,18 +119,6 @@ pub spec fn Relation.is_close(self, feature: Feature, previous: Feature?, spot: 
   }
 }
 
-// One end of a `between` holds of nothing by itself.
-pub spec fn Relation.holds(self, shape: Shape, point: Point) -> Bool {
-  match (self, shape) {
-    (:bearing(bearing), :landmark(landmark)) =>
-      bearing.fits(areas.offset_between(landmark.point, point))
-    (:estimate(estimate), :landmark(landmark)) =>
-      estimate.fits(areas.offset_between(landmark.point, point))
-    (:side(side), :river(river)) => river.has_clearly_on_side(side, point)
-    else => false
-  }
-}
-
 // Only a bearing sets a limit of its own on how large an area is.
 pub spec fn Relation.is_near(self, shape: Shape, point: Point) -> Bool {
   :bearing(bearing) = self else return true
@@ -123,6 +131,8 @@ pub spec fn Relation.cuts_off(self, shape: Shape, part: Area, whole: Area) -> Bo
   shape is :river(river)
     and any left: Area { part.is_inside(left) and river.cuts_off(left, whole, side) }
 }
+
+// ## Reading clues
 
 // Puts the landmarks before the rivers.
 pub fn parse_description(text: Str) -> Description fails Refusal {

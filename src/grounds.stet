@@ -38,13 +38,15 @@ pub spec fn Ground.is_ready_for(self, relation: Relation) -> Bool {
 pub fn Ground.narrow(self, relation: Relation, feature: Feature) -> Ground? {
   spec shape = feature.shape
   claim every truth: Truth {
-    if @allows(truth) and @is_ready_for(relation) and relation.is_true(feature, truth) {
+    if @allows(truth) and @is_ready_for(relation) and relation.is_clearly_true(feature, truth) {
       result is some(part) and part.allows(truth)
     }
   }
 
   claim every truth: Truth {
-    if result is some(part) and @allows(truth) and relation.is_honest(feature, truth) {
+    if result is some(part)
+        and @allows(truth)
+        and relation.is_true_at_any_distance(feature, truth) {
       part.allows(truth)
     }
   }
@@ -99,7 +101,7 @@ pub fn Ground.narrow(self, relation: Relation, feature: Feature) -> Ground? {
       @within(try estimates.zone_between(first.point, second.point))
     }
     (:side(side), :river(river)) => {
-      area = try river.narrow(try @area, side)
+      area = try river.part_at_any_distance(try @area, side)
       Ground {
         area,
         zones: copy @zones,
@@ -121,7 +123,7 @@ pub fn Ground.fits_side(self, river: River, side: Side, edit steps_left: Int) ->
   }
 
   area = @area else return false
-  part = river.fit(area, side) else return false
+  part = river.part_in_reach(area, side) else return false
   not @has_loose_clue or part == area or zones.meet_in(part, @zones, edit steps_left)
 }
 
@@ -130,7 +132,7 @@ pub fn Ground.fits_side(self, river: River, side: Side, edit steps_left: Int) ->
 pub fn Ground.leaves_doubt(self, river: River, side: Side, edit steps_left: Int) -> Bool {
   @area is some(area)
     and not @fits_side(river, side.opposite(), edit steps_left)
-    and river.is_near(area)
+    and river.passes_by(area)
 }
 
 fn Ground.overlap(self, box: Area) -> Area? {

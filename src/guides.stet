@@ -42,7 +42,7 @@ spec fn may_guide(map: Atlas, feature: Feature, relation: Relation, point: Point
   map.has(feature)
     and not feature.is_destroyed
     and not relation.is_loose()
-    and relation.holds(feature.shape, point)
+    and relation.is_clearly_true_alone(feature.shape, point)
 }
 
 // How likely a driver is to go to another place of the same name, and what that multiplies a

@@ -27,12 +27,14 @@ pub type Reading { pub readonly guides: List<Guide>, pub readonly area: Area }
 spec fn leaves_nobody_out(area: Area, guides: [Guide]) -> Bool {
   opaque
   every truth: Truth {
-    if are_all_honest(guides, truth) { area.contains(truth.point) }
+    if are_all_true_at_any_distance(guides, truth) { area.contains(truth.point) }
   }
 }
 
-spec fn are_all_honest(guides: [Guide], truth: Truth) -> Bool {
-  every guide in guides { guide.clue.relation.is_honest(guide.feature, truth) }
+spec fn are_all_true_at_any_distance(guides: [Guide], truth: Truth) -> Bool {
+  every guide in guides {
+    guide.clue.relation.is_true_at_any_distance(guide.feature, truth)
+  }
 }
 
 // All of its area is near the spot that each distance and direction names. And each river cuts it
@@ -86,8 +88,8 @@ spec fn is_near_all(area: Area, guides: [Guide]) -> Bool {
   }
 }
 
-spec fn are_all_true(guides: [Guide], truth: Truth) -> Bool {
-  every guide in guides { guide.clue.relation.is_true(guide.feature, truth) }
+spec fn are_all_clearly_true(guides: [Guide], truth: Truth) -> Bool {
+  every guide in guides { guide.clue.relation.is_clearly_true(guide.feature, truth) }
 }
 
 // Returns none if the guides disagree.
@@ -96,7 +98,7 @@ fn Reading.of(guides: [Guide], edit steps_left: Int, edit checks_left: Int) -> R
 
   spec description = guides.map(guide => guide.clue)
   claim every truth: Truth {
-    if clues.is_in_order(description) and are_all_true(guides, truth) {
+    if clues.is_in_order(description) and are_all_clearly_true(guides, truth) {
       result is some(reading) and reading.area.contains(truth.point)
     }
   }
@@ -125,7 +127,7 @@ fn Reading.of(guides: [Guide], edit steps_left: Int, edit checks_left: Int) -> R
     }
 
     invariant every truth: Truth {
-      if are_all_honest(guides, truth) { ground.allows(truth) }
+      if are_all_true_at_any_distance(guides, truth) { ground.allows(truth) }
     }
 
     spec is_first = ground.area is none
@@ -167,7 +169,8 @@ spec fn may_be_true(map: Atlas, description: [Clue], truth: Truth) -> Bool {
       :between(:first) => is_truly_between(map, description, at, truth)
       :between(:second) => true
       else => any feature: Feature {
-        map.may_mean(clue.mention, feature) and clue.relation.holds(feature.shape, truth.point)
+        map.may_mean(clue.mention, feature)
+          and clue.relation.is_clearly_true_alone(feature.shape, truth.point)
       }
     }
   }
@@ -178,7 +181,7 @@ spec fn is_truly_between(map: Atlas, description: [Clue], at: Int, truth: Truth)
   description.get(at) is some(between)
     and (every i, clue in description { (clue.relation is :between(:first)) == (i == at) })
     and truth.ends is some((first, second))
-    and between.relation.is_true(first, truth)
+    and between.relation.is_clearly_true(first, truth)
     and splits.may_mean(map, between.mention.name, first, second)
 }
 
@@ -186,7 +189,8 @@ spec fn is_truly_between(map: Atlas, description: [Clue], at: Int, truth: Truth)
 spec fn is_true_of_oldest(map: Atlas, description: [Clue], point: Point) -> Bool {
   description.size > 0 and description[0].relation is :bearing(_) and every clue in description {
     not clue.relation.is_loose() and any feature: Feature {
-      map.first_means(clue.mention, feature) and clue.relation.holds(feature.shape, point)
+      map.first_means(clue.mention, feature)
+        and clue.relation.is_clearly_true_alone(feature.shape, point)
     }
   }
 }
@@ -287,7 +291,8 @@ pub fn leads_back_as_heard(earlier: Atlas, later: Atlas, point: Point, from: Men
   description = given.map(as_heard)
   prove every i, guide in given {
     now = later.latest(guide.feature)
-    later.may_mean(description[i].mention, now) and description[i].relation.holds(now.shape, point)
+    later.may_mean(description[i].mention, now)
+      and description[i].relation.is_clearly_true_alone(now.shape, point)
   } by {
     atlas.mention_is_heard(
       earlier,
@@ -313,7 +318,7 @@ spec fn stays_true(later: Atlas, guide: Guide, point: Point) -> Bool {
   now = later.latest(guide.feature)
   now.is_still(guide.feature)
     and later.first_means(guide.clue.mention, now)
-    and guide.clue.relation.holds(now.shape, point)
+    and guide.clue.relation.is_clearly_true_alone(now.shape, point)
 }
 
 // The ends of a `between` get theirs later, from each split in turn.
@@ -366,7 +371,7 @@ spec fn Search.is_bound_for(self, point: Point, picks: [Int]) -> Bool {
       @choices.get(i) is some(features)
         and features.size > 0
         and not clue.relation.is_loose()
-        and clue.relation.holds(features[0].shape, point)
+        and clue.relation.is_clearly_true_alone(features[0].shape, point)
     }
 }
 
@@ -375,9 +380,9 @@ spec fn Search.may_reach(self, truth: Truth, picks: [Int]) -> Bool {
   clues.is_in_order(@description) and every i, clue in @description {
     @choices.get(i) is some(features)
       and if i < picks.size {
-        features.get(picks[i]) is some(feature) and clue.relation.is_true(feature, truth)
+        features.get(picks[i]) is some(feature) and clue.relation.is_clearly_true(feature, truth)
       } else {
-        any feature in features { clue.relation.is_true(feature, truth) }
+        any feature in features { clue.relation.is_clearly_true(feature, truth) }
       }
   }
 }
@@ -423,7 +428,9 @@ spec fn Search.has_true_choices(self, truth: Truth) -> Bool {
     and @choices.size == @description.size
     and every i, clue in @description {
       if clue.relation is not :between(_) {
-        any feature in @choices[i] { clue.relation.holds(feature.shape, truth.point) }
+        any feature in @choices[i] {
+          clue.relation.is_clearly_true_alone(feature.shape, truth.point)
+        }
       }
     }
 }
@@ -521,7 +528,7 @@ fn Search.continue_from(edit self, picks: [Int], ground: Ground) {
       if 0 <= tried < pick
           and (old self).may_reach(truth, picks)
           and (old self).leaves(ground, picks, truth)
-          and @description[at].relation.is_true(@choices[at][tried], truth) {
+          and @description[at].relation.is_clearly_true(@choices[at][tried], truth) {
         @readings.allow_for(truth.point)
       }
     }
@@ -578,7 +585,7 @@ fn Search.record(edit self, picks: [Int]) {
 
   prove every truth: Truth {
     if @may_reach(truth, picks) {
-      are_all_true(guides, truth) and clues.is_in_order(guides.map(guide => guide.clue))
+      are_all_clearly_true(guides, truth) and clues.is_in_order(guides.map(guide => guide.clue))
     }
   }
 

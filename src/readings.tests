@@ -208,7 +208,8 @@ test "a side leaves no more of a loose area than its river does, and all the gro
   sketch.river("Creek (A)", corners)
   side = Side.all[dice.below(4)]
   text = "600 m from Tower; {side.name} side of Creek"
-  cut = sketch.course(corners).fit(sketch.locate("600 m from Tower").found[0].area, side) else {
+  cut = sketch.course(corners)
+      .part_in_reach(sketch.locate("600 m from Tower").found[0].area, side) else {
     expect sketch.locate(text) fails :unfit_side
     return
   }
@@ -229,7 +230,7 @@ test "a side doesn't fit if it leaves only a corner of a loose area, where there
   sketch.landmark("Tower (A)", 0, 0)
   sketch.river("Creek (A)", [(-1_000, 1_590), (1_590, -1_000)])
   box = sketch.locate("near Tower").found[0].area
-  expect sketch.course([(-1_000, 1_590), (1_590, -1_000)]).fit(box, :north) is not none
+  expect sketch.course([(-1_000, 1_590), (1_590, -1_000)]).part_in_reach(box, :north) is not none
   expect sketch.locate("near Tower; north side of Creek") fails :unfit_side
 }
 
@@ -239,7 +240,7 @@ test "a side doesn't fit if only such a corner is within 5 km, though all the gr
   corners: List<(Int, Int)> = [(-3_000, -2_590), (3_000, -8_590)]
   sketch.river("Creek (A)", corners)
   box = sketch.locate("near Tower").found[0].area
-  expect sketch.course(corners).fit(box, :north) is not none
+  expect sketch.course(corners).part_in_reach(box, :north) is not none
   expect sketch.locate("near Tower; north side of Creek") fails :unfit_side
 }
 

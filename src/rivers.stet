@@ -1,6 +1,9 @@
 // Which side of a river a point is on. A point is on the north side if the river is due south of
 // it, and likewise for the others. That stays true around bends, and needs no knowledge of the
 // flow.
+//
+// Reading a side back takes two questions. `part_in_reach` says whether it fits an area, going only
+// by ground within 5 km of the river. If it does, `part_at_any_distance` says what it leaves.
 part proofs/rivers
 
 import ./areas { Area, Offset }
@@ -13,9 +16,13 @@ const max_points = 1_000
 // These are in meters.
 const max_length = 100_000
 const max_piece_length = 20
-const side_depth = 5_000         // a side only fits an area that's this near its river
+const side_reach = 5_000         // a side only fits an area that's this near its river
 const max_side_distance = 1_000  // a river that's further away isn't mentioned
 const min_side_distance = 10     // a nearer point may be on a bridge, or on either side
+
+// `side_reach` is never more than this, in millionths of a degree. It comes closest when it's
+// measured east or west near a pole, where a degree is only 9 km wide.
+const max_reach_angle = 600_000
 
 pub table Side | eastward: Int | northward: Int {
   north        | 0             | 1
@@ -31,7 +38,7 @@ pub table Side.opposite(self) -> Side {
   :west  => :east
 }
 
-// `vicinity` has all that's within `side_depth`, so that a far river costs nothing to rule out.
+// `vicinity` has all that's within `side_reach`, so that a far river costs nothing to rule out.
 pub data River { course: List<Point>, vicinity: Area } where course.size >= 2
 
 // Where a straight walk along a compass line would meet a river. `is_clear` is false if the side
@@ -62,7 +69,7 @@ pub fn River.new(course: [Point]) -> River fails Refusal {
 
   if not (2 <= course.size <= max_points) { fail :bad_river }
   if (every i in 1..course.size { course[i - 1] == course[i] }) { fail :bad_river }
-  var vicinity = areas.square(course[0], side_depth), length = 0
+  var vicinity = areas.square(course[0], side_reach), length = 0
   for i in 1..course.size {
     invariant every point: Point {
       if is_near_a_corner(course[..i], point) { vicinity.contains(point) }
@@ -70,7 +77,7 @@ pub fn River.new(course: [Point]) -> River fails Refusal {
 
     length += areas.offset_between(course[i - 1], course[i]).length()
     if length > max_length { fail :bad_river }
-    vicinity = vicinity.joined(areas.square(course[i], side_depth))
+    vicinity = vicinity.joined(areas.square(course[i], side_reach))
   }
 
   River { course, vicinity }
@@ -143,9 +150,10 @@ fn River.pieces(self) -> List<Piece> {
   pieces
 }
 
-// Returns `side_depth` in millionths of a degree, as it is where the river starts.
+// Returns `side_reach` in millionths of a degree, as it is where the river starts.
 fn River.depth(self) -> Depth {
-  claim 44_000 <= result.latitude <= 600_000 and 44_000 <= result.longitude <= 600_000
+  claim 44_000 <= result.latitude <= max_reach_angle
+  claim 44_000 <= result.longitude <= max_reach_angle
   claim every point: Point {
     step = step_between(@course[0], point)
     offset = areas.offset_between(@course[0], point)
@@ -153,10 +161,11 @@ fn River.depth(self) -> Depth {
       and (if step.east == result.longitude { (offset.east - 5_000).abs() <= 1 })
   }
 
-  square = areas.square(@course[0], side_depth)
+  square = areas.square(@course[0], side_reach)
   Depth { latitude: (square.north - square.south) / 2, longitude: (square.east - square.west) / 2 }
 }
 
+// How far a strip goes from the river, in millionths of a degree.
 data Depth { latitude: Int, longitude: Int }
 
 // No part of a river is this far from an area that's near it, even by a pole.
@@ -180,7 +189,7 @@ fn Piece.strip(self, side: Side, depth: Depth) -> Area {
   }
 
   claim every point: Point {
-    if @is_short() and 0 <= side.depth(depth) <= 600_000 and result.contains(point) {
+    if @is_short() and 0 <= side.depth(depth) <= max_reach_angle and result.contains(point) {
       @faces(side, point, depth)
     }
   }
@@ -190,20 +199,24 @@ fn Piece.strip(self, side: Side, depth: Depth) -> Area {
 
 // Whether a straight walk from the point, back along that side's compass line, meets the river as
 // it's drawn. It may go an eighth of the way around the earth.
-pub spec fn River.has_on_side(self, side: Side, point: Point) -> Bool {
+pub spec fn River.has_on_side_at_any_distance(self, side: Side, point: Point) -> Bool {
   any spot: Point {
     courses.is_on(@course, spot)
       and side.leads(spot, point, Depth { latitude: 45_000_000, longitude: 45_000_000 })
   }
 }
 
-// The same, but within `side_depth`, and it has to meet a line of the drawing that isn't nearly
-// along the walk. That's never over 0.6 degrees, which is said for code that doesn't call `depth`.
+// Whether that walk meets the river within `side_reach`, at a line of the drawing that isn't nearly
+// along the walk.
+//
+// The last condition follows from the one before it, so it changes nothing. It's there for the
+// proof of `part_at_any_distance`, which needs to know that the reach is less than `any_depth`.
+// That function never calls `depth`, so the prover won't use what `depth` claims.
 pub spec fn River.has_clearly_on_side(self, side: Side, point: Point) -> Bool {
   @vicinity.contains(point) and any spot: Point {
     is_on_crossing(@course, side, spot)
       and side.leads(spot, point, @depth())
-      and side.gap(spot, point) <= 600_000
+      and side.gap(spot, point) <= max_reach_angle
   }
 }
 
@@ -336,8 +349,8 @@ pub spec fn River.cuts_off(self, part: Area, area: Area, side: Side) -> Bool {
     or @is_behind(part, area, side)
 }
 
-// Returns the part of `area` that a side fits, which is only out to `side_depth`.
-pub fn River.fit(self, area: Area, side: Side) -> Area? {
+// Returns the part of `area` that's on a side, out to `side_reach`. With none, it doesn't fit.
+pub fn River.part_in_reach(self, area: Area, side: Side) -> Area? {
   claim every point: Point {
     if area.contains(point) and @has_clearly_on_side(side, point) {
       result is some(part) and part.contains(point)
@@ -348,8 +361,8 @@ pub fn River.fit(self, area: Area, side: Side) -> Area? {
   @part_on(area, side, @depth())
 }
 
-// Returns the part of `area` that a side leaves, once it's known to fit. That's at any distance.
-pub fn River.narrow(self, area: Area, side: Side) -> Area? {
+// Returns the part of `area` that's on a side, however far from the river.
+pub fn River.part_at_any_distance(self, area: Area, side: Side) -> Area? {
   claim every point: Point {
     if area.contains(point) and @has_clearly_on_side(side, point) {
       result is some(part) and part.contains(point)
@@ -357,7 +370,7 @@ pub fn River.narrow(self, area: Area, side: Side) -> Area? {
   }
 
   claim every point: Point {
-    if result is some(part) and area.contains(point) and @has_on_side(side, point) {
+    if result is some(part) and area.contains(point) and @has_on_side_at_any_distance(side, point) {
       part.contains(point)
     }
   }
@@ -437,16 +450,16 @@ fn River.stops_in_line_with(self, area: Area, side: Side, depth: Depth) -> Bool 
   })
 }
 
-// Whether any of the area is within `side_depth` of the river, in any direction. It tries spots up
+// Whether any of the area is within `side_reach` of the river, in any direction. It tries spots up
 // to 200 m apart, which from so far away adds about a meter.
-pub fn River.is_near(self, area: Area) -> Bool {
+pub fn River.passes_by(self, area: Area) -> Bool {
   if area.overlap(@vicinity) is none { return false }
   for i in 1..@course.size {
     (from, to) = (@course[i - 1], @course[i])
     count = areas.offset_between(from, to).length() / 200 + 1
     for step in 0..=count {
       (east, north) = area.offsets_from(from.toward(to, step, count))
-      if east.nearest().pow(2) + north.nearest().pow(2) <= side_depth.pow(2) { return true }
+      if east.nearest().pow(2) + north.nearest().pow(2) <= side_reach.pow(2) { return true }
     }
   }
 

@@ -29,26 +29,28 @@ test "no side is given on the river, far from it, or beyond its end" {
 test "a side cuts off the part of an area that's across the river" {
   sketch = Sketch { town: towns[each(0..towns.size)] }
   river = sketch.course([(-2_000, -100), (2_000, 100)])
-  north = river.narrow(areas.square(sketch.town, 200), :north) else panic("half of it is north")
+  north = river.part_at_any_distance(areas.square(sketch.town, 200), :north)
+    else panic("half of it is north")
   for east in [-190, 0, 190] {
     expect north.contains(sketch.point(east, 12)) and north.contains(sketch.point(east, 190))
     expect not north.contains(sketch.point(east, -20))
   }
 
-  expect river.fit(areas.square(sketch.point(0, -500), 200), :north) is none
+  expect river.part_in_reach(areas.square(sketch.point(0, -500), 200), :north) is none
 }
 
 test "where the drawing of a river stops, it doesn't cut an area short" {
   sketch = Sketch {}
   area = areas.square(sketch.point(0, 300), 200)
-  expect sketch.course([(-2_000, 0), (0, 0)]).narrow(area, :north) == area
+  expect sketch.course([(-2_000, 0), (0, 0)]).part_at_any_distance(area, :north) == area
 }
 
 test "a drawing that stops in line with an area doesn't cut it short, even from over 5 km away" {
   sketch = Sketch {}
   area = areas.square(sketch.town, 2_000)
   river = sketch.course([(-3_000, -5_000), (0, -9_000)])
-  expect river.fit(area, :north) is not none and river.narrow(area, :north) == area
+  expect river.part_in_reach(area, :north) is not none
+    and river.part_at_any_distance(area, :north) == area
 }
 
 test "a river's course has limits" {
@@ -75,8 +77,10 @@ test "when it's read back, a side fits up to 5 km from the river" {
   side = each(Side.all)
   (east, north) = (side.eastward, side.northward)
   river = sketch.course([(-2_000 * north, -2_000 * east), (2_000 * north, 2_000 * east)])
-  expect river.fit(areas.square(sketch.point(4_950 * east, 4_950 * north), 20), side) is not none
-  expect river.fit(areas.square(sketch.point(5_050 * east, 5_050 * north), 20), side) is none
+  expect river.part_in_reach(areas.square(sketch.point(4_950 * east, 4_950 * north), 20), side)
+    is not none
+  expect river.part_in_reach(areas.square(sketch.point(5_050 * east, 5_050 * north), 20), side)
+    is none
 }
 
 test "a side that fits keeps all of an area that's on that side, however the river winds" (
@@ -89,7 +93,7 @@ test "a side that fits keeps all of an area that's on that side, however the riv
   river = sketch.course(corners)
   area = areas.square(sketch.town, dice.between(100, 9_000))
   for side in Side.all {
-    part = river.narrow(area, side) else continue
+    part = river.part_at_any_distance(area, side) else continue
     for spot in river.course {
       for far in 0..2_000_000 by 1_000 {
         point = Point {
@@ -187,7 +191,7 @@ test "a side fits a straight river exactly when it doesn't run nearly along that
     river = River([travel(town, 6_500.0, F64(degrees)), travel(town, -6_500.0, F64(degrees))])
     for (side, heading) in [(Side.north, 0), (Side.east, 90), (Side.south, 180), (Side.west, 270)] {
       is_across = 27 <= (degrees - heading).floor_mod(180) <= 153
-      expect (degrees, side, river.fit(areas.square(town, 200), side) is not none)
+      expect (degrees, side, river.part_in_reach(areas.square(town, 200), side) is not none)
         == (degrees, side, is_across)
     }
   }
@@ -197,22 +201,24 @@ test "a side fits if any of the river that puts the area on that side runs acros
   sketch = Sketch {}
   area = areas.square(sketch.town, 200)
   river = sketch.course([(0, -9_000), (0, 100), (0, 100), (9_000, 100)])
-  north = river.fit(area, :north) else panic("the reach that runs east has a north side")
+  north = river.part_in_reach(area, :north) else panic("the reach that runs east has a north side")
   expect north.contains(sketch.point(100, 150)) and north.contains(sketch.point(0, -100))
 
   // This one only turns once it has passed the area.
   bend = sketch.course([(0, -9_000), (0, 0), (0, 0), (0, 300), (9_000, 300)])
-  expect bend.fit(area, :north) is none and bend.fit(area, :south) is not none
+  expect bend.part_in_reach(area, :north) is none and bend.part_in_reach(area, :south) is not none
 }
 
 test "where a drawing stops in line with an area, it takes nothing off it, however it runs" {
   sketch = Sketch {}
   area = areas.square(sketch.town, 200)
   river = sketch.course([(0, -9_000), (0, -1_000)])
-  expect river.fit(area, :north) == area and river.narrow(area, :north) == area
+  expect river.part_in_reach(area, :north) == area
+    and river.part_at_any_distance(area, :north) == area
 }
 
-// The claim of `narrow` only knows a piece's length in degrees, as it would be near a pole.
+// The claim of `part_at_any_distance` only knows a piece's length in degrees, as it would be near a
+// pole.
 test "a side cuts an area within 25 m of where a slanting river leaves it" {
   sketch = Sketch { town: towns[each(0..towns.size)] }
   side = each(Side.all)
@@ -220,7 +226,8 @@ test "a side cuts an area within 25 m of where a slanting river leaves it" {
   (east, north) = (side.eastward, side.northward)
   (reach_east, reach_north) = (1_000 * north + slant * east, 1_000 * east + slant * north)
   river = sketch.course([(-reach_east, -reach_north), (reach_east, reach_north)])
-  part = river.narrow(areas.square(sketch.town, 200), side) else panic("half of it is on each side")
+  part = river.part_at_any_distance(areas.square(sketch.town, 200), side)
+    else panic("half of it is on each side")
   expect part.contains(sketch.point(-97 * east, -97 * north))
   expect not part.contains(sketch.point(-125 * east, -125 * north))
 }

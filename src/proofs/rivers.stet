@@ -48,7 +48,7 @@ proof fn walk_meets_piece(
 ) {
   require courses.has_stretch(course, piece.start, piece.end), piece.is_short()
   require piece.faces(side, point, depth),
-    side.depth(depth) + 2 * max_piece_span <= side.depth(full) <= 600_000
+    side.depth(depth) + 2 * max_piece_span <= side.depth(full) <= max_reach_angle
   require side.gap(piece.start, point) > 0, side.gap(piece.end, point) > 0
 
   claim any spot: Point {
@@ -73,7 +73,7 @@ proof fn walk_meets_crossing(
 ) {
   require piece.has_run_of(course), piece.is_short(), side.is_crossed_by(piece.run)
   require piece.faces(side, point, depth),
-    side.depth(depth) + 2 * max_piece_span <= side.depth(full) <= 600_000
+    side.depth(depth) + 2 * max_piece_span <= side.depth(full) <= max_reach_angle
   require side.gap(piece.start, point) > 0, side.gap(piece.end, point) > 0
 
   claim any spot: Point {
