@@ -1,6 +1,7 @@
 // Narrows the map down to a search area, one clue at a time.
 import ./areas { Area, Spot }
 import ./atlas { Feature }
+import ./budgets { Budget }
 import ./clues { Relation, Truth }
 import ./estimates
 import ./points { Point }
@@ -115,7 +116,7 @@ pub fn Ground.narrow(self, relation: Relation, feature: Feature) -> Ground? {
 
 // Whether some of the area is on that side of the river, and near enough to tell. With any loose
 // clue, that part has to have ground that all the landmarks allow.
-pub fn Ground.fits_side(self, river: River, side: Side, edit steps_left: Int) -> Bool {
+pub fn Ground.fits_side(self, river: River, side: Side, edit budget: Budget) -> Bool {
   claim every truth: Truth {
     if @allows(truth) and @area is not none and river.has_clearly_on_side(side, truth.point) {
       result
@@ -124,14 +125,14 @@ pub fn Ground.fits_side(self, river: River, side: Side, edit steps_left: Int) ->
 
   area = @area else return false
   part = river.part_in_reach(area, side) else return false
-  not @has_loose_clue or part == area or zones.meet_in(part, @zones, edit steps_left)
+  not @has_loose_clue or part == area or zones.meet_in(part, @zones, edit budget.checks_left)
 }
 
 // Whether a side that doesn't fit may still be true. The river is near, but the opposite side
 // doesn't fit either, as by a steep stretch or past the end of the drawing.
-pub fn Ground.leaves_doubt(self, river: River, side: Side, edit steps_left: Int) -> Bool {
+pub fn Ground.leaves_doubt(self, river: River, side: Side, edit budget: Budget) -> Bool {
   @area is some(area)
-    and not @fits_side(river, side.opposite(), edit steps_left)
+    and not @fits_side(river, side.opposite(), edit budget)
     and river.passes_by(area)
 }
 
@@ -145,7 +146,7 @@ fn Ground.within(self, zone: Zone) -> Ground? {
 
 // Whether any ground fits all the landmarks, whatever sides follow. Their boxes may overlap where
 // none does.
-pub fn Ground.is_possible(self, edit steps_left: Int) -> Bool {
+pub fn Ground.is_possible(self, edit budget: Budget) -> Bool {
   claim every truth: Truth {
     if @allows(truth) { result }
   }
@@ -153,15 +154,13 @@ pub fn Ground.is_possible(self, edit steps_left: Int) -> Bool {
   claim if result { zones.agree(@zones) }
 
   first = @zones.first() else return true
-  zones.meet_in(first.area(), @zones, edit steps_left)
+  zones.meet_in(first.area(), @zones, edit budget.checks_left)
 }
 
 // If any clue is loose, this draws the area in to the ground that all the landmarks allow. That
 // takes far longer than narrowing does, so it's only done before a side, and at the end.
-pub fn Ground.tightened(take self, edit steps_left: Int) -> Ground? {
-  claim if not @has_loose_clue {
-    identical(result, some(self)) and steps_left == old steps_left
-  }
+pub fn Ground.tightened(take self, edit budget: Budget) -> Ground? {
+  claim if not @has_loose_clue { identical(result, some(self)) and budget == old budget }
 
   claim every truth: Truth {
     if @allows(truth) and @area is not none { result is some(part) and part.allows(truth) }
@@ -183,7 +182,7 @@ pub fn Ground.tightened(take self, edit steps_left: Int) -> Ground? {
   if @area_hugs_zones or not @has_loose_clue { return self }
   Ground {
     ..self,
-    area: try zones.tighten(try @area, @zones, edit steps_left),
+    area: try zones.tighten(try @area, @zones, edit budget.steps_left),
     area_hugs_zones: true,
   }
 }

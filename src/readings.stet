@@ -2,6 +2,7 @@
 // features, so a description may have several readings.
 import ./areas { Area, Edge, Spot }
 import ./atlas { Atlas, Feature, Shape }
+import ./budgets { Budget }
 import ./clues { Clue, Truth }
 import ./grounds { Ground }
 import ./guides { Guide }
@@ -14,9 +15,6 @@ import ./zones
 
 // About this many fit in a reply, if their names are short.
 const max_readings = 10
-
-// Three common names have billions of combinations, and other requests are waiting.
-const max_steps = 1_000_000
 
 // One feature for each clue, and the area that they have in common.
 pub type Reading { pub readonly guides: List<Guide>, pub readonly area: Area }
@@ -93,7 +91,7 @@ spec fn are_all_clearly_true(guides: [Guide], truth: Truth) -> Bool {
 }
 
 // Returns none if the guides disagree.
-fn Reading.of(guides: [Guide], edit steps_left: Int, edit checks_left: Int) -> Reading? {
+fn Reading.of(guides: [Guide], edit budget: Budget) -> Reading? {
   claim if result is some(reading) { identical(reading.guides[..], guides) }
 
   spec description = guides.map(guide => guide.clue)
@@ -131,7 +129,7 @@ fn Reading.of(guides: [Guide], edit steps_left: Int, edit checks_left: Int) -> R
     }
 
     spec is_first = ground.area is none
-    if guide.clue.relation is :side(_) { ground = try ground.tightened(edit steps_left) }
+    if guide.clue.relation is :side(_) { ground = try ground.tightened(edit budget) }
     ground = try ground.narrow(guide.clue.relation, guide.feature)
     spec first = if is_first { ground.area } else { first }
   }
@@ -142,13 +140,13 @@ fn Reading.of(guides: [Guide], edit steps_left: Int, edit checks_left: Int) -> R
     prove identical(guides[..guides.size], guides)
   }
 
-  ground = try ground.tightened(edit steps_left)
+  ground = try ground.tightened(edit budget)
   area = try ground.area
   prove if has_loose_clue(guides) { zones.hugs(area, ground.zones) }
   prove if has_loose_clue(guides) { is_tight(area, guides) }
   prove is_narrowed(area, guides)
   prove leaves_nobody_out(area, guides)
-  if not ground.has_loose_clue and not ground.is_possible(edit checks_left) { return none }
+  if not ground.has_loose_clue and not ground.is_possible(edit budget) { return none }
   prove if not has_loose_clue(guides) { do_agree(guides) }
   Reading { guides, area }
 }
@@ -210,7 +208,8 @@ spec fn Reading.is_of_oldest(self, map: Atlas, description: [Clue]) -> Bool {
 // The oldest feature that has each very name is tried first. The server only leaves out the
 // qualifier of a name that's unique, so whatever was added since, the first reading is the one that
 // it meant.
-pub fn locate(map: Atlas, description: [Clue], steps: Int = max_steps) -> Readings fails Refusal {
+pub fn locate(map: Atlas, description: [Clue], budget: Budget = Budget {}) -> Readings
+    fails Refusal {
   claim if succeeds {
     result.found.size > 0 and every reading in result.found {
       reading.repeats(map, description) and reading.is_searchable()
@@ -218,13 +217,13 @@ pub fn locate(map: Atlas, description: [Clue], steps: Int = max_steps) -> Readin
   }
 
   claim every point: Point {
-    if is_true_of_oldest(map, description, point) and steps > 1_000 * description.size {
+    if is_true_of_oldest(map, description, point) and budget.covers(description.size) {
       succeeds and result.found.first() is some(reading) and reading.is_of_oldest(map, description)
     }
   }
 
   claim every point: Point {
-    if is_true_of_oldest(map, description, point) and steps > 1_000 * description.size {
+    if is_true_of_oldest(map, description, point) and budget.covers(description.size) {
       succeeds and result.found[0].area.contains(point)
     }
   }
@@ -236,7 +235,7 @@ pub fn locate(map: Atlas, description: [Clue], steps: Int = max_steps) -> Readin
   }
 
   choices = description.map(clue => choices_for(map, clue))
-  var search = Search { map, description, choices, steps_left: steps }
+  var search = Search { map, description, choices, budget }
   prove every truth: Truth {
     if may_be_true(map, description, truth) { search.has_true_choices(truth) }
   }
@@ -352,8 +351,7 @@ type Search {
   map: read Atlas,
   description: [Clue],
   choices: List<List<Feature>>,  // what each clue could be about
-  steps_left: Int,
-  checks_left: Int = max_steps,  // steps for checking a try, which don't cut the search shorter
+  budget: Budget,
   do_landmarks_agree: Bool = false,  // whether any try has got as far as the sides, which come last
   is_in_doubt: Bool = false,  // whether a side has dropped a reading that may be the driver's
   readings: Readings = Readings {},
@@ -364,7 +362,7 @@ type Search {
 spec fn Search.is_bound_for(self, point: Point, picks: [Int]) -> Bool {
   @readings.found.is_empty()
     and (every pick in picks { pick == 0 })
-    and @steps_left > 1_000 * (@description.size - picks.size)
+    and @budget.covers(@description.size - picks.size)
     and @description.size > 0
     and @description[0].relation is :bearing(_)
     and every i, clue in @description {
@@ -503,16 +501,17 @@ fn Search.continue_from(edit self, picks: [Int], ground: Ground) {
 
   at = picks.size
   are_landmarks_done = at == @description.size or @description[at].relation is :side(_)
-  left = if are_landmarks_done { ground.tightened(edit @steps_left) else return } else { ground }
+  left = if are_landmarks_done { ground.tightened(edit @budget) else return } else { ground }
 
   // Tightening has done this for loose clues, and one clue can't disagree with itself.
   needs_check = are_landmarks_done and not left.has_loose_clue and left.zones.size > 1
-  if needs_check and not left.is_possible(edit @checks_left) { return }
+  if needs_check and not left.is_possible(edit @budget) { return }
   if at == @description.size { return @record(picks) }
 
   for pick in 0..@choices[at].size {
     invariant if pick == 0 and not ground.has_loose_clue {
-      identical(self, Search { ..old self, checks_left: @checks_left })
+      identical(self, Search { ..old self, budget: @budget })
+        and @budget.steps_left == (old @budget).steps_left
     }
 
     invariant every point: Point {
@@ -533,18 +532,16 @@ fn Search.continue_from(edit self, picks: [Int], ground: Ground) {
       }
     }
 
-    // However long the oldest places take to check, they're still tried.
-    is_spent = @steps_left <= 0 or (@checks_left <= 0 and pick > 0)
-    if is_spent or @readings.found.size == max_readings {
+    if @budget.is_spent(pick) or @readings.found.size == max_readings {
       @readings.is_complete = false
       return
     }
 
-    @steps_left -= steps_to_try(@choices[at][pick].shape, left.area)
+    @budget.steps_left -= steps_to_try(@choices[at][pick].shape, left.area)
     if @description[at].relation is :side(side) and @choices[at][pick].shape is :river(river) {
       @do_landmarks_agree = true
-      if not left.fits_side(river, side, edit @checks_left) {
-        @is_in_doubt = @is_in_doubt or left.leaves_doubt(river, side, edit @checks_left)
+      if not left.fits_side(river, side, edit @budget) {
+        @is_in_doubt = @is_in_doubt or left.leaves_doubt(river, side, edit @budget)
         continue
       }
     }
@@ -555,9 +552,12 @@ fn Search.continue_from(edit self, picks: [Int], ground: Ground) {
   }
 }
 
-// A river that's near the area has to be followed piece by piece.
 fn steps_to_try(shape: Shape, area: Area?) -> Int {
-  if shape is :river(river) and area?.overlap(river.vicinity) is not none { 1_000 } else { 1 }
+  if shape is :river(river) and area?.overlap(river.vicinity) is not none {
+    budgets.steps_for_a_river
+  } else {
+    1
+  }
 }
 
 fn Search.record(edit self, picks: [Int]) {
@@ -593,8 +593,7 @@ fn Search.record(edit self, picks: [Int]) {
     if @is_bound_for(point, picks) { @may_reach(Truth { point }, picks) }
   }
 
-  reading = Reading.of(guides, edit @steps_left, edit @checks_left)
-    else panic("the search found that these agree")
+  reading = Reading.of(guides, edit @budget) else panic("the search found that these agree")
   @readings.found.push(reading)
 }
 

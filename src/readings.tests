@@ -53,12 +53,6 @@ test "an old description keeps its meaning when its landmark falls and gains man
   expect not readings.is_complete
 }
 
-test "a search that runs out of steps doesn't claim that the clues disagree" {
-  description = clues.parse_description("400 m N of school; 500 m W of tower")
-  expect locate(two_schools().map, description, steps: 3) fails :ambiguous
-  expect locate(two_schools().map, description, steps: 4).is_complete
-}
-
 test "a side of the river settles which namesake is meant, and narrows its area" {
   var sketch = two_schools()
   sketch.river("Bagmati (City)", [(-2_000, -600), (1_500, -600), (2_000, 0), (5_000, 0)])
@@ -334,4 +328,55 @@ test "a driver who names the right bank is in an area, or the reply says that th
     expect not readings.is_complete
       or readings.found.any(reading => reading.area.contains(sketch.point(east, north)))
   }
+}
+
+// ## Where a search gives up
+
+test "a search that runs out of steps doesn't claim that the clues disagree" {
+  description = clues.parse_description("400 m N of school; 500 m W of tower")
+  expect locate(two_schools().map, description, Budget { steps_left: 3 }) fails :ambiguous
+  expect locate(two_schools().map, description, Budget { steps_left: 4 }).is_complete
+}
+
+// Returns the least allowance with which a search still gets to its end.
+fn least_to_finish(text: Str, budget: fn(Int) -> Budget) -> Int {
+  var sketch = Sketch {}
+  for i in 0..3 {
+    sketch.landmark("School ({i})", 150 * i, 0)
+    sketch.landmark("Temple ({i})", 500, 400 + 200 * i)
+  }
+
+  sketch.river("Creek (A)", [(-3_000, 300), (3_000, 700)])
+  sketch.river("Creek (B)", [(-3_000, 6_000), (3_000, 6_000)])
+  sketch.river("Kosi (A)", [(100, -3_000), (200, 3_000)])
+  description = clues.parse_description(text)
+  whole = locate(sketch.map, description)
+  expect whole.is_complete
+
+  var too_few = -1, enough = 1_000_000
+  while enough - too_few > 1 {
+    middle = (too_few + enough) / 2
+    does_finish = locate(sketch.map, description, budget(middle)).is_complete catch _ { false }
+    if does_finish { enough = middle } else { too_few = middle }
+  }
+
+  enough
+}
+
+fn steps_and_checks(text: Str) -> (Int, Int) {
+  (
+    least_to_finish(text, steps => Budget { steps_left: steps }),
+    least_to_finish(text, checks => Budget { checks_left: checks }),
+  )
+}
+
+// If one of these changes, so do some replies on a crowded map.
+test steps_and_checks {
+  "400 m N of School; 500 m W of Temple"                      => (12, 667)
+  "400 m N of School; 500 m W of Temple; west side of Kosi"   => (4_012, 1_000)
+  "400 m N of School; 500 m W of Temple; south side of Creek" => (4_016, 1_000)
+  "600 m from School; 500 m W of Temple"                      => (1_166, 1)
+  "600 m from School; north side of Creek"                    => (4_308, 48)
+  "600 m from School; north side of Creek; east side of Kosi" => (7_610, 94)
+  "between School and Temple; north side of Creek"            => (12_262, 111)
 }
