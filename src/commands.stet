@@ -7,9 +7,9 @@ import ./access { Role, Staff }
 import ./atlas { Atlas, database, Feature }
 import ./guides
 import ./protocol { Change, Command, Query }
-import ./readings
 import ./refusal { Refusal }
 import ./replies
+import ./search
 
 // Returns none if the datagram should get no reply.
 pub fn reply_to(staff: Staff, datagram: [u8]) -> Text? {
@@ -70,7 +70,7 @@ fn answer_query(map: Atlas, query: Query) -> Text fails Refusal {
   }
 
   claim if query is :locate(description) {
-    if readings.locate(map, description) returns located {
+    if search.locate(map, description) returns located {
       succeeds and replies.leads_with(result, located.found[0].text())
     }
   }
@@ -78,7 +78,7 @@ fn answer_query(map: Atlas, query: Query) -> Text fails Refusal {
   match query {
     :describe(point, from) => "ok\n{guides.text(guides.describe(map, point, from))}"
     :locate(description) => {
-      located = readings.locate(map, description)
+      located = search.locate(map, description)
       replies.listing(located.found.map(reading => reading.text()), located.is_complete)
     }
     :show(mention) => replies.listing(map.named(mention).map(feature_text))

@@ -3,7 +3,7 @@
 import random
 import ./bearings { Direction }
 import ./globe { Allowed, route, towns, travel }
-import ./readings
+import ./search
 import ./sketches { Sketch }
 
 // `said` has each clue with its qualifiers, and `allowed` has what each one about landmarks allows.
@@ -125,7 +125,7 @@ test "a driver's true words give an area that has them, and that's worth searchi
 
   driver.dice.shuffle(edit driver.said)
   text = driver.said.join("; ")
-  meant = readings.locate(driver.sketch.map, clues.parse_description(text))
+  meant = search.locate(driver.sketch.map, clues.parse_description(text))
   expect meant.is_complete and meant.found.size == 1
   area = meant.found[0].area
   expect area.contains(driver.sketch.town)
@@ -140,6 +140,6 @@ test "a driver's true words give an area that has them, and that's worth searchi
     expect driver.has_close_spot(corners[i], corners[(i + 1) % 4])
   }
 
-  heard = readings.locate(driver.sketch.map, clues.parse_description(text.replace("(Meant)", "")))
+  heard = search.locate(driver.sketch.map, clues.parse_description(text.replace("(Meant)", "")))
   expect heard.is_complete and heard.found.any(reading => reading.area == area)
 }
