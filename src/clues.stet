@@ -57,6 +57,16 @@ pub spec fn is_in_order(description: [Clue]) -> Bool {
     }
 }
 
+// What that order means for one clue, given the one before it, if any.
+pub spec fn may_follow(previous: Relation?, relation: Relation) -> Bool {
+  earlier = previous else return relation is not :side(_) | :between(:second)
+  (earlier is :between(:first)) == (relation is :between(:second))
+}
+
+pub spec fn may_end(last: Relation?) -> Bool {
+  last is some(relation) and relation is not :between(:first)
+}
+
 // ## What it takes for a clue to be true
 // Each of these three allows all that the one before it does.
 

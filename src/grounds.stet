@@ -35,9 +35,10 @@ pub spec fn Ground.is_ready_for(self, relation: Relation) -> Bool {
 }
 
 // Returns the part that agrees with one more clue, going only by the boxes around the clues.
-// A side should first be checked by `fits_side`.
-pub fn Ground.narrow(self, relation: Relation, feature: Feature) -> Ground? {
+// Returns none for a side that doesn't fit.
+pub fn Ground.narrow(self, relation: Relation, feature: Feature, edit budget: Budget) -> Ground? {
   spec shape = feature.shape
+  claim budget.steps_left == old budget.steps_left
   claim every truth: Truth {
     if @allows(truth) and @is_ready_for(relation) and relation.is_clearly_true(feature, truth) {
       result is some(part) and part.allows(truth)
@@ -99,9 +100,15 @@ pub fn Ground.narrow(self, relation: Relation, feature: Feature) -> Ground? {
       other = try @first_end
       :landmark(first) = other.shape else return none
       if other.label == feature.label { return none }
-      @within(try estimates.zone_between(first.point, second.point))
+      zone = try estimates.zone_between(first.point, second.point)
+      prove every spot: Spot {
+        if zone.is_close(spot) { relation.is_close(feature, @first_end, spot) }
+      }
+
+      @within(zone)
     }
     (:side(side), :river(river)) => {
+      if not @fits_side(river, side, edit budget) { return none }
       area = try river.part_at_any_distance(try @area, side)
       Ground {
         area,
@@ -116,7 +123,8 @@ pub fn Ground.narrow(self, relation: Relation, feature: Feature) -> Ground? {
 
 // Whether some of the area is on that side of the river, and near enough to tell. With any loose
 // clue, that part has to have ground that all the landmarks allow.
-pub fn Ground.fits_side(self, river: River, side: Side, edit budget: Budget) -> Bool {
+fn Ground.fits_side(self, river: River, side: Side, edit budget: Budget) -> Bool {
+  claim budget.steps_left == old budget.steps_left
   claim every truth: Truth {
     if @allows(truth) and @area is not none and river.has_clearly_on_side(side, truth.point) {
       result
@@ -131,6 +139,8 @@ pub fn Ground.fits_side(self, river: River, side: Side, edit budget: Budget) -> 
 // Whether a side that doesn't fit may still be true. The river is near, but the opposite side
 // doesn't fit either, as by a steep stretch or past the end of the drawing.
 pub fn Ground.leaves_doubt(self, river: River, side: Side, edit budget: Budget) -> Bool {
+  claim budget.steps_left == old budget.steps_left
+
   @area is some(area)
     and not @fits_side(river, side.opposite(), edit budget)
     and river.passes_by(area)
@@ -144,9 +154,50 @@ fn Ground.within(self, zone: Zone) -> Ground? {
   Ground { area: try @overlap(zone.area()), zones: copy @zones + [zone], has_loose_clue: true }
 }
 
-// Whether any ground fits all the landmarks, whatever sides follow. Their boxes may overlap where
-// none does.
-pub fn Ground.is_possible(self, edit budget: Budget) -> Bool {
+// ## Settling
+// The boxes around the clues may overlap where their zones don't. Looking at the zones takes far
+// longer than narrowing does, so it's only done before a side, and at the end.
+
+pub spec fn Ground.is_settled(self) -> Bool {
+  if @has_loose_clue { @area_hugs_zones } else { zones.agree(@zones) }
+}
+
+// Returns none if no ground fits all the landmarks. With any loose clue, it also draws the area in
+// to that ground.
+pub fn Ground.settled(take self, edit budget: Budget) -> Ground? {
+  claim if not @has_loose_clue { budget.steps_left == old budget.steps_left }
+  claim every truth: Truth {
+    if @allows(truth) and @area is not none { result is not none }
+  }
+
+  claim every truth: Truth {
+    if @allows(truth) and result is some(part) { part.allows(truth) }
+  }
+
+  claim if result is some(part) {
+    part.is_settled()
+      and identical(part.zones, @zones)
+      and part.has_loose_clue == @has_loose_clue
+      and identical(part.first_end, @first_end)
+      and if @area is some(earlier) {
+        part.area is some(area) and area.is_inside(earlier) and (@has_loose_clue or area == earlier)
+      } else {
+        part.area is none
+      }
+  }
+
+  if not @has_loose_clue {
+    return if @is_possible(edit budget) { self } else { none }
+  }
+
+  if @area_hugs_zones { return self }
+  area = try zones.tighten(try @area, @zones, edit budget.steps_left)
+  Ground { ..self, area, area_hugs_zones: true }
+}
+
+// Whether any ground fits all the landmarks, whatever sides have cut the area.
+fn Ground.is_possible(self, edit budget: Budget) -> Bool {
+  claim budget.steps_left == old budget.steps_left
   claim every truth: Truth {
     if @allows(truth) { result }
   }
@@ -155,34 +206,4 @@ pub fn Ground.is_possible(self, edit budget: Budget) -> Bool {
 
   first = @zones.first() else return true
   zones.meet_in(first.area(), @zones, edit budget.checks_left)
-}
-
-// If any clue is loose, this draws the area in to the ground that all the landmarks allow. That
-// takes far longer than narrowing does, so it's only done before a side, and at the end.
-pub fn Ground.tightened(take self, edit budget: Budget) -> Ground? {
-  claim if not @has_loose_clue { identical(result, some(self)) and budget == old budget }
-
-  claim every truth: Truth {
-    if @allows(truth) and @area is not none { result is some(part) and part.allows(truth) }
-  }
-
-  claim if result is some(part) {
-    identical(part, Ground {
-      ..self,
-      area: part.area,
-      area_hugs_zones: @area_hugs_zones or @has_loose_clue,
-    })
-      and if @area is some(earlier) {
-        part.area is some(area) and area.is_inside(earlier)
-      } else {
-        part.area is none
-      }
-  }
-
-  if @area_hugs_zones or not @has_loose_clue { return self }
-  Ground {
-    ..self,
-    area: try zones.tighten(try @area, @zones, edit budget.steps_left),
-    area_hugs_zones: true,
-  }
 }

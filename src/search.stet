@@ -1,16 +1,15 @@
 // Turns a description back into a search area. A name without its qualifier may fit several
 // features, so a description may have several readings, and this looks for them all.
-part proofs/round_trips
+part proofs/round_trips, proofs/search
 
 import ./areas { Area }
 import ./atlas { Atlas, Feature, Shape }
 import ./budgets { Budget }
 import ./clues { Clue, Truth }
-import ./grounds { Ground }
 import ./guides { Guide }
 import ./names { Mention }
 import ./points { Point }
-import ./readings { Reading }
+import ./readings { Draft, Pick, Reading }
 import ./refusal { Refusal }
 import ./splits
 
@@ -94,9 +93,9 @@ pub fn locate(map: Atlas, description: [Clue], budget: Budget = Budget {}) -> Re
   }
 
   choices = description.map(clue => choices_for(map, clue))
-  var search = Search { map, description, choices, budget }
+  var search = Search { map, description, budget }
   prove every truth: Truth {
-    if may_be_true(map, description, truth) { search.has_true_choices(truth) }
+    if may_be_true(map, description, truth) { has_true_choices(description, choices, truth) }
   }
 
   if description.find_where(clue => clue.relation is :between(:first)) is some(at) {
@@ -104,9 +103,9 @@ pub fn locate(map: Atlas, description: [Clue], budget: Budget = Budget {}) -> Re
       if may_be_true(map, description, truth) { is_truly_between(map, description, at, truth) }
     }
 
-    search.try_each_split(at)
+    search.try_each_split(choices, at)
   } else {
-    search.continue_from([], Ground())
+    search.continue_from(Draft(), choices)
   }
 
   if search.readings.found.is_empty() {
@@ -148,7 +147,6 @@ fn choices_for(map: Atlas, clue: Clue) -> List<Feature> fails Refusal {
 type Search {
   map: read Atlas,
   description: [Clue],
-  choices: List<List<Feature>>,  // what each clue could be about
   budget: Budget,
   do_landmarks_agree: Bool = false,  // whether any try has got as far as the sides, which come last
   is_in_doubt: Bool = false,  // whether a side has dropped a reading that may be the driver's
@@ -156,86 +154,12 @@ type Search {
 }
   claim every reading in @readings.found { reading.repeats(@map, @description) }
 
-// Whether the search is still on its first try, and that will lead to the point.
-spec fn Search.is_bound_for(self, point: Point, picks: [Int]) -> Bool {
-  @readings.found.is_empty()
-    and (every pick in picks { pick == 0 })
-    and @budget.covers(@description.size - picks.size)
-    and @description.size > 0
-    and @description[0].relation is :bearing(_)
-    and every i, clue in @description {
-      @choices.get(i) is some(features)
-        and features.size > 0
-        and not clue.relation.is_loose()
-        and clue.relation.is_clearly_true_alone(features[0].shape, point)
-    }
-}
-
-// Whether the picks so far are true of the point, and each later clue has a choice that is.
-spec fn Search.may_reach(self, truth: Truth, picks: [Int]) -> Bool {
-  clues.is_in_order(@description) and every i, clue in @description {
-    @choices.get(i) is some(features)
-      and if i < picks.size {
-        features.get(picks[i]) is some(feature) and clue.relation.is_clearly_true(feature, truth)
-      } else {
-        any feature in features { clue.relation.is_clearly_true(feature, truth) }
-      }
-  }
-}
-
-// Whether the ground that the picks so far leave has the driver, and can take the next clue.
-spec fn Search.leaves(self, ground: Ground, picks: [Int], truth: Truth) -> Bool {
-  ground.allows(truth)
-    and if @description.get(picks.size - 1) is some(last) {
-      if last.relation is :between(:first) {
-        ground.first_end is not none
-      } else {
-        ground.area is not none
-      }
-    }
-}
-
-spec fn Search.has_found(self, point: Point) -> Bool {
-  @readings.found.first() is some(reading)
-    and reading.area.contains(point)
-    and reading.guides.size == @description.size
-    and every i, guide in reading.guides {
-      @choices.get(i) is some(features)
-        and features.size > 0
-        and identical(guide.feature, features[0])
-    }
-}
-
-spec fn Search.continues(self, earlier: Search) -> Bool {
-  identical(@map, earlier.map)
-    and identical(@description, earlier.description)
-    and identical(@choices, earlier.choices)
-    and (every point: Point {
-      if earlier.readings.allow_for(point) { @readings.allow_for(point) }
-    })
-    and if earlier.readings.found.first() is some(first) {
-      @readings.found.size > 0 and identical(@readings.found[0], first)
-    }
-}
-
-// Whether each clue, apart from the ends of a `between`, has a choice that's true.
-spec fn Search.has_true_choices(self, truth: Truth) -> Bool {
-  clues.is_in_order(@description)
-    and @choices.size == @description.size
-    and every i, clue in @description {
-      if clue.relation is not :between(_) {
-        any feature in @choices[i] {
-          clue.relation.is_clearly_true_alone(feature.shape, truth.point)
-        }
-      }
-    }
-}
-
 // Searches once for each way to split the names of the `between` that starts at this clue.
-fn Search.try_each_split(edit self, at: Size) fails Refusal {
+fn Search.try_each_split(edit self, take choices: List<List<Feature>>, at: Size) fails Refusal {
   claim identical(@map, old @map) and identical(@description, old @description)
   claim every truth: Truth {
-    if (old self).has_true_choices(truth) and is_truly_between(@map, @description, at, truth) {
+    if has_true_choices(@description, old choices, truth)
+        and is_truly_between(@map, @description, at, truth) {
       succeeds and @readings.allow_for(truth.point)
     }
   }
@@ -243,8 +167,9 @@ fn Search.try_each_split(edit self, at: Size) fails Refusal {
   ways = splits.of_landmarks(@map, @description[at].mention.name)
   for done, split in ways {
     invariant every truth: Truth {
-      if (old self).has_true_choices(truth) and is_truly_between(@map, @description, at, truth) {
-        @has_true_choices(truth) and every i in 0..done {
+      if has_true_choices(@description, old choices, truth)
+          and is_truly_between(@map, @description, at, truth) {
+        has_true_choices(@description, choices, truth) and every i in 0..done {
           if truth.ends is some((first, second)) and ways[i].has(first, second) {
             @readings.allow_for(truth.point)
           }
@@ -252,13 +177,14 @@ fn Search.try_each_split(edit self, at: Size) fails Refusal {
       }
     }
 
-    @choices[at] = split.firsts
-    @choices[at + 1] = split.seconds
+    choices[at] = split.firsts
+    choices[at + 1] = split.seconds
     prove every truth: Truth {
-      if (old self).has_true_choices(truth) and is_truly_between(@map, @description, at, truth) {
-        @has_true_choices(truth)
+      if has_true_choices(@description, old choices, truth)
+          and is_truly_between(@map, @description, at, truth) {
+        has_true_choices(@description, choices, truth)
           and if truth.ends is some((first, second)) and split.has(first, second) {
-            @may_reach(truth, [])
+            may_reach(@description, choices, [], truth)
           }
       }
     } by {
@@ -267,131 +193,137 @@ fn Search.try_each_split(edit self, at: Size) fails Refusal {
         if clue.relation is :between(_) { i == at or i == at + 1 }
       }
 
-      prove @has_true_choices(truth)
+      prove has_true_choices(@description, choices, truth)
     }
 
     spec before = self
-    @continue_from([], Ground())
+    @continue_from(Draft(), choices)
     prove every point: Point {
       if before.readings.allow_for(point) { @readings.allow_for(point) }
     }
   }
 }
 
-// `picks` has a position in `choices` for each clue so far, and `ground` is what those leave.
+// Tries each way to finish the draft. `choices` has what each clue could be about.
 // allow(may-not-terminate): it goes one level deeper for each clue.
-fn Search.continue_from(edit self, picks: [Int], ground: Ground) {
-  require picks.size <= @description.size
+fn Search.continue_from(edit self, draft: Draft, choices: [List<Feature>]) {
+  proved require is_start_of(draft.picks, @description)
+  spec picks = draft.picks
   claim @continues(old self)
   claim every point: Point {
-    if (old self).is_bound_for(point, picks)
-        and not ground.has_loose_clue
-        and (old self).leaves(ground, picks, Truth { point }) {
-      @has_found(point)
-    }
+    if (old self).is_bound_for(choices, picks, point) { @has_found(choices, point) }
   }
 
   claim every truth: Truth {
-    if (old self).may_reach(truth, picks) and (old self).leaves(ground, picks, truth) {
-      @readings.allow_for(truth.point)
+    if may_reach(@description, choices, picks, truth) { @readings.allow_for(truth.point) }
+  }
+
+  prove every point: Point {
+    if @is_bound_for(choices, picks, point) {
+      clues.is_in_order(@description) and readings.are_all_clearly_true(picks, Truth { point })
     }
   }
 
-  at = picks.size
-  are_landmarks_done = at == @description.size or @description[at].relation is :side(_)
-  left = if are_landmarks_done { ground.tightened(edit @budget) else return } else { ground }
+  at = draft.picks.size
+  if at == @description.size { return @record(draft) }
+  relation = @description[at].relation
+  ready = if draft.must_settle_for(relation) {
+    draft.settled(edit @budget) else return
+  } else {
+    draft
+  }
 
-  // Tightening has done this for loose clues, and one clue can't disagree with itself.
-  needs_check = are_landmarks_done and not left.has_loose_clue and left.zones.size > 1
-  if needs_check and not left.is_possible(edit @budget) { return }
-  if at == @description.size { return @record(picks) }
-
-  for pick in 0..@choices[at].size {
-    invariant if pick == 0 and not ground.has_loose_clue {
-      identical(self, Search { ..old self, budget: @budget })
-        and @budget.steps_left == (old @budget).steps_left
-    }
-
+  for rank, feature in choices[at] {
+    invariant @continues(old self)
     invariant every point: Point {
-      if pick > 0
-          and (old self).is_bound_for(point, picks)
-          and not ground.has_loose_clue
-          and (old self).leaves(ground, picks, Truth { point }) {
-        @has_found(point)
+      if (old self).is_bound_for(choices, picks, point) {
+        if rank == 0 { @is_bound_for(choices, picks, point) } else { @has_found(choices, point) }
       }
     }
 
     invariant every truth: Truth, tried: Int {
-      if 0 <= tried < pick
-          and (old self).may_reach(truth, picks)
-          and (old self).leaves(ground, picks, truth)
-          and @description[at].relation.is_clearly_true(@choices[at][tried], truth) {
+      if 0 <= tried < rank
+          and may_reach(@description, choices, picks, truth)
+          and relation.is_clearly_true(choices[at][tried], truth) {
         @readings.allow_for(truth.point)
       }
     }
 
-    if @budget.is_spent(pick) or @readings.found.size == max_readings {
+    if @budget.is_spent(rank) or @readings.found.size == max_readings {
       @readings.is_complete = false
       return
     }
 
-    @budget.steps_left -= steps_to_try(@choices[at][pick].shape, left.area)
-    if @description[at].relation is :side(side) and @choices[at][pick].shape is :river(river) {
-      @do_landmarks_agree = true
-      if not left.fits_side(river, side, edit @budget) {
-        @is_in_doubt = @is_in_doubt or left.leaves_doubt(river, side, edit @budget)
-        continue
+    pick = Pick { relation, feature }
+    prove every point: Point {
+      if rank == 0 and (old self).is_bound_for(choices, picks, point) {
+        ready.can_take(pick, Truth { point })
       }
     }
 
-    if left.narrow(@description[at].relation, @choices[at][pick]) is some(smaller) {
-      @continue_from(picks + [pick], smaller)
+    prove every truth: Truth {
+      if may_reach(@description, choices, picks, truth) and pick.is_clearly_true(truth) {
+        ready.can_take(pick, truth)
+      }
+    }
+
+    longer = @try_pick(ready, pick) else continue
+    prove every point: Point {
+      if rank == 0 and (old self).is_bound_for(choices, picks, point) {
+        @is_bound_for(choices, longer.picks, point)
+      }
+    }
+
+    prove every truth: Truth {
+      if may_reach(@description, choices, picks, truth) and pick.is_clearly_true(truth) {
+        may_reach(@description, choices, longer.picks, truth)
+      }
+    }
+
+    @continue_from(longer, choices)
+  }
+}
+
+// Pays for one try, and notes what a side shows about the reply.
+fn Search.try_pick(edit self, draft: Draft, pick: Pick) -> Draft? {
+  from draft, pick
+  claim identical(@map, old @map) and identical(@description, old @description)
+  claim identical(@readings, old @readings)
+  claim @budget.steps_left >= old @budget.steps_left - budgets.steps_for_a_river
+  claim if result is some(longer) { identical(longer.picks, draft.picks + [pick]) }
+  claim every truth: Truth {
+    if draft.can_take(pick, truth) { result is not none }
+  }
+
+  @budget.steps_left -= steps_to_try(pick.feature.shape, draft.ground.area)
+  longer = draft.followed_by(pick, edit @budget)
+  if pick.relation is :side(side) and pick.feature.shape is :river(river) {
+    @do_landmarks_agree = true
+    if longer is none and not @is_in_doubt {
+      @is_in_doubt = draft.ground.leaves_doubt(river, side, edit @budget)
     }
   }
+
+  longer
 }
 
 fn steps_to_try(shape: Shape, area: Area?) -> Int {
-  if shape is :river(river) and area?.overlap(river.vicinity) is not none {
-    budgets.steps_for_a_river
-  } else {
-    1
-  }
+  is_by_river = shape is :river(river) and area?.overlap(river.vicinity) is not none
+  if is_by_river { budgets.steps_for_a_river } else { 1 }
 }
 
-fn Search.record(edit self, picks: [Int]) {
-  require picks.size == @description.size
+fn Search.record(edit self, draft: Draft) {
+  proved require is_start_of(draft.picks, @description) and draft.picks.size == @description.size
+  spec picks = draft.picks
   claim @continues(old self)
-  claim every point: Point {
-    if (old self).is_bound_for(point, picks) { @has_found(point) }
-  }
-
   claim every truth: Truth {
-    if (old self).may_reach(truth, picks) { @readings.allow_for(truth.point) }
-  }
-
-  var guides = List<Guide>()
-  for at, pick in picks {
-    invariant guides.size == at
-    invariant every guide in guides { guide.is_unmistakable(@map) }
-    invariant every i in 0..at {
-      identical(guides[i].feature, @choices[i][picks[i]])
-        and guides[i].clue.relation == @description[i].relation
-    }
-
-    guides.push(Guide(@map, @choices[at][pick], @description[at].relation))
-  }
-
-  prove every truth: Truth {
-    if @may_reach(truth, picks) {
-      readings.are_all_clearly_true(guides, truth)
-        and clues.is_in_order(guides.map(guide => guide.clue))
+    if clues.is_in_order(@description) and readings.are_all_clearly_true(picks, truth) {
+      @readings.found.size == old @readings.found.size + 1
+        and @readings.found.last() is some(reading)
+        and reading.is_of(picks, @map)
+        and reading.area.contains(truth.point)
     }
   }
 
-  prove every point: Point {
-    if @is_bound_for(point, picks) { @may_reach(Truth { point }, picks) }
-  }
-
-  reading = Reading.of(guides, edit @budget) else panic("the search found that these agree")
-  @readings.found.push(reading)
+  if draft.finished(@map, edit @budget) is some(reading) { @readings.found.push(reading) }
 }
