@@ -232,8 +232,7 @@ Only tested:
 - That clues and areas are printed right, and that a description's text is read back as the same clues.
 - What each direction is called, whether a box has a point, and where halfway between two landmarks
   is. The claims share these with the code.
-- That `describe` looks far enough around the point to find every landmark within 5 km. With `from`,
-  that's also checked on every call.
+- That `describe` looks far enough around the point to find every landmark within 5 km.
 - That `locate` gives up only when there are too many readings to try, and that its reply has the area
   that it found, or else says `more` or `ambiguous`. Only the first reading is proved to be in the reply.
 - Finding the ways to split a `between`, and their order. That's compared with a plain version.

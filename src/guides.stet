@@ -1,4 +1,6 @@
-// Chooses the landmarks and the river that describe a point.
+// A guide is a clue together with the place that it's about. Both `describe` and `locate` answer
+// with guides, so this file begins with those and their text. The rest is `describe`, which chooses
+// the landmarks and the river for a point.
 import ./areas { Area }
 import ./atlas { Atlas, Feature, Landmark, Prominence }
 import ./bearings { Bearing, max_guide_distance }
@@ -7,12 +9,6 @@ import ./names { LabelKey, Mention }
 import ./points { Point }
 import ./refusal { Refusal }
 import ./rivers { Sighting }
-
-// In characters. A second landmark is left out if it would make a description longer than this.
-const comfortable_length = 160
-
-// A second landmark is left out if it costs more than this many times the first.
-const max_cost_ratio = 4
 
 // A clue, and the feature that it's about.
 pub data Guide { feature: Feature, clue: Clue } where clue.mention.name == feature.label.name
@@ -32,6 +28,40 @@ pub spec fn Guide.is_unmistakable(self, map: Atlas) -> Bool {
   @clue.mention.name == @feature.label.name
     and @clue.mention.qualifier == some(@feature.label.qualifier)
 }
+
+// Only a description that's being read back can name a ruin.
+pub fn text(guides: [Guide]) -> Text {
+  claim if guides.size <= 3 {
+    result.size <= 3 * (clues.max_clue_size + " [destroyed]; ".size)
+  }
+
+  claim if guides.size <= 3 {
+    every guide in guides { result.contains(guide.clue.mention.text()) }
+  }
+
+  var joined = ""
+  for at, guide in guides {
+    invariant joined.size <= at * (clues.max_clue_size + " [destroyed]; ".size)
+    invariant every earlier in guides[..at] { joined.contains(earlier.clue.mention.text()) }
+
+    if at > 0 {
+      joined.add(if guide.clue.relation is :between(:second) { " " } else { "; " })
+    }
+
+    joined.add(guide.clue.text())
+    if guide.feature.is_destroyed { joined.add(" [destroyed]") }
+  }
+
+  joined
+}
+
+// ## Describing a point
+
+// In characters. A second landmark is left out if it would make a description longer than this.
+const comfortable_length = 160
+
+// A second landmark is left out if it costs more than this many times the first.
+const max_cost_ratio = 4
 
 // All that a driver relies on.
 pub spec fn Guide.is_fit(self, map: Atlas, point: Point) -> Bool {
@@ -53,14 +83,14 @@ table Confusion      | factor: Int {
   namesake_nearby    | 6
 }
 
+// The way from a landmark that could guide a driver to the point.
+data Approach { landmark: Landmark, bearing: Bearing, meters: Int }
+
 // The lower its cost, the better a guide a landmark is.
-data Candidate {
-  feature: Feature,
-  landmark: Landmark,
-  bearing: Bearing,
-  confusion: Confusion,
-  cost: Int,
-}
+data Candidate { feature: Feature, approach: Approach, confusion: Confusion, cost: Int }
+
+// The landmarks around a point, standing or not, and how many places within 5 km have each name.
+type Surroundings { landmarks: List<(LabelKey, Feature)>, count_by_name: Map<Text, Int> }
 
 // A standing landmark within 5 km. A degree is a little wider at one end than at the other, so the
 // distance back is allowed 100 m more. areas.tests shows that it never needs that much.
@@ -136,11 +166,11 @@ pub fn describe(map: Atlas, point: Point, from: Mention? = none) -> List<Guide> 
     is_reason(refusal, map, mention, point)
   }
 
-  candidates = candidates_near(map, point)
+  surroundings = Surroundings(map, point)
+  candidates = surroundings.candidates(map, point)
   first = if from is some(mention) {
-    named = nearest_named(map, mention, point)
-    candidates.first_where(candidate => candidate.feature == named)
-      else panic("each standing landmark within 5 km is a candidate")
+    (feature, approach) = nearest_named(map, mention, point)
+    surroundings.candidate(map, names.sound_of(feature.label.name), feature, approach)
   } else {
     candidates.first() else fail :nothing_nearby
   }
@@ -157,10 +187,26 @@ pub fn describe(map: Atlas, point: Point, from: Mention? = none) -> List<Guide> 
   guides
 }
 
+// Returns none unless it's a standing landmark within 5 km. No other landmark is ever offered.
+fn approach_from(feature: Feature, point: Point) -> Approach? {
+  claim result?.meters == meters_from(feature, point)
+  claim if result is some(approach) { approach.is_of(feature, point) }
+
+  if feature.is_destroyed { return none }
+  :landmark(landmark) = feature.shape else return none
+  bearing = try bearings.bearing_from(landmark.point, point)
+  Approach { landmark, bearing, meters: areas.offset_between(landmark.point, point).length() }
+}
+
+spec fn Approach.is_of(self, feature: Feature, point: Point) -> Bool {
+  not feature.is_destroyed
+    and Relation.bearing(@bearing).is_clearly_true_alone(feature.shape, point)
+}
+
 // Returns the nearest standing landmark that a mention could mean, and the oldest in a tie.
-fn nearest_named(map: Atlas, mention: Mention, point: Point) -> Feature fails Refusal {
+fn nearest_named(map: Atlas, mention: Mention, point: Point) -> (Feature, Approach) fails Refusal {
   claim if succeeds {
-    result.shape is :landmark(_) and is_nearest_named(map, mention, point, result)
+    is_nearest_named(map, mention, point, result.0) and result.1.is_of(result.0, point)
   }
 
   claim if fails Refusal(refusal) { is_reason(refusal, map, mention, point) }
@@ -168,104 +214,99 @@ fn nearest_named(map: Atlas, mention: Mention, point: Point) -> Feature fails Re
   named = map.named(mention)
   if named.all(feature => feature.shape is :river(_)) { fail :wrong_kind }
 
-  var nearest: (Feature, Int)? = none
+  var nearest: (Feature, Approach)? = none
   for at, feature in named {
     invariant if nearest is some((best, least)) {
       map.may_mean(mention, best)
-        and meters_from(best, point) == least
+        and least.is_of(best, point)
+        and meters_from(best, point) == least.meters
         and every i in 0..at { is_as_near(best, named[i], point) }
     } else {
       every i in 0..at { meters_from(named[i], point) is none }
     }
 
-    if feature.is_destroyed { continue }
-    :landmark(landmark) = feature.shape else continue
-    meters = areas.offset_between(landmark.point, point).length()
-    if meters > max_guide_distance { continue }
-    if nearest is some((other, least)) and (least, other.serial) <= (meters, feature.serial) {
+    approach = approach_from(feature, point) else continue
+    if nearest is some((best, least))
+        and (least.meters, best.serial) <= (approach.meters, feature.serial) {
       continue
     }
 
-    nearest = (feature, meters)
+    nearest = (feature, approach)
   }
 
-  (feature, _) = nearest else fail :unfit_landmark
-  feature
+  nearest else fail :unfit_landmark
 }
 
-// Only a description that's being read back can name a ruin.
-pub fn text(guides: [Guide]) -> Text {
-  claim if guides.size <= 3 {
-    result.size <= 3 * (clues.max_clue_size + " [destroyed]; ".size)
-  }
+fn Surroundings.new(map: Atlas, point: Point) -> Surroundings {
+  claim result.are_around(map, point)
 
-  claim if guides.size <= 3 {
-    every guide in guides { result.contains(guide.clue.mention.text()) }
-  }
+  // The scale at a landmark differs a little from the scale at the point, so look further.
+  landmarks = map.landmarks_in(areas.square(point, max_guide_distance + 100))
 
-  var joined = ""
-  for at, guide in guides {
-    invariant joined.size <= at * (clues.max_clue_size + " [destroyed]; ".size)
-    invariant every earlier in guides[..at] { joined.contains(earlier.clue.mention.text()) }
+  // A ruin counts here, since a driver may not know that it has fallen.
+  var count_by_name = Map<Text, Int>()
+  count_names_near(point, landmarks, edit count_by_name)
+  count_names_near(point, map.rivers_around(point), edit count_by_name)
+  Surroundings { landmarks, count_by_name }
+}
 
-    if at > 0 {
-      joined.add(if guide.clue.relation is :between(:second) { " " } else { "; " })
+spec fn Surroundings.are_around(self, map: Atlas, point: Point) -> Bool {
+  (every (_, feature) in @landmarks { map.has(feature) }) and every feature: Feature {
+    if is_in_reach(map, feature, point) {
+      any (_, listed) in @landmarks { identical(listed, feature) }
     }
-
-    joined.add(guide.clue.text())
-    if guide.feature.is_destroyed { joined.add(" [destroyed]") }
   }
-
-  joined
 }
 
 // Returns the standing landmarks that are near enough, with the best first.
-fn candidates_near(map: Atlas, point: Point) -> List<Candidate> {
+fn Surroundings.candidates(self, map: Atlas, point: Point) -> List<Candidate> {
+  proved require @are_around(map, point)
   claim every candidate in result {
-    may_guide(map, candidate.feature, :bearing(candidate.bearing), point)
+    may_guide(map, candidate.feature, :bearing(candidate.approach.bearing), point)
   }
 
   claim every feature: Feature {
     if is_in_reach(map, feature, point) { result.size > 0 }
   }
 
-  // The scale at a landmark differs a little from the scale at the point, so look further.
-  nearby = map.landmarks_in(areas.square(point, max_guide_distance + 100))
-
-  // A ruin counts here, since a driver may not know that it has fallen.
-  var nearby_by_name = Map<Text, Int>()
-  count_names_near(point, nearby, edit nearby_by_name)
-  count_names_near(point, map.rivers_around(point), edit nearby_by_name)
-
   var candidates = List<Candidate>()
-  for at, ((name, _), feature) in nearby {
+  for at, ((name, _), feature) in @landmarks {
     invariant every i in 0..at {
-      if is_in_reach(map, nearby[i].1, point) { candidates.size > 0 }
+      if is_in_reach(map, @landmarks[i].1, point) { candidates.size > 0 }
     }
 
-    if feature.is_destroyed { continue }
-    :landmark(landmark) = feature.shape else panic("only landmarks are in that index")
-    bearing = bearings.bearing_from(landmark.point, point) else continue
-    confusion: Confusion = if nearby_by_name.get(name) != 1 {
-      :namesake_nearby
-    } else if map.is_shared(name) {
-      :namesake_elsewhere
-    } else {
-      :unique_name
-    }
-
-    meters = areas.offset_between(landmark.point, point).length()
-    candidates.push(Candidate {
-      feature,
-      landmark,
-      bearing,
-      confusion,
-      cost: cost(meters, landmark.prominence, confusion),
-    })
+    approach = approach_from(feature, point) else continue
+    candidates.push(@candidate(map, name, feature, approach))
   }
 
   candidates.sort_by_int(candidate => candidate.cost)
   candidates
+}
+
+// `sound` is that of the landmark's name.
+fn Surroundings.candidate(
+  self,
+  map: Atlas,
+  sound: Str,
+  feature: Feature,
+  approach: Approach,
+) -> Candidate {
+  claim identical(result.feature, feature) and result.approach == approach
+
+  confusion: Confusion = if @count_by_name.get(sound) != 1 {
+    :namesake_nearby
+  } else if map.is_shared(sound) {
+    :namesake_elsewhere
+  } else {
+    :unique_name
+  }
+
+  Candidate {
+    feature,
+    approach,
+    confusion,
+    cost: cost(approach.meters, approach.landmark.prominence, confusion),
+  }
 }
 
 fn count_names_near(point: Point, features: [(LabelKey, Feature)], edit counts: Map<Text, Int>) {
@@ -290,11 +331,11 @@ fn second_guide(map: Atlas, candidates: [Candidate], first: Candidate, chosen: [
   claim if result is some(guide) {
     map.identifies(guide.clue.mention, guide.feature.label) and any candidate in candidates {
       identical(guide.feature, candidate.feature)
-        and guide.clue.relation == :bearing(candidate.bearing)
+        and guide.clue.relation == :bearing(candidate.approach.bearing)
     }
   }
 
-  if first.bearing is :at { return none }
+  if first.approach.bearing is :at { return none }
   area = first.area()
   room = comfortable_length - text(chosen).char_count() - "; ".size
   for candidate in candidates {
@@ -309,7 +350,7 @@ fn second_guide(map: Atlas, candidates: [Candidate], first: Candidate, chosen: [
   none
 }
 
-fn Candidate.area(self) -> Area { @bearing.area(@landmark.point) }
+fn Candidate.area(self) -> Area { @approach.bearing.area(@approach.landmark.point) }
 
 // Its clue takes at least this many characters. Looking up what to call it is much slower, and a
 // far landmark that was named may leave the whole map to be tried as the second.
@@ -321,10 +362,10 @@ fn Candidate.least_length(self) -> Int {
     label.in_full()
   }
 
-  Clue { relation: :bearing(@bearing), mention }.text().char_count()
+  Clue { relation: :bearing(@approach.bearing), mention }.text().char_count()
 }
 
-fn Candidate.guide(self, map: Atlas) -> Guide { Guide(map, @feature, :bearing(@bearing)) }
+fn Candidate.guide(self, map: Atlas) -> Guide { Guide(map, @feature, :bearing(@approach.bearing)) }
 
 // Only the nearest river counts, since a farther one's side may be across it.
 fn river_guide(map: Atlas, point: Point) -> Guide? {
