@@ -1,4 +1,7 @@
-// The saved map, and the rules that every change to it has to follow.
+// The saved map, and the rules that every change to it has to follow. What happens to it when a
+// release hears names differently is in upgrades.stet.
+part upgrades
+
 import server/saved_state
 import server/store
 import ./areas { Area, Span }
@@ -33,7 +36,7 @@ data FeatureIndexes {
   landmarks: store.Index<(Int, Int)>,
   rivers: store.Index<Int>,
   spoken: store.Index<Text>,      // the sound of a name followed by its qualifier
-  labels: store.Index<LabelKey>,  // what the key should be, which a saved one may not be
+  labels: store.Index<LabelKey>,  // only for refusing twins, in upgrades.stet
 }
 
 FeatureIndexes is store.Indexes<LabelKey, Feature> {
@@ -42,10 +45,7 @@ FeatureIndexes is store.Indexes<LabelKey, Feature> {
     spoken = names.sound_of(feature.label.spoken())
     if spoken != key.0 { @spoken.add(spoken) }
 
-    // So the store refuses saved twins before it gives their keys a new version. After that, the
-    // release that saved them wouldn't start either. Only labels with a break between digits can
-    // have become twins without the keys' upgrade seeing it, and all labels would slow each start.
-    if spoken.has('.') { @labels.add_unique(feature.label.key()) }
+    if may_have_saved_twin(spoken) { @labels.add_unique(feature.label.key()) }
 
     match feature.shape {
       :landmark(Landmark { point, .. }) =>
@@ -61,25 +61,6 @@ pub type Atlas {
   pub readonly features: store.Table<LabelKey, Feature, store.InMemory, FeatureIndexes> =
     store.Table(max_rows: max_features),
 }
-
-// Give the keys a new version whenever `sound_of` changes, so that no earlier release starts on
-// them, and see that the index `labels` has any that could become twins.
-pub Atlas is store.Tables {
-  features as store
-    .key_version(2, by: sounded_again)
-    .key_version(3, by: left_to_refile)
-    .key_version(4, by: left_to_refile)
-}
-
-// Returns none for a label that has no sound left, since nobody could name its place. What the old
-// key left out is put back by `refile`.
-fn sounded_again(key: LabelKey) -> LabelKey? {
-  (name, qualifier) = (names.sound_of(key.0), names.sound_of(key.1))
-  if name.is_empty() or qualifier.is_empty() { none } else { (name, qualifier) }
-}
-
-// An old key doesn't show where its digits were broken, so only `refile` can mend it.
-fn left_to_refile(key: LabelKey) -> LabelKey? { key }
 
 pub const database = saved_state.Database<Atlas>.new()
 
@@ -103,15 +84,6 @@ pub Atlas is saved_state.Stored {
     proved require if before.is_valid() { stays and comes_last }
     proved require if before.is_valid() { after.is_valid() and after.follows(before) }
   }
-}
-
-// Whether all that happened is that some features went, unchanged, to their own labels' keys.
-fn only_refiles(before: Atlas, after: Atlas) -> Bool {
-  after.features.size() == before.features.size()
-    and after.features.all_changes(before.features, (_, was, _) => {
-      moved = was else return true
-      after.features.get(moved.label.key()) == moved
-    })
 }
 
 // A description that has been read out must keep its meaning, and no report's number is used twice.
@@ -598,74 +570,4 @@ pub fn Atlas.mark_standing(edit self, mention: Mention, report: Int) fails Refus
   feature = @only(mention)
   if report != feature.reports { fail :stale }
   @features.put(feature.label.key(), Feature { ..feature, is_destroyed: false })
-}
-
-// ## Loading
-
-// Two saved places whose labels have come to sound the same.
-pub data Twins { one: Label, other: Label }
-
-pub Twins is Shown {
-  fn text(self) -> Text {
-    "the map has both {@one.in_full().text()} and {@other.in_full().text()}, which sound the same"
-  }
-}
-
-// A saved key is how a label sounded to the release that saved it. That can change with `sound_of`,
-// or with the libraries that it calls, and then the feature can't be found by its name.
-pub fn Atlas.misfiled(self) -> List<(LabelKey, Feature)> {
-  claim if @is_valid() { result.is_empty() }
-  claim every (key, feature) in result { @has_at(key, feature) }
-  claim every key: LabelKey {
-    if @features.row(key) is some(feature) and key != feature.label.key() {
-      any (listed, _) in result { listed == key }
-    }
-  }
-
-  @features.all().to_list().filter(((key, feature)) => key != feature.label.key())
-}
-
-// Whether this map has just the features that were saved, unchanged, and each under its own label.
-pub spec fn Atlas.is_refiling_of(self, saved: Atlas) -> Bool {
-  every key: LabelKey {
-    (if @features.row(key) is some(feature) { saved.has(feature) and key == feature.label.key() })
-      and (if saved.features.row(key) is some(feature) { @has(feature) })
-  }
-}
-
-// Files each feature under its label as that sounds today.
-pub fn Atlas.refile(edit self) fails Twins {
-  claim if (old self).is_valid() { succeeds and identical(self, old self) }
-  claim if succeeds { @is_refiling_of(old self) }
-
-  misfiled = @misfiled()
-  if misfiled.is_empty() { return }
-  for at, (key, _) in misfiled {
-    invariant every other: LabelKey {
-      if any i in 0..at { misfiled[i].0 == other } {
-        @features.row(other) is none
-      } else {
-        identical(@features.row(other), (old @features).row(other))
-      }
-    }
-
-    @features.remove(key)
-  }
-
-  spec kept = self
-  for at, (_, feature) in misfiled {
-    invariant every key: LabelKey {
-      if @features.row(key) is some(filed) { (old self).has(filed) and key == filed.label.key() }
-    }
-
-    invariant every key: LabelKey {
-      if kept.features.row(key) is some(filed) { @has_at(key, filed) }
-    }
-
-    invariant every i in 0..at { @has(misfiled[i].1) }
-
-    key = feature.label.key()
-    if @features.get(key) is some(twin) { fail Twins { one: twin.label, other: feature.label } }
-    @features.insert(key, feature)
-  }
 }

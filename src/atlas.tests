@@ -64,6 +64,8 @@ test "the store's rule refuses a new feature that's misfiled, or could pass for 
     == (key == label.key() and serial == 1)
 }
 
+// ## Upgrades
+
 expect sounded_again(("łodz", "đong")) == ("lodz", "dong")
 expect sounded_again(("well", "\u{1160}")) is none
 

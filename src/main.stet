@@ -91,7 +91,8 @@ fn serve(socket: net.Socket, staff: Staff) -> Bool {
   )
 }
 
-// It writes nothing unless it has to, so that the server can start and answer on a full disk.
+// The last step of an upgrade (upgrades.stet). It writes nothing unless it has to, so that the
+// server can start and answer on a full disk.
 fn refile_saved_map() {
   // The store shows each change to `Atlas.rules`, so this covers any that's made here.
   claim before Atlas.rules(saved, changed, _) { changed.is_refiling_of(saved) }

@@ -40,6 +40,8 @@ pub fn Mention.text(self) -> Text {
 // Leaves out what a listener wouldn't catch: case, accents, spaces and punctuation. So
 // "St. Mary's" and "st marys" are the same name. A break between two digits can be heard, and is
 // kept as a dot.
+//
+// Places are saved under these sounds, so read upgrades.stet before you change any.
 pub fn sound_of(name: Str) -> Text {
   chars = text_search.fold(unicode.nfkd(unicode.fold_full(unicode.nfkd(fractions_apart(name)))))
     .char_list()
