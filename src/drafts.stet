@@ -40,19 +40,7 @@ pub fn Draft.followed_by(self, pick: Pick, edit budget: Budget) -> Draft? {
   ground = try @ground.narrow(pick.relation, pick.feature, edit budget)
   picks = copy @picks + [pick]
   if ground.area is some(area) {
-    prove is_near_all(area, picks)
-    prove if @ground.area is none {
-      is_near_all(area, picks.first_items(1)) and is_cut_by_all(area, area, picks)
-    }
-
-    prove every whole: Area {
-      if @ground.area is some(earlier) and is_cut_by_all(earlier, whole, @picks) {
-        is_cut_by_all(area, whole, picks)
-      }
-    }
-
-    prove if @ground.area is not none { identical(picks.first_items(1), @picks.first_items(1)) }
-    prove is_narrowed(area, picks)
+    proof is_narrowed_by_one_more(@ground.area, area, @picks, pick, picks)
   }
 
   prove every spot: Spot {
@@ -66,9 +54,7 @@ pub fn Draft.followed_by(self, pick: Pick, edit budget: Budget) -> Draft? {
   prove every truth: Truth {
     if are_all_true_at_any_distance(picks, truth) { ground.allows(truth) }
   } by {
-    prove identical(picks[@picks.size], pick) and identical(picks[..@picks.size], @picks[..])
-    prove pick.relation.is_true_at_any_distance(pick.feature, truth)
-    prove are_all_true_at_any_distance(@picks, truth)
+    is_true_of_one_less(truth, @picks, pick, picks)
     prove @ground.allows(truth)
   }
 
@@ -119,7 +105,7 @@ pub fn Draft.finished(self, map: Atlas, edit budget: Budget) -> Reading? {
   guides = draft.picks.map(pick => Guide(map, pick.feature, pick.relation))
   prove is_narrowed(area, draft.picks)
   prove if has_loose_clue(draft.picks) {
-    is_tight(area, draft.picks)
+    hugs_clues(area, draft.picks)
   } else {
     do_agree(draft.picks)
   }

@@ -75,7 +75,7 @@ pub spec fn Reading.is_searchable(self) -> Bool { is_searchable(@area, picks_of(
 spec fn is_searchable(area: Area, picks: [Pick]) -> Bool {
   opaque
   is_narrowed(area, picks)
-    and if has_loose_clue(picks) { is_tight(area, picks) } else { do_agree(picks) }
+    and if has_loose_clue(picks) { hugs_clues(area, picks) } else { do_agree(picks) }
 }
 
 spec fn is_narrowed(area: Area, picks: [Pick]) -> Bool {
@@ -90,7 +90,7 @@ spec fn do_agree(picks: [Pick]) -> Bool {
   any spot: Spot { is_close_to_all(spot, picks) }
 }
 
-spec fn is_tight(area: Area, picks: [Pick]) -> Bool {
+spec fn hugs_clues(area: Area, picks: [Pick]) -> Bool {
   every edge: Edge {
     any spot: Spot { area.has_on(edge, spot) and is_close_to_all(spot, picks) }
   }

@@ -234,7 +234,6 @@ fn Search.continue_from(edit self, draft: Draft, choices: [List<Feature>]) {
   }
 
   for rank, feature in choices[at] {
-    invariant @continues(old self)
     invariant every point: Point {
       if (old self).is_bound_for(choices, picks, point) {
         if rank == 0 { @is_bound_for(choices, picks, point) } else { @has_found(choices, point) }
@@ -255,12 +254,6 @@ fn Search.continue_from(edit self, draft: Draft, choices: [List<Feature>]) {
     }
 
     pick = Pick { relation, feature }
-    prove every point: Point {
-      if rank == 0 and (old self).is_bound_for(choices, picks, point) {
-        ready.can_take(pick, Truth { point })
-      }
-    }
-
     prove every truth: Truth {
       if may_reach(@description, choices, picks, truth) and pick.is_clearly_true(truth) {
         ready.can_take(pick, truth)
@@ -268,12 +261,6 @@ fn Search.continue_from(edit self, draft: Draft, choices: [List<Feature>]) {
     }
 
     longer = @try_pick(ready, pick) else continue
-    prove every point: Point {
-      if rank == 0 and (old self).is_bound_for(choices, picks, point) {
-        @is_bound_for(choices, longer.picks, point)
-      }
-    }
-
     prove every truth: Truth {
       if may_reach(@description, choices, picks, truth) and pick.is_clearly_true(truth) {
         may_reach(@description, choices, longer.picks, truth)

@@ -176,6 +176,7 @@ proof fn point_is_a_spot(area: Area, zones: [Zone], point: Point) {
       if spot.is_at(point) and zone.fits(offset) { zone.has_spot(spot) }
     }
   } by {
+    // A point and its spot are the same distance from any center.
     if spot.is_at(point) { spot.has_offsets_of(point, zone.center) }
   }
 }

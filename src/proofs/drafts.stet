@@ -22,6 +22,58 @@ spec fn are_zones_of(clue_zones: [Zone], picks: [Pick]) -> Bool {
   }
 }
 
+// `earlier` is the area that the picks leave, and `area` is what one more leaves of that.
+proof fn is_narrowed_by_one_more(
+  earlier: Area?,
+  area: Area,
+  picks: [Pick],
+  pick: Pick,
+  longer: [Pick],
+) {
+  require identical(longer, picks + [pick]), is_narrowed_so_far(earlier, picks)
+  require if earlier is some(before) {
+    area.is_inside(before)
+  } else {
+    pick.relation is not :side(_)
+  }
+
+  require every point: Point {
+    if area.contains(point) { pick.relation.is_near(pick.feature.shape, point) }
+  }
+
+  require every whole: Area {
+    if earlier is some(before) and before.is_inside(whole) {
+      pick.relation.cuts_off(pick.feature.shape, area, whole)
+    }
+  }
+
+  claim is_narrowed(area, longer)
+
+  prove is_near_all(area, longer)
+  prove if earlier is none {
+    is_near_all(area, longer.first_items(1)) and is_cut_by_all(area, area, longer)
+  }
+
+  prove every whole: Area {
+    if earlier is some(before) and is_cut_by_all(before, whole, picks) {
+      is_cut_by_all(area, whole, longer)
+    }
+  }
+
+  prove if earlier is not none { identical(longer.first_items(1), picks.first_items(1)) }
+}
+
+proof fn is_true_of_one_less(truth: Truth, picks: [Pick], pick: Pick, longer: [Pick]) {
+  require identical(longer, picks + [pick])
+
+  claim if are_all_true_at_any_distance(longer, truth) {
+    are_all_true_at_any_distance(picks, truth)
+      and pick.relation.is_true_at_any_distance(pick.feature, truth)
+  }
+
+  prove identical(longer[picks.size], pick) and identical(longer[..picks.size], picks)
+}
+
 proof fn is_close_to_one_more(spot: Spot, picks: [Pick], pick: Pick, longer: [Pick]) {
   require identical(longer, picks + [pick])
 
