@@ -26,21 +26,17 @@ There are none.
 These are the rules that neither SPEC.md nor README.md gives.
 
 ### The map and its names
-- A place can't be moved or deleted, since a description on a driver's notepad would then lead
-  somewhere else. A mistaken entry is marked destroyed, and entered again under another qualifier.
-- Landmarks and rivers share one set of names, and a destroyed one keeps its name and qualifier.
+- A mapper gives a qualifier with every name. Landmarks and rivers share one set of names, and a
+  destroyed one keeps its name and qualifier.
 - Symbols and invisible characters don't count in a name, and nor do forms of a letter such as Ł and
   L, or Œ and OE. Other names that sound or look alike, such as Wright and Right, count as different.
 - For a break between digits, a digit is 0 to 9 in any script, and an accent or an invisible character
   is no break. Only `,` and its wide and small forms can mark the thousands, and never beside a
   fraction sign, which is one that Unicode spells out as digits and a slash.
-- A name may take 160 bytes and a qualifier 120. Neither may hold `; ( ) [ ]` or control codes.
 - A name without brackets that's too long is still looked up, and is `name_too_long` only if it fits
   nothing.
-- Points are rounded to a millionth of a degree, and have to be between 85 south and 85 north.
-- The map holds 100,000 places, of which 2,000 may be rivers. A river has up to 1,000 points and is up
-  to 100 km long, so enter a longer one in stretches, each with its own qualifier.
-- A river's points can't all be the same, once they're rounded. One that an earlier release saved stays.
+- A river whose points are all the same once they're rounded is `bad_river`. One that an earlier release
+  saved stays.
 
 ### Describing a point
 - The best landmark has the lowest (distance + 100 m) / prominence. That's doubled if it has a
