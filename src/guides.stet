@@ -83,7 +83,7 @@ table Confusion      | factor: Int {
   namesake_nearby    | 6
 }
 
-// The way from a landmark that could guide a driver to the point.
+// A landmark that could guide a driver, and the way from there to the point.
 data Approach { landmark: Landmark, bearing: Bearing, meters: Int }
 
 // The lower its cost, the better a guide a landmark is.
